@@ -1,0 +1,17 @@
+# Notes
+
+## Open questions about the spec
+1. **Does a band deduct a flat rate?** I took it so: each band is a grade with one rate. A contract that deducts "1% for each 1% above 10%" can only be approximated, by narrow bands.
+2. **Are contaminants picked out of the moisture samples?** I took it that they are, and that contaminants are weighed wet, as found. If wet rubbish is left in a moisture sample, its water raises the paper's moisture grade too, and no reading shows that.
+3. **Who decides a load that lies on a band's limit?** No sample can. The command keeps reporting the doubt, with the payable range, and leaves it to the buyer and the supplier.
+4. **Who gets the fractions of a kilogram?** I gave them to the supplier: each deduction is rounded down.
+
+## What must always hold
+1. My payable weight plus all deductions equals my net load, to the kilogram.
+2. I'm never docked twice for the water in the contaminants.
+3. My load is rejected only when its whole range of possible results fails the contract.
+4. A ticket is issued only when no scale's step could have changed my load's grade.
+5. What perfect scales would have paid me is within the payable range that I'm shown.
+6. A new sample of the size that I'm told narrows the range as far as I'm promised.
+
+## Other rules

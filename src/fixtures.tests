@@ -1,0 +1,16 @@
+// Short ways to build values for tests.
+import ./units { Mass }
+import ./weighing { Scale, Step, Total, Weighing }
+
+// Takes a number and a unit, such as "221.5 g".
+pub fn mass(text: Str) -> Mass {
+  (number, some(unit)) = text.cut(' ') else panic("a mass has a unit")
+  units.parse_mass(number, unit) else panic("that's a mass")
+}
+
+pub fn weighed(reading: Str, step: Str, label: Str = "") -> Weighing {
+  scale = Scale { name: "scale", step: Step.of(mass(step)) else panic("that's a step") }
+  Weighing { label, line: 1, reading: mass(reading), scale }
+}
+
+pub fn total(weighings: [Weighing]) -> Total { Total.of(weighings) else panic("the total fits") }

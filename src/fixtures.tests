@@ -1,4 +1,5 @@
 // Short ways to build values for tests.
+import ./assay { Assay }
 import ./units { Mass }
 import ./weighing { Scale, Step, Total, Weighing }
 
@@ -14,3 +15,14 @@ pub fn weighed(reading: Str, step: Str, label: Str = "") -> Weighing {
 }
 
 pub fn total(weighings: [Weighing]) -> Total { Total.of(weighings) else panic("the total fits") }
+
+pub fn dried(wet: Str, dry: Str, step: Str) -> Assay {
+  Assay.of(:moisture, total([weighed(dry, step, "dry")]), total([weighed(wet, step, "wet")]))
+    else panic("drying loses weight")
+}
+
+pub fn sorted(sample: Str, found: Str, step: Str) -> Assay {
+  part = total([weighed(found, step, "contaminant")])
+  Assay.of(:contaminants, part, total([weighed(sample, step, "sorted")]))
+    else panic("the contaminants came from the sample")
+}

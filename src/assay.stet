@@ -19,6 +19,12 @@ pub spec fn Share.is_at_most(self, other: Share) -> Bool {
   @part * other.whole <= other.part * @whole
 }
 
+pub proof fn more_also_exceeds(less: Share, more: Share, limit: Percent) {
+  require less.is_at_most(more)
+
+  claim if less.exceeds(limit) { more.exceeds(limit) }
+}
+
 // Both measures weigh some material, and then a part of it: the paper that's left after drying, or
 // the contaminants that were sorted out. This is the share that the mill doesn't want.
 pub fn Measure.unwanted(self, part: Mass, whole: Mass) -> Share {

@@ -1,6 +1,7 @@
 // Short ways to build values for tests.
 import ./assay { Assay }
-import ./units { Mass }
+import ./contract { Band, Bands, Contract }
+import ./units { Mass, Percentage }
 import ./weighing { Scale, Step, Total, Weighing }
 
 // Takes a number and a unit, such as "221.5 g".
@@ -25,4 +26,19 @@ pub fn sorted(sample: Str, found: Str, step: Str) -> Assay {
   part = total([weighed(found, step, "contaminant")])
   Assay.of(:contaminants, part, total([weighed(sample, step, "sorted")]))
     else panic("the contaminants came from the sample")
+}
+
+// Takes each band's grade, limit and deduction.
+pub fn bands(rows: [(Str, Percentage, Percentage)]) -> Bands {
+  var built = Bands()
+  for (grade, up_to, deduct) in rows { built.add(Band { grade, up_to, deduct }) }
+  built
+}
+
+pub fn mixed_paper() -> Contract {
+  Contract {
+    name: "Mixed paper",
+    contaminants: bands([("clean", 1, 0), ("fair", 3, 2), ("dirty", 5, 5)]),
+    moisture: bands([("dry", 10, 0), ("damp", 12, 2), ("wet", 18, 8)]),
+  }
 }

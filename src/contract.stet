@@ -1,0 +1,51 @@
+// A contract's deduction bands, and which of them a share falls in.
+import ./assay { Share }
+import ./units { Percentage }
+
+// A band takes the shares above the limit of the band before it, up to and including its own.
+pub data Band { grade: Text, up_to: Percentage, deduct: Percentage }
+
+// One measure's bands, from best to worst. A share above them all fails the contract.
+pub type Bands { pub readonly list: List<Band> = [] }
+  claim every j in 0..@list.size {
+    every i in 0..j {
+      @list[i].up_to < @list[j].up_to and @list[i].deduct <= @list[j].deduct
+    }
+  }
+
+pub fn Bands.new() -> Bands { Bands {} }
+
+pub table OutOfOrder | message: Str {
+  limit              | "a band's limit has to be above that of the band before it"
+  deduction          | "a band can't deduct less than the band before it"
+}
+
+pub fn Bands.add(edit self, take band: Band) {
+  claim @list == if succeeds { old @list + [old band] } else { old @list }
+
+  if @list.last() is some(last) {
+    if band.up_to <= last.up_to { fail OutOfOrder.limit }
+    if band.deduct < last.deduct { fail OutOfOrder.deduction }
+  }
+
+  @list.push(band)
+}
+
+// The position of the share's band in the list, or the list's size if it fails the contract.
+pub fn Bands.rank(self, share: Share) -> Size {
+  claim result <= @list.size
+  claim every i, band in @list { share.exceeds(band.up_to) == (i < result) }
+
+  @list.find_where(band => not share.exceeds(band.up_to)) else @list.size
+}
+
+pub proof fn Bands.more_never_ranks_better(self, less: Share, more: Share) {
+  require less.is_at_most(more)
+
+  claim @rank(less) <= @rank(more)
+
+  if @list.get(@rank(more)) is some(band) { assay.more_also_exceeds(less, more, band.up_to) }
+}
+
+pub data Contract { name: Text, contaminants: Bands, moisture: Bands }
+  where contaminants.list.size > 0, moisture.list.size > 0

@@ -8,6 +8,9 @@ pub const max_mass = 1_000_000_000 * kilogram
 
 pub type Mass = Int where 0 <= it <= max_mass
 
+// Truck loads are settled in whole kilograms.
+pub type Kilograms = Int where 0 <= it <= max_mass / kilogram
+
 pub type Percent = Decimal(4)
 pub type Percentage = Percent where 0 <= it <= 100
 

@@ -1,6 +1,7 @@
 // Short ways to build values for tests.
 import ./assay { Assay }
 import ./contract { Band, Bands, Contract }
+import ./load { Truck }
 import ./units { Mass, Percentage }
 import ./weighing { Scale, Step, Total, Weighing }
 
@@ -41,4 +42,8 @@ pub fn mixed_paper() -> Contract {
     contaminants: bands([("clean", 1, 0), ("fair", 3, 2), ("dirty", 5, 5)]),
     moisture: bands([("dry", 10, 0), ("damp", 12, 2), ("wet", 18, 8)]),
   }
+}
+
+pub fn truck(loaded: Str, empty: Str, step: Str) -> Truck {
+  Truck { loaded: weighed(loaded, step, "loaded"), empty: weighed(empty, step, "empty") }
 }

@@ -1,0 +1,26 @@
+// Everything that was weighed for one load.
+import ./assay { Assay }
+import ./units { Kilograms, Mass, kilogram, max_mass }
+import ./weighing { Weighing }
+
+pub data Truck { loaded: Weighing, empty: Weighing }
+  where empty.reading < loaded.reading, loaded.high() <= max_mass
+
+pub data Load { name: Text, truck: Truck, contaminants: Assay, moisture: Assay }
+  where contaminants.measure == :contaminants, moisture.measure == :moisture
+
+// Half a kilogram rounds up.
+pub fn nearest_kilogram(mass: Mass) -> Kilograms {
+  claim 2 * result * kilogram - kilogram <= 2 * mass < 2 * result * kilogram + kilogram
+
+  (mass + kilogram / 2) / kilogram
+}
+
+pub fn Truck.net(self) -> Kilograms { nearest_kilogram(@loaded.reading - @empty.reading) }
+
+// If the two readings' ranges overlap, the truck may have carried nothing.
+pub fn Truck.least_net(self) -> Kilograms {
+  nearest_kilogram(max(@loaded.low() - @empty.high(), 0))
+}
+
+pub fn Truck.most_net(self) -> Kilograms { nearest_kilogram(@loaded.high() - @empty.low()) }

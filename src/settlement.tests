@@ -1,0 +1,46 @@
+import ./fixtures { dried, mixed_paper, sorted, truck }
+
+// 20 tonnes, with 1 kg samples on a scale that reads to the gram.
+fn sampled(contaminants: Str, dry: Str) -> Load {
+  Load {
+    name: "WP-1",
+    truck: truck("33000 kg", "13000 kg", step: "20 kg"),
+    contaminants: sorted("1 kg", contaminants, step: "1 g"),
+    moisture: dried("1 kg", dry, step: "1 g"),
+  }
+}
+
+fn outcome(load: Load) -> (Verdict, Int, Int) {
+  range = payable_range(mixed_paper(), load)
+  (settle(mixed_paper(), load), range.least, range.most)
+}
+
+test "a load whose ranges each lie in one band gets a ticket" {
+  (:settled(ticket), least, most) = outcome(sampled("40 g", dry: "850 g")) else panic("no ticket")
+  expect (ticket.contaminants.grade, ticket.moisture.grade) == ("dirty", "wet")
+  expect (least, ticket.payout.payable, most) == (17_463, 17_480, 17_498)
+}
+
+test "either range across a limit leaves the grade in doubt" {
+  expect outcome(sampled("5 g", dry: "900 g")) == (:in_doubt, 19_581, 20_020)
+  expect outcome(sampled("10 g", dry: "950 g")) == (:in_doubt, 19_581, 20_020)
+}
+
+test "a reading that fails the contract doesn't reject a load that may still meet it" {
+  // This reads 18.02%, but could be 17.93%.
+  load = Load { ..sampled("5 g", dry: "900 g"), moisture: dried("999 g", "819 g", step: "1 g") }
+  expect outcome(load) == (:in_doubt, 0, 18_419)
+}
+
+test "a range that's wholly above the last band rejects the load, whatever the other shows" {
+  expect outcome(sampled(each("5 g", "10 g"), dry: "819 g")) == (:rejected, 0, 0)
+  expect outcome(sampled("51 g", dry: each("950 g", "900 g"))) == (:rejected, 0, 0)
+}
+
+test "a range that only touches the last limit isn't rejected" {
+  // The least that this can be is 54.5 g in 1090 g, which is 5% exactly.
+  whole = fixtures.total([fixtures.weighed("1080 g", step: "20 g")])
+  part = fixtures.total([fixtures.weighed("55 g", step: "1 g")])
+  contaminants = Assay.of(:contaminants, part, whole) else panic("the part fits")
+  expect settle(mixed_paper(), Load { ..sampled("5 g", dry: "950 g"), contaminants }) == :in_doubt
+}

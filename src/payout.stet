@@ -45,3 +45,38 @@ pub proof fn pays_for_all_the_paper(
   spec paid = Payout(net, contaminants, moisture).payable
   claim exact <= paid * million * million < exact + 2 * million * million
 }
+
+proof fn more_weight_at_a_lower_rate_keeps_more(
+  light: Kilograms,
+  heavy: Kilograms,
+  high_rate: Percentage,
+  low_rate: Percentage,
+) {
+  require light <= heavy, low_rate <= high_rate
+
+  claim light - deduction(light, high_rate) <= heavy - deduction(heavy, low_rate)
+
+  prove light * (million - high_rate.units) <= heavy * (million - low_rate.units)
+}
+
+// The ends of the payable range rely on this, which rounding could have broken.
+pub proof fn a_better_load_never_pays_less(
+  light: Kilograms,
+  heavy: Kilograms,
+  dirtier: Percentage,
+  cleaner: Percentage,
+  wetter: Percentage,
+  drier: Percentage,
+) {
+  require light <= heavy, cleaner <= dirtier, drier <= wetter
+
+  claim Payout(light, dirtier, wetter).payable <= Payout(heavy, cleaner, drier).payable
+
+  more_weight_at_a_lower_rate_keeps_more(light, heavy, dirtier, cleaner)
+  more_weight_at_a_lower_rate_keeps_more(
+    light - deduction(light, dirtier),
+    heavy - deduction(heavy, cleaner),
+    wetter,
+    drier,
+  )
+}

@@ -15,3 +15,4 @@
 6. A new sample of the size that I'm told narrows the range as far as I'm promised.
 
 ## Other rules
+- A line with a control character is refused, since names are printed on the ticket.

@@ -1,0 +1,38 @@
+// Reads a contract's file, which README.md describes.
+import ./contract { Band, Bands, Contract }
+import ./lines { Line, missing }
+import ./units { Percentage }
+
+pub fn parse(text: Str) -> Contract {
+  var name: Text? = none, contaminants = Bands(), moisture = Bands()
+  for line in lines.split(text) {
+    match line.words {
+      ["contract", _, ..] => line.set_once(edit name, line.rest(1))
+      ["contaminants", ..] => add_band(edit contaminants, line)
+      ["moisture", ..] => add_band(edit moisture, line)
+      else => fail line.mistake("expected 'contract NAME', 'contaminants' or 'moisture'")
+    }
+  }
+
+  contract_name = name else fail missing("contract")
+  if contaminants.list.is_empty() { fail missing("contaminants") }
+  if moisture.list.is_empty() { fail missing("moisture") }
+  Contract { name: contract_name, contaminants, moisture }
+}
+
+fn add_band(edit bands: Bands, line: Line) {
+  [_, "up", "to", limit, "deduct", rate, "grade", _, ..] = line.words
+    else fail line.mistake("expected a band, as in '{line.words[0]} up to 12% deduct 2% grade B'")
+  band = Band {
+    grade: line.rest(7),
+    up_to: percentage(line, limit),
+    deduct: percentage(line, rate),
+  }
+
+  bands.add(band) catch out_of_order { fail line.mistake(out_of_order.message) }
+}
+
+fn percentage(line: Line, word: Str) -> Percentage {
+  units.parse_percentage(word)
+    else fail line.mistake("'{word}' isn't a percentage from 0% to 100%, with up to 4 decimals")
+}

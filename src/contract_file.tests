@@ -1,0 +1,39 @@
+import ./fixtures { mixed_paper }
+import ./lines { Mistake }
+
+const example: Str = embed "../examples/contract.txt"
+
+fn mistake_in(text: Str) -> Text {
+  _ = parse(text) catch Mistake { line, message } { return "{line else 0}: {message}" }
+  "no mistake"
+}
+
+test "the example reads as its bands" { expect parse(example) == mixed_paper() }
+
+test "a file from Windows, or one with tabs, reads the same" {
+  expect parse("\u{feff}" + example.replace("\n", "\r\n").replace("  ", "\t")) == mixed_paper()
+}
+
+test "a contract needs one name, and bands for both measures" {
+  expect mistake_in("") == "0: there's no 'contract' line"
+  expect mistake_in("contract A\n\ncontract B") == "3: there's already a 'contract' line"
+  expect mistake_in("contract A") == "0: there's no 'contaminants' line"
+  expect mistake_in("contract A\ncontaminants up to 1% deduct 0% grade A")
+    == "0: there's no 'moisture' line"
+}
+
+test "a line that can't be read is named" {
+  expect mistake_in("ash up to 1%") == "1: expected 'contract NAME', 'contaminants' or 'moisture'"
+  expect mistake_in("moisture up to 1% deduct 0% grade")
+    == "1: expected a band, as in 'moisture up to 12% deduct 2% grade B'"
+  expect mistake_in("moisture up to 0.12 deduct 0% grade A")
+    == "1: '0.12' isn't a percentage from 0% to 100%, with up to 4 decimals"
+  expect mistake_in("contract A\u{1b}[2J") == "1: the line has a control character"
+}
+
+test "bands that are out of order are refused" {
+  expect mistake_in(example + "moisture up to 18% deduct 9% grade soaked")
+    == "11: a band's limit has to be above that of the band before it"
+  expect mistake_in(example + "moisture up to 20% deduct 7% grade soaked")
+    == "11: a band can't deduct less than the band before it"
+}

@@ -1,0 +1,41 @@
+// What the contract's file and the load's have in common: one entry on each line, made of words.
+
+// The line is none if the mistake is in no one line, as when an entry is missing.
+pub data Mistake { line: Int? = none, message: Text }
+
+pub data Line { number: Int, words: List<Text> }
+
+pub fn Line.mistake(self, message: Str) -> Mistake { Mistake { line: @number, message } }
+
+// The words from `start` on, which make up a name.
+pub fn Line.rest(self, start: Size) -> Text {
+  require start <= @words.size
+
+  @words[start..].join(" ")
+}
+
+// Leaves out blank lines, and comments, which are lines that begin with #.
+pub fn split(text: Str) -> List<Line> {
+  var lines = List<Line>()
+  for index, content in text.lines() {
+    if content.is_blank() or content.trim().starts_with("#") { continue }
+    line = Line { number: index + 1, words: content.words().map(word => Text(word)) }
+
+    // Names are printed on the ticket, where such a character could hide or rewrite a figure.
+    if line.words.any(word => word.char_list().any(c => c.is_unsafe_to_print())) {
+      fail line.mistake("the line has a control character")
+    }
+
+    lines.push(line)
+  }
+
+  lines
+}
+
+// Fills a slot that only one line may fill.
+pub fn Line.set_once<T>(self, edit slot: T?, take value: T) {
+  if slot is not none { fail @mistake("there's already a '{@words[0]}' line") }
+  slot = value
+}
+
+pub fn missing(keyword: Str) -> Mistake { Mistake { message: "there's no '{keyword}' line" } }

@@ -1,0 +1,136 @@
+// Reads a load's file, which README.md describes, and refuses readings that can't be true.
+import ./assay { Assay }
+import ./lines { Line, Mistake, missing }
+import ./load { Load, Truck }
+import ./units { Mass, mass_text, max_mass }
+import ./weighing { Scale, Step, Total, Weighing }
+
+// The entries that have been read so far. A sample's name pairs its wet and dry weighings.
+type Entries {
+  name: Text? = none,
+  scales: Map<Text, Scale> = Map(),
+  loaded: Weighing? = none,
+  empty: Weighing? = none,
+  wet: Map<Text, Weighing> = Map(),
+  dry: Map<Text, Weighing> = Map(),
+  sorted: List<Weighing> = [],
+  contaminants: List<Weighing> = [],
+}
+
+pub fn parse(text: Str) -> Load {
+  var entries = Entries {}
+  for line in lines.split(text) { entries.add(line) }
+  Load {
+    name: entries.name else fail missing("load"),
+    truck: entries.truck(),
+    contaminants: entries.contaminant_assay(),
+    moisture: entries.moisture_assay(),
+  }
+}
+
+fn Entries.add(edit self, line: Line) {
+  match line.words {
+    ["load", _, ..] => line.set_once(edit @name, line.rest(1))
+    ["scale", ..] => @add_scale(line)
+    ["loaded", ..] => line.set_once(edit @loaded, @weighing(line))
+    ["empty", ..] => line.set_once(edit @empty, @weighing(line))
+    ["wet", ..] => add_sample(edit @wet, line, @weighing(line))
+    ["dry", ..] => add_sample(edit @dry, line, @weighing(line))
+    ["sorted", ..] => @sorted.push(@weighing(line))
+    ["contaminant", ..] => @contaminants.push(@weighing(line))
+    else => fail line.mistake(
+      "expected 'load NAME', 'scale', 'loaded', 'empty', 'wet', 'dry', 'sorted' or 'contaminant'"
+    )
+  }
+}
+
+fn Entries.add_scale(edit self, line: Line) {
+  [_, name, "step", number, unit] =
+    line.words else fail line.mistake("expected a scale, as in 'scale bridge step 20 kg'")
+  if @scales.has(name) { fail line.mistake("there's already a scale named '{name}'") }
+  step = Step.of(mass(line, number, unit)) else fail line.mistake("a step can't be zero")
+  @scales[name] = Scale { name, step }
+}
+
+// A weighing's name, if it has one, starts at this word.
+const name_start = 5
+
+fn Entries.weighing(self, line: Line) -> Weighing {
+  [keyword, number, unit, "on", scale_name, ..] =
+    line.words else fail line.mistake("expected a weighing, as in '{line.words[0]} 20 kg on SCALE'")
+  reading = mass(line, number, unit)
+  scale = @scales.get(scale_name)
+    else fail line.mistake("no scale named '{scale_name}' comes before this line")
+
+  // Either the reading or the step is mistyped, and the bounds would be wrong.
+  if reading % scale.step != 0 {
+    fail line.mistake(
+      "{scale.name} reads in steps of {mass_text(scale.step)}, "
+        + "so it can't show {mass_text(reading)}"
+    )
+  }
+
+  name = line.rest(name_start)
+  label = if name.is_empty() { keyword } else { "{keyword} ({name})" }
+  Weighing { label, line: line.number, reading, scale }
+}
+
+fn mass(line: Line, number: Str, unit: Str) -> Mass {
+  units.parse_mass(number, unit) else fail line.mistake(
+    "'{number} {unit}' isn't a weight in mg, g, kg or t, from 0 to 1000000 t by 0.01 mg"
+  )
+}
+
+fn add_sample(edit samples: Map<Text, Weighing>, line: Line, take sample: Weighing) {
+  name = line.rest(name_start)
+  if samples.has(name) {
+    fail mistake_in(sample, "comes twice, so give each sample its own name")
+  }
+
+  samples[name] = sample
+}
+
+fn mistake_in(weighing: Weighing, message: Str) -> Mistake {
+  Mistake { line: weighing.line, message: "{weighing.label} {message}" }
+}
+
+fn Entries.truck(self) -> Truck {
+  loaded = @loaded else fail missing("loaded")
+  empty = @empty else fail missing("empty")
+  if loaded.reading <= empty.reading { fail mistake_in(loaded, "has to weigh more than empty") }
+  if loaded.high() > max_mass { fail mistake_in(loaded, "could weigh over 1000000 t") }
+  Truck { loaded, empty }
+}
+
+fn Entries.contaminant_assay(self) -> Assay {
+  for sample in @sorted { refuse_zero(sample) }
+  whole = total("sorted", @sorted)
+  Assay.of(:contaminants, total("contaminant", @contaminants), whole)
+    else fail Mistake { message: "the contaminants weigh more than all that was sorted" }
+}
+
+fn Entries.moisture_assay(self) -> Assay {
+  for name, dry in @dry {
+    if not @wet.has(name) { fail mistake_in(dry, "has no 'wet' line with the same name") }
+  }
+
+  for name, wet in @wet {
+    refuse_zero(wet)
+    dry = @dry.get(name) else fail mistake_in(wet, "has no 'dry' line with the same name")
+    if dry.low() > wet.high() { fail mistake_in(dry, "weighs more than it did wet") }
+  }
+
+  whole = total("wet", @wet.values())
+  Assay.of(:moisture, total("dry", @dry.values()), whole)
+    else panic("no sample is empty or gained weight, so neither did their total")
+}
+
+fn refuse_zero(sample: Weighing) {
+  if sample.reading == 0 { fail mistake_in(sample, "has to weigh more than zero") }
+}
+
+fn total(keyword: Str, weighings: [Weighing]) -> Total {
+  if weighings.is_empty() { fail missing(keyword) }
+  Total.of(weighings)
+    else fail Mistake { message: "the '{keyword}' lines could weigh over 1000000 t in all" }
+}

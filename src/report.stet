@@ -1,0 +1,104 @@
+// The text that the command prints for a verdict.
+import unicode { format_table }
+import ./assay { Assay }
+import ./contract { Bands, Contract }
+import ./load { Load }
+import ./settlement { Grading, Ticket, Verdict }
+import ./units { Kilograms, mass_text, percent_text }
+
+pub fn text(contract: Contract, load: Load, verdict: Verdict) -> Text {
+  (title, conclusion) = match verdict {
+    :settled(ticket) => ("SETTLEMENT TICKET", deductions(ticket) + "\n" + bounds(contract, load))
+    :rejected => ("LOAD REJECTED", rejection(contract, load))
+    :in_doubt => ("GRADE IN DOUBT: NO TICKET", doubt(contract, load))
+  }
+
+  heading = "{title}\nLoad      {load.name}\nContract  {contract.name}\n"
+  [heading, weighings(load), grades(contract, load), conclusion].join("\n")
+}
+
+fn kilograms(weight: Kilograms) -> Text { "{weight.with_commas()} kg" }
+
+type Tonnes = Decimal(3)
+
+fn weighings(load: Load) -> Text {
+  var all = copy [load.truck.loaded, load.truck.empty][..]
+  for samples in [load.contaminants, load.moisture] {
+    all.extend(samples.whole.weighings)
+    all.extend(samples.part.weighings)
+  }
+
+  var rows: List<List<Text>> = [["Weighing", "Reading", "Scale", "Step"]]
+  for weighing in all.sorted_by(weighing => weighing.line) {
+    scale = weighing.scale
+    rows.push([weighing.label, mass_text(weighing.reading), scale.name, mass_text(scale.step)])
+  }
+
+  format_table(rows, [:left, :right, :left, :right])
+}
+
+fn grades(contract: Contract, load: Load) -> Text {
+  rows: List<List<Text>> = [
+    ["Measure", "As read", "Lowest", "Highest", "Grade"],
+    grade_row(contract.contaminants, load.contaminants),
+    grade_row(contract.moisture, load.moisture),
+  ]
+  format_table(rows, [:left, :right, :right, :right])
+}
+
+// The range is rounded outward, so that it still holds the true share.
+fn grade_row(bands: Bands, samples: Assay) -> List<Text> {
+  grading = Grading(bands, samples)
+  var possible = List<Text>()
+  for rank in grading.best..=grading.worst {
+    possible.push(bands.list.get(rank)?.grade else "rejected")
+  }
+
+  [
+    samples.measure.name,
+    "{samples.as_read().percent(:half_up)}%",
+    "{samples.lowest().percent(:floor)}%",
+    "{samples.highest().percent(:ceiling)}%",
+    possible.join(" or "),
+  ]
+}
+
+fn deductions(ticket: Ticket) -> Text {
+  split = ticket.payout
+  contaminants = "{percent_text(ticket.contaminants.deduct)} of {kilograms(split.net)}"
+  moisture = "{percent_text(ticket.moisture.deduct)} of {kilograms(split.net - split.contaminants)}"
+  rows: List<List<Text>> = [
+    ["Net load", kilograms(split.net)],
+    ["Less contaminants", kilograms(split.contaminants), contaminants],
+    ["Less moisture", kilograms(split.moisture), moisture],
+    ["Payable", kilograms(split.payable), "{Tonnes.units(split.payable)} t"],
+  ]
+  format_table(rows, [:left, :right])
+}
+
+fn bounds(contract: Contract, load: Load) -> Text {
+  range = settlement.payable_range(contract, load)
+  "The scales' steps put the payable weight between {kilograms(range.least)} "
+    + "and {kilograms(range.most)}.\n"
+}
+
+fn rejection(contract: Contract, load: Load) -> Text {
+  net = kilograms(load.truck.net())
+  rows: List<List<Text>> = [["Net load", net], ["Less rejected", net], ["Payable", kilograms(0)]]
+  format_table(rows, [:left, :right])
+    + "\n"
+    + failure(contract.contaminants, load.contaminants)
+    + failure(contract.moisture, load.moisture)
+}
+
+// Returns nothing unless this measure is a reason for the rejection.
+fn failure(bands: Bands, samples: Assay) -> Text {
+  if not Grading(bands, samples).surely_fails(bands) { return "" }
+  worst = bands.list.last() else panic("a contract has bands for each measure")
+  "The whole range of {samples.measure.name} is above the contract's limit of "
+    + "{percent_text(worst.up_to)}.\n"
+}
+
+fn doubt(contract: Contract, load: Load) -> Text {
+  "Net load  {kilograms(load.truck.net())}\n\n" + bounds(contract, load)
+}

@@ -19,3 +19,4 @@
 - Readings that can't be true are refused: a truck that isn't heavier loaded than empty, a sample of zero, a sample that surely gained weight in drying, or contaminants that surely outweigh what was sorted. "Surely" means by more than the scales' steps can explain.
 - Ranges are worked out from the samples' totals. If one of several moisture samples reads almost no water, the range can be a little wider than it need be, and never narrower.
 - Weights go down to 0.01 mg and percentages to four decimals. No weight, or total of one kind of weighing, may pass a million tonnes, which keeps the arithmetic exact.
+- The weighing that's blamed for a doubt is the one whose step adds most to the range. Of several that add as much, the first in the file is named, and the others are counted.

@@ -26,6 +26,22 @@ test "a load in doubt gets a payable range, and no ticket" with scenarios {
   })
 }
 
+test "each measure in doubt names its own weighing" with scenarios {
+  with_load(settled.replace("620 g", "190 g").replace("223 g", "218 g"), () => {
+    output = run_command("contract load").stdout
+    expect output.contains("""
+      The grade for contaminants is in doubt.
+      The weighing most to blame is sorted, on line 10.
+      Its step of 100 g, on floor, makes 33% of the range. 2 other weighings each add as much.
+      """)
+    expect output.contains("""
+      The grade for moisture is in doubt.
+      The weighing most to blame is dry (front bale), on line 15.
+      Its step of 1 g, on bench, makes 27% of the range. One other weighing adds as much.
+      """)
+  })
+}
+
 test "a rejection deducts the whole load, and says why" with scenarios {
   with_load(in_doubt.replace("221 g", "190 g"), () => {
     run = run_command("contract load")

@@ -1,6 +1,7 @@
 // The text that the command prints for a verdict.
 import unicode { format_table }
 import ./assay { Assay }
+import ./coarseness
 import ./contract { Bands, Contract }
 import ./load { Load }
 import ./settlement { Grading, Ticket, Verdict }
@@ -100,5 +101,28 @@ fn failure(bands: Bands, samples: Assay) -> Text {
 }
 
 fn doubt(contract: Contract, load: Load) -> Text {
-  "Net load  {kilograms(load.truck.net())}\n\n" + bounds(contract, load)
+  "Net load  {kilograms(load.truck.net())}\n\n"
+    + bounds(contract, load)
+    + measure_in_doubt(contract.contaminants, load.contaminants)
+    + measure_in_doubt(contract.moisture, load.moisture)
+}
+
+// Returns nothing if this measure's grade is sure.
+fn measure_in_doubt(bands: Bands, samples: Assay) -> Text {
+  if not Grading(bands, samples).is_in_doubt() { return "" }
+  "\nThe grade for {samples.measure.name} is in doubt.\n" + blame(samples)
+}
+
+fn blame(samples: Assay) -> Text {
+  coarsest = coarseness.coarsest(samples)
+  weighing = coarsest.weighing
+  ties = match coarsest.ties {
+    0 => ""
+    1 => " One other weighing adds as much."
+    else => " {coarsest.ties} other weighings each add as much."
+  }
+
+  "The weighing most to blame is {weighing.label}, on line {weighing.line}.\n"
+    + "Its step of {mass_text(weighing.scale.step)}, on {weighing.scale.name}, "
+    + "makes {coarsest.percent_of_range}% of the range.{ties}\n"
 }

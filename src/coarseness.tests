@@ -1,0 +1,40 @@
+import ./assay { Measure }
+import ./fixtures { total, weighed }
+
+fn blame(measure: Measure, part: [Weighing], whole: [Weighing]) -> (Text, Int, Int) {
+  samples = Assay.of(measure, total(part), total(whole)) else panic("the part fits")
+  found = coarsest(samples)
+  (found.weighing.label, found.percent_of_range, found.ties)
+}
+
+test "a coarse scale for the wet sample is blamed" {
+  // The terms are 5 * 221 and 1 * 250.
+  expect blame(:moisture, [weighed("221 g", "1 g", "dry")], [weighed("250 g", "5 g", "wet")])
+    == ("wet", 82, 0)
+}
+
+test "on one scale, the dry weighing counts for a little more than the wet" {
+  expect blame(:moisture, [weighed("221 g", "1 g", "dry")], [weighed("250 g", "1 g", "wet")])
+    == ("dry", 53, 0)
+}
+
+test "the largest step isn't blamed if it hardly moves the share" {
+  found = [weighed("200 g", "10 g", "film"), weighed("300 g", "20 g", "cans")]
+  expect blame(:contaminants, found, [weighed("50 kg", "500 g", "sorted")]) == ("cans", 57, 0)
+}
+
+test "a reading of zero hides only half a step" {
+  found = [weighed("0 g", "30 g", "glass"), weighed("500 g", "20 g", "cans")]
+  expect blame(:contaminants, found, [weighed("50 kg", "1 g", "sorted")]) == ("cans", 57, 0)
+}
+
+test "a tie goes to the earlier line, and is reported" {
+  later = Weighing { ..weighed("200 g", "10 g", "later"), line: 9 }
+  found = [later, weighed("300 g", "10 g", "earlier")]
+  expect blame(:contaminants, found, [weighed("50 kg", "1 g", "sorted")]) == ("earlier", 50, 1)
+}
+
+test "the largest weights don't overflow" {
+  huge = weighed("600000 t", "600000 t", "huge")
+  expect blame(:moisture, [huge], [huge]) == ("huge", 50, 1)
+}

@@ -20,3 +20,5 @@
 - Ranges are worked out from the samples' totals. If one of several moisture samples reads almost no water, the range can be a little wider than it need be, and never narrower.
 - Weights go down to 0.01 mg and percentages to four decimals. No weight, or total of one kind of weighing, may pass a million tonnes, which keeps the arithmetic exact.
 - The weighing that's blamed for a doubt is the one whose step adds most to the range. Of several that add as much, the first in the file is named, and the others are counted.
+- A new sample's weight is rounded up to two digits. If that's more than the net load, the advice is to use finer scales.
+- A share within 0.0001 points of a band's limit counts as on it, for advice only.

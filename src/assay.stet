@@ -56,16 +56,15 @@ pub spec fn Assay.allows(self, part: Int, whole: Int) -> Bool {
   @part.low <= part <= @part.high and @whole.low <= whole <= @whole.high and part <= whole
 }
 
+// The most of the whole that the part could be. It can't outweigh the whole, whatever the scales
+// leave open.
+pub fn Assay.largest_part(self) -> Share {
+  Share { part: min(@part.high, @whole.low), whole: @whole.low }
+}
+
 fn Assay.with_least_part(self) -> Share { @measure.unwanted(@part.low, @whole.high) }
 
-fn Assay.with_most_part(self) -> Share { @share_of(@part.high, @whole.low) }
-
-// A part can't outweigh its whole, whatever the scales leave open.
-fn Assay.share_of(self, part: Mass, whole: Mass) -> Share {
-  require whole > 0
-
-  @measure.unwanted(min(part, whole), whole)
-}
+fn Assay.with_most_part(self) -> Share { @measure.unwanted(@largest_part().part, @whole.low) }
 
 pub fn Assay.lowest(self) -> Share {
   match @measure {
@@ -82,7 +81,9 @@ pub fn Assay.highest(self) -> Share {
 }
 
 // The share if every reading were exact.
-pub fn Assay.as_read(self) -> Share { @share_of(@part.reading, @whole.reading) }
+pub fn Assay.as_read(self) -> Share {
+  @measure.unwanted(min(@part.reading, @whole.reading), @whole.reading)
+}
 
 pub proof fn Assay.bounds_the_true_share(self, part: Mass, whole: Mass) {
   require @allows(part, whole)

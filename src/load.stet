@@ -16,7 +16,9 @@ pub fn nearest_kilogram(mass: Mass) -> Kilograms {
   (mass + kilogram / 2) / kilogram
 }
 
-pub fn Truck.net(self) -> Kilograms { nearest_kilogram(@loaded.reading - @empty.reading) }
+pub fn Truck.net_reading(self) -> Mass { @loaded.reading - @empty.reading }
+
+pub fn Truck.net(self) -> Kilograms { nearest_kilogram(@net_reading()) }
 
 // If the two readings' ranges overlap, the truck may have carried nothing.
 pub fn Truck.least_net(self) -> Kilograms {

@@ -5,6 +5,7 @@ const contract_text: Str = embed "../examples/contract.txt"
 const settled: Str = embed "../examples/settled.txt"
 const settled_output: Str = embed "../examples/settled.out"
 const in_doubt: Str = embed "../examples/in-doubt.txt"
+const in_doubt_output: Str = embed "../examples/in-doubt.out"
 
 fn with_load(load: Str, scene: fn()) {
   scenarios.run(main, autostart: false, files: [("contract", contract_text), ("load", load)], scene)
@@ -16,13 +17,42 @@ test "a load with a sure grade gets a ticket" with scenarios {
   })
 }
 
-test "a load in doubt gets a payable range, and no ticket" with scenarios {
+test "a load in doubt gets a payable range and advice, and no ticket" with scenarios {
   with_load(in_doubt, () => {
-    run = run_command("contract load")
-    expect (run.exit_code, run.stderr) == (3, "")
-    expect run.stdout.starts_with("GRADE IN DOUBT: NO TICKET\n")
-    expect run.stdout.contains("moisture      11.6000%  10.5050%  12.6733%  damp or wet\n")
-    expect run.stdout.contains("between 15,548 kg and 16,602 kg.\n")
+    expect run_command("contract load") == CommandResult { exit_code: 3, stdout: in_doubt_output }
+  })
+}
+
+test "a sample of the advised size gets the ticket" with scenarios {
+  with_load(in_doubt.replace("250 g", "1.4 kg").replace("221 g", "1238 g"), () => {
+    expect run_command("contract load").exit_code == 0
+  })
+}
+
+test "the advice says when no sample will do" with scenarios {
+  on_limit = in_doubt.replace("221 g", "220 g")
+  with_load(on_limit, () => {
+    expect run_command("contract load").stdout.ends_with("""
+        To halve the range: dry at least 520 g of wet paper in all.
+        To decide the grade, if the load is truly as read: no sample is sure to, as it reads on a band's limit.
+
+      """)
+
+    write_file(
+      "fine",
+      on_limit.replace("step 5 g", "step 0.1 mg").replace("step 1 g", "step 0.1 mg"),
+    )
+    expect run_command("contract fine").stdout
+      .contains("range: it's already under 0.0003 points wide.")
+
+    write_file("coarse", in_doubt.replace("340 g     on bench", "0 kg on bridge"))
+    expect run_command("contract coarse").stdout.contains("range: sort at least 210 kg in all.")
+
+    write_file(
+      "light",
+      in_doubt.replace("340 g     on bench", "0 kg on bridge").replace("29860", "13000"),
+    )
+    expect run_command("contract light").stdout.contains("range: use finer scales, as these would")
   })
 }
 

@@ -4,8 +4,9 @@ import ./assay { Assay }
 import ./coarseness
 import ./contract { Bands, Contract }
 import ./load { Load }
+import ./resample
 import ./settlement { Grading, Ticket, Verdict }
-import ./units { Kilograms, mass_text, percent_text }
+import ./units { Kilograms, Mass, Percent, mass_text, percent_text }
 
 pub fn text(contract: Contract, load: Load, verdict: Verdict) -> Text {
   (title, conclusion) = match verdict {
@@ -103,14 +104,16 @@ fn failure(bands: Bands, samples: Assay) -> Text {
 fn doubt(contract: Contract, load: Load) -> Text {
   "Net load  {kilograms(load.truck.net())}\n\n"
     + bounds(contract, load)
-    + measure_in_doubt(contract.contaminants, load.contaminants)
-    + measure_in_doubt(contract.moisture, load.moisture)
+    + measure_in_doubt(contract.contaminants, load.contaminants, load.truck.net_reading())
+    + measure_in_doubt(contract.moisture, load.moisture, load.truck.net_reading())
 }
 
 // Returns nothing if this measure's grade is sure.
-fn measure_in_doubt(bands: Bands, samples: Assay) -> Text {
+fn measure_in_doubt(bands: Bands, samples: Assay, net: Mass) -> Text {
   if not Grading(bands, samples).is_in_doubt() { return "" }
-  "\nThe grade for {samples.measure.name} is in doubt.\n" + blame(samples)
+  "\nThe grade for {samples.measure.name} is in doubt.\n"
+    + blame(samples)
+    + advice(bands, samples, net)
 }
 
 fn blame(samples: Assay) -> Text {
@@ -125,4 +128,35 @@ fn blame(samples: Assay) -> Text {
   "The weighing most to blame is {weighing.label}, on line {weighing.line}.\n"
     + "Its step of {mass_text(weighing.scale.step)}, on {weighing.scale.name}, "
     + "makes {coarsest.percent_of_range}% of the range.{ties}\n"
+}
+
+fn advice(bands: Bands, samples: Assay, net: Mass) -> Text {
+  half = resample.half_width(samples)
+  clearance = resample.clearance(bands, samples.as_read())
+  halving = if half > 0 {
+    new_sample(samples, half, net)
+  } else {
+    "it's already under 0.0003 points wide"
+  }
+
+  deciding = if clearance > 0 {
+    new_sample(samples, clearance, net)
+  } else {
+    "no sample is sure to, as it reads on a band's limit"
+  }
+
+  "Replace the old sample with a new one, in the same weighings on the same scales.\n"
+    + "  To halve the range: {halving}.\n"
+    + "  To decide the grade, if the load is truly as read: {deciding}.\n"
+}
+
+fn new_sample(samples: Assay, width: Percent, net: Mass) -> Text {
+  require width > 0
+
+  weight = resample.weight_for(samples, width, net)
+    else return "use finer scales, as these would need more than the load"
+  match samples.measure {
+    :contaminants => "sort at least {mass_text(weight)} in all"
+    :moisture => "dry at least {mass_text(weight)} of wet paper in all"
+  }
 }

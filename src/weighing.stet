@@ -54,6 +54,13 @@ pub fn Total.of(weighings: [Weighing]) -> Total? {
   Total { weighings: copy weighings, reading, low, high }
 }
 
+// The widest that a total of these weighings can be, whatever they read.
+pub fn Total.steps(self) -> Int {
+  claim result >= @high - @low
+
+  @weighings.sum(weighing => weighing.scale.step)
+}
+
 // Whether the things that were weighed could truly have these weights, one for each weighing.
 pub spec fn Total.could_weigh(self, weights: [Int]) -> Bool {
   weights.size == @weighings.size

@@ -3,15 +3,31 @@
 // the weights grow.
 import ./assay { Assay, Share }
 import ./contract { Bands }
+import ./fraction_lemmas
+import ./settlement { Grading }
 import ./units { Mass, Percent, million }
+
+// Whether the range's ends are at most `width` apart.
+spec fn is_no_wider(samples: Assay, width: Percent) -> Bool {
+  low = samples.lowest()
+  high = samples.highest()
+  (high.part * low.whole - low.part * high.whole) * million <= width.units * low.whole * high.whole
+}
+
+// With steps that add up to p for the part and w for the whole, a range is at most
+// (p + ratio * w) / (weight - w) wide, where ratio is the part's true share of the whole.
+spec fn is_enough(samples: Assay, width: Percent, weight: Int) -> Bool {
+  ratio = samples.largest_part()
+  error = samples.part.steps() * ratio.whole + samples.whole.steps() * ratio.part
+  error * million <= width.units * (weight - samples.whole.steps()) * ratio.whole
+}
 
 // The least weight of a new sample whose range is sure to be no wider than `width`. Returns none if
 // that's beyond any mass.
-//
-// With steps that add up to p for the part and w for the whole, a range is at most
-// (p + ratio * w) / whole wide, where ratio is the part's true share of the whole.
 fn least_weight(samples: Assay, width: Percent) -> Mass? {
   require width > 0
+
+  claim if result is some(weight) { is_enough(samples, width, weight) }
 
   ratio = samples.largest_part()
   whole_steps = samples.whole.steps()
@@ -33,19 +49,52 @@ fn round_figure(weight: Mass) -> Mass {
 pub fn weight_for(samples: Assay, width: Percent, load: Mass) -> Mass? {
   require width > 0
 
+  claim if result is some(weight) { is_enough(samples, width, weight) and weight <= load }
+
   weight = round_figure(try least_weight(samples, width))
   if weight <= load { weight } else { none }
 }
 
 // Half of the present range's width. It's zero if that's below a Percent's last place.
 pub fn half_width(samples: Assay) -> Percent {
+  spec low = samples.lowest()
+  spec high = samples.highest()
+  claim 2 * result.units * low.whole * high.whole
+    <= (high.part * low.whole - low.part * high.whole) * million
+
   width = samples.highest().percent(:floor) - samples.lowest().percent(:ceiling)
+  proof fraction_lemmas.width_from_ends(
+    low.part,
+    low.whole,
+    high.part,
+    high.whole,
+    low.percent(:ceiling).units,
+    high.percent(:floor).units,
+  )
+  prove low.is_at_most(high)
+  proof mul_monotonic(
+    2 * max(width, 0).div(2, :floor).units,
+    max(width.units, 0),
+    low.whole * high.whole,
+  )
   max(width, 0).div(2, :floor)
+}
+
+// Whether every share within `gap` of this one is on the same side of the limit.
+spec fn is_clear_of(limit: Percent, share: Share, gap: Percent) -> Bool {
+  if share.exceeds(limit) {
+    share.part * million > (limit.units + gap.units) * share.whole
+  } else {
+    limit == 100 or share.part * million <= (limit.units - gap.units) * share.whole
+  }
 }
 
 // The widest that a range around `share` can be, and still be sure to lie in one band. It's zero if
 // the share is on a limit.
 pub fn clearance(bands: Bands, share: Share) -> Percent {
+  claim 0 <= result <= 100
+  claim every band in bands.list { is_clear_of(band.up_to, share, result) }
+
   percent = share.percent(:ceiling)
   var nearest: Percent = 100
   for band in bands.list {
@@ -57,4 +106,73 @@ pub fn clearance(bands: Bands, share: Share) -> Percent {
   }
 
   nearest
+}
+
+// The new sample's true weights are `part` and `whole`. It has to be of material that the old
+// sample's range allows, and be weighed no more coarsely.
+pub proof fn the_advised_weight_narrows_the_range(
+  first: Assay,
+  second: Assay,
+  part: Mass,
+  whole: Mass,
+  width: Percent,
+  load: Mass,
+) {
+  require width > 0
+  require second.allows(part, whole), Share { part, whole }.is_at_most(first.largest_part())
+  require second.part.steps() <= first.part.steps(), second.whole.steps() <= first.whole.steps()
+
+  claim if weight_for(first, width, load) is some(weight) and second.whole.reading >= weight {
+    is_no_wider(second, width)
+  }
+
+  if weight_for(first, width, load) is some(weight) and second.whole.reading >= weight {
+    least = Share { part: second.part.low, whole: second.whole.high }
+    most = second.largest_part()
+    ratio = first.largest_part()
+    assay.is_at_most_is_transitive(least, Share { part, whole }, ratio)
+    mul_monotonic(weight - first.whole.steps(), most.whole, width.units * ratio.whole)
+    fraction_lemmas.width_from_steps(
+      least.part,
+      least.whole,
+      most.part,
+      most.whole,
+      first.part.steps(),
+      first.whole.steps(),
+      ratio.part,
+      ratio.whole,
+      width.units,
+    )
+  }
+}
+
+pub proof fn a_range_within_the_clearance_decides(bands: Bands, share: Share, samples: Assay) {
+  require samples.lowest().is_at_most(share), share.is_at_most(samples.highest())
+  require is_no_wider(samples, clearance(bands, share))
+
+  claim not Grading(bands, samples).is_in_doubt()
+
+  low = samples.lowest()
+  high = samples.highest()
+  gap = clearance(bands, share)
+  assay.is_at_most_is_transitive(low, share, high)
+  bands.more_never_ranks_better(low, high)
+
+  // If the ends had different grades, the range would cross the better one's limit.
+  if bands.list.get(bands.rank(low)) is some(band) {
+    limit = band.up_to
+    prove is_clear_of(limit, share, gap)
+    fraction_lemmas.stays_above(low.part, low.whole, high.part, high.whole, gap.units, limit.units)
+    fraction_lemmas.stays_above(
+      low.part,
+      low.whole,
+      high.part,
+      high.whole,
+      gap.units,
+      (limit - gap).units,
+    )
+    assay.more_also_exceeds(share, high, limit + gap)
+    assay.more_also_exceeds(low, share, limit - gap)
+    prove not high.exceeds(limit)
+  }
 }

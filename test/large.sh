@@ -1,0 +1,26 @@
+#!/bin/sh
+# Runs a load of 100,000 weighings against 20,000 bands, to show that nothing slows with its square.
+set -eu
+
+awk 'BEGIN {
+  print "contract Large"
+  for (i = 1; i <= 10000; i++) {
+    printf "contaminants up to %.2f%% deduct %.2f%% grade c%d\n", i / 100, i / 100, i
+    printf "moisture up to %.2f%% deduct %.2f%% grade m%d\n", i / 100, i / 100, i
+  }
+}' > contract
+
+awk 'BEGIN {
+  print "load Large\nscale bridge step 1 t\nloaded 999999 t on bridge\nempty 0 t on bridge"
+  for (i = 1; i <= 25000; i++) {
+    printf "scale s%d step 1 g\n", i
+    printf "sorted 50 kg on s%d\ncontaminant 500 g on s%d\n", i, i
+    printf "wet 250 g on s%d bale %d\ndry 220 g on s%d bale %d\n", i, i, i, i
+  }
+}' > load
+
+code=0
+timeout 30 "$PROGRAM" contract load > out || code=$?
+[ "$code" = 3 ]
+grep -q '^moisture  *12.0000%  11.6232%  12.3753%  m1163 or ' out
+grep -q '24999 other weighings each add as much' out

@@ -19,12 +19,6 @@ pub spec fn Share.is_at_most(self, other: Share) -> Bool {
   @part * other.whole <= other.part * @whole
 }
 
-pub proof fn is_at_most_is_transitive(a: Share, b: Share, c: Share) {
-  require a.is_at_most(b), b.is_at_most(c)
-
-  claim a.is_at_most(c)
-}
-
 pub proof fn more_also_exceeds(less: Share, more: Share, limit: Percent) {
   require less.is_at_most(more)
 

@@ -2,12 +2,6 @@
 // limits are in parts per million.
 import ./units { million }
 
-proof fn cancel(x: Int, y: Int, factor: Int) {
-  require factor > 0
-
-  claim (x * factor <= y * factor) == (x <= y)
-}
-
 // The part is known to within p and the whole to within w, and a / b is at most r / s.
 pub proof fn width_from_steps(
   a: Int,
@@ -24,22 +18,12 @@ pub proof fn width_from_steps(
   require (p * s + w * r) * million <= width * d * s
 
   claim (c * b - a * d) * million <= width * b * d
-
-  mul_monotonic(c - a, p, b)
-  mul_monotonic(b - d, w, a)
-  mul_monotonic(c * b - a * d, p * b + a * w, s)
-  mul_monotonic(a * s, r * b, w)
-  mul_monotonic((p * s + w * r) * million, width * d * s, b)
-  cancel((c * b - a * d) * million, width * b * d, s)
 }
 
 pub proof fn width_from_ends(a: Int, b: Int, c: Int, d: Int, low: Int, high: Int) {
   require b > 0, d > 0, a * million <= low * b, high * d <= c * million
 
   claim (high - low) * b * d <= (c * b - a * d) * million
-
-  mul_monotonic(a * million, low * b, d)
-  mul_monotonic(high * d, c * million, b)
 }
 
 // A range that reaches more than its width above a limit is wholly above it.
@@ -47,7 +31,4 @@ pub proof fn stays_above(a: Int, b: Int, c: Int, d: Int, width: Int, limit: Int)
   require b > 0, d > 0, (c * b - a * d) * million <= width * b * d
 
   claim if c * million > (limit + width) * d { a * million > limit * b }
-
-  cancel(c * million, (limit + width) * d, b)
-  cancel(a * million, limit * b, d)
 }

@@ -55,8 +55,6 @@ proof fn more_weight_at_a_lower_rate_keeps_more(
   require light <= heavy, low_rate <= high_rate
 
   claim light - deduction(light, high_rate) <= heavy - deduction(heavy, low_rate)
-
-  prove light * (million - high_rate.units) <= heavy * (million - low_rate.units)
 }
 
 // The ends of the payable range rely on this, which rounding could have broken.
@@ -73,6 +71,8 @@ pub proof fn a_better_load_never_pays_less(
   claim Payout(light, dirtier, wetter).payable <= Payout(heavy, cleaner, drier).payable
 
   more_weight_at_a_lower_rate_keeps_more(light, heavy, dirtier, cleaner)
+
+  // The same holds for the moisture, on what the contaminants leave.
   more_weight_at_a_lower_rate_keeps_more(
     light - deduction(light, dirtier),
     heavy - deduction(heavy, cleaner),

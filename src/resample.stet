@@ -72,11 +72,6 @@ pub fn half_width(samples: Assay) -> Percent {
     high.percent(:floor).units,
   )
   prove low.is_at_most(high)
-  proof mul_monotonic(
-    2 * max(width, 0).div(2, :floor).units,
-    max(width.units, 0),
-    low.whole * high.whole,
-  )
   max(width, 0).div(2, :floor)
 }
 
@@ -130,8 +125,6 @@ pub proof fn the_advised_weight_narrows_the_range(
     least = Share { part: second.part.low, whole: second.whole.high }
     most = second.largest_part()
     ratio = first.largest_part()
-    assay.is_at_most_is_transitive(least, Share { part, whole }, ratio)
-    mul_monotonic(weight - first.whole.steps(), most.whole, width.units * ratio.whole)
     fraction_lemmas.width_from_steps(
       least.part,
       least.whole,
@@ -155,7 +148,6 @@ pub proof fn a_range_within_the_clearance_decides(bands: Bands, share: Share, sa
   low = samples.lowest()
   high = samples.highest()
   gap = clearance(bands, share)
-  assay.is_at_most_is_transitive(low, share, high)
   bands.more_never_ranks_better(low, high)
 
   // If the ends had different grades, the range would cross the better one's limit.

@@ -54,7 +54,7 @@ proof fn true_rank_is_in_range(bands: Bands, assay: Assay, part: Mass, whole: Ma
 
   assay.bounds_the_true_share(part, whole)
   bands.more_never_ranks_better(assay.lowest(), share)
-  bands.more_never_ranks_better(share, assay.highest())
+  bands.more_never_ranks_better(share, assay.highest())  // The same goes for the other end.
 }
 
 pub proof fn a_rejected_load_truly_fails(contract: Contract, load: Load, truth: Truth) {
@@ -62,6 +62,7 @@ pub proof fn a_rejected_load_truly_fails(contract: Contract, load: Load, truth: 
 
   claim if settle(contract, load) is :rejected { truth.fails_contract(contract) }
 
+  // Each measure's true grade lies between its best and its worst.
   true_rank_is_in_range(contract.contaminants, load.contaminants, truth.contaminants, truth.sorted)
   true_rank_is_in_range(contract.moisture, load.moisture, truth.dry, truth.wet)
 }
@@ -75,6 +76,7 @@ pub proof fn a_ticket_has_the_true_grades(contract: Contract, load: Load, truth:
         == Payout(load.truck.net(), ticket.contaminants.deduct, ticket.moisture.deduct)
   }
 
+  // Each measure's true grade lies between its best and its worst.
   true_rank_is_in_range(contract.contaminants, load.contaminants, truth.contaminants, truth.sorted)
   true_rank_is_in_range(contract.moisture, load.moisture, truth.dry, truth.wet)
 }
@@ -92,11 +94,11 @@ pub proof fn the_true_payout_is_in_range(
   spec range = payable_range(contract, load)
   claim range.least <= Payout(net, contaminants.deduct, moisture.deduct).payable <= range.most
 
+  // Each measure's true grade lies between its best and its worst.
   true_rank_is_in_range(contract.contaminants, load.contaminants, truth.contaminants, truth.sorted)
   true_rank_is_in_range(contract.moisture, load.moisture, truth.dry, truth.wet)
   dirt = Grading(contract.contaminants, load.contaminants)
   water = Grading(contract.moisture, load.moisture)
-  prove load.truck.least_net() <= net <= load.truck.most_net()
   payout.a_better_load_never_pays_less(
     net,
     load.truck.most_net(),
@@ -124,6 +126,7 @@ pub proof fn a_load_that_may_fail_may_pay_nothing(contract: Contract, load: Load
 
   claim payable_range(contract, load).least == 0
 
+  // Each measure's true grade lies between its best and its worst.
   true_rank_is_in_range(contract.contaminants, load.contaminants, truth.contaminants, truth.sorted)
   true_rank_is_in_range(contract.moisture, load.moisture, truth.dry, truth.wet)
 }

@@ -18,7 +18,11 @@ pub fn nearest_kilogram(mass: Mass) -> Kilograms {
 
 pub fn Truck.net_reading(self) -> Mass { @loaded.reading - @empty.reading }
 
-pub fn Truck.net(self) -> Kilograms { nearest_kilogram(@net_reading()) }
+pub fn Truck.net(self) -> Kilograms {
+  claim 2 * (result * kilogram - (@loaded.reading - @empty.reading)).abs() <= kilogram
+
+  nearest_kilogram(@net_reading())
+}
 
 // If the two readings' ranges overlap, the truck may have carried nothing.
 pub fn Truck.least_net(self) -> Kilograms {

@@ -56,6 +56,7 @@ pub fn Total.of(weighings: [Weighing]) -> Total? {
 
 // The widest that a total of these weighings can be, whatever they read.
 pub fn Total.steps(self) -> Int {
+  claim result == @weighings.sum(weighing => weighing.scale.step)
   claim result >= @high - @low
 
   @weighings.sum(weighing => weighing.scale.step)

@@ -56,10 +56,17 @@ pub fn Total.of(weighings: [Weighing]) -> Total? {
 
 // The widest that a total of these weighings can be, whatever they read.
 pub fn Total.steps(self) -> Int {
-  claim result == @weighings.sum(weighing => weighing.scale.step)
   claim result >= @high - @low
 
   @weighings.sum(weighing => weighing.scale.step)
+}
+
+// Advice on a new sample relies on this.
+pub proof fn the_same_scales_have_the_same_steps(first: Total, second: Total) {
+  require first.weighings.size == second.weighings.size
+  require every i, weighing in first.weighings { weighing.scale == second.weighings[i].scale }
+
+  claim first.steps() == second.steps()
 }
 
 // Whether the things that were weighed could truly have these weights, one for each weighing.

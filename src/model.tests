@@ -1,132 +1,133 @@
-// Compares the printed verdict with a slow model, which settles the load again for every way that
-// its scales could have rounded. It shares no code with the program, and counts in grams.
+// Compares the printed verdict and its figures with the slow model's.
 import tasks
-import ./contract_file
-import ./load_file
-import ./report
-import ./settlement
+import ./case_files { figure, load_text, percent, printed, words_after }
+import ./slow_model { Band, Case, Measure, Reading }
 
-fn printed(contract: Str, load: Str) -> Text {
-  terms = contract_file.parse(contract)
-  weighed = load_file.parse(load)
-  report.text(terms, weighed, settlement.settle(terms, weighed))
-}
-
-type Few = Int where 0 <= it <= 9
-type Many = Int where 0 <= it <= 60
-
-data Reading { keyword: Text, grams: Int, step: Int }
-
-// Rounds to the scale's step, which is always even.
-fn reading(keyword: Str, grams: Int, coarseness: Few) -> Reading {
-  step = 2 * (1 + coarseness)
-  Reading { keyword, grams: (grams + step / 2) / step * step, step }
-}
-
-// Moisture is 4% to 23% and contaminants are 0% to 6%, so that every verdict is common.
-data Delivery { tonnes: Many, contaminants: [Many; 2], water: [Many; 2], coarseness: [Few; 8] }
-
-fn Delivery.readings(self) -> List<Reading> {
-  bridge_step = 500 * (1 + @coarseness[0])
-  [
-    Reading { keyword: "loaded", grams: (9000 + @tonnes * 997) * bridge_step, step: bridge_step },
-    Reading { keyword: "empty", grams: 8000 * bridge_step, step: bridge_step },
-    reading("sorted", 2000, @coarseness[1]),
-    reading("contaminant", @contaminants[0], @coarseness[2]),
-    reading("contaminant", @contaminants[1], @coarseness[3]),
-    reading("wet", 1000, @coarseness[4]),
-    reading("dry", 960 - 3 * @water[0], @coarseness[5]),
-    reading("wet", 1000, @coarseness[6]),
-    reading("dry", 960 - 3 * @water[1], @coarseness[7]),
+fn check_grade_row(measure: Measure, output: Str) {
+  (lowest, highest) = measure.range()
+  row = [
+    percent(measure.as_read().parts_per_million(:half_up)),
+    percent(lowest.parts_per_million(:floor)),
+    percent(highest.parts_per_million(:ceiling)),
+    measure.possible_bands().map(band => band?.grade else "rejected").join(" or "),
   ]
+  expect words_after(output, "{measure.name} ")?.join(" ") == row.join(" ")
 }
 
-fn load_text(readings: [Reading]) -> Text {
-  var text = "load generated\n"
-  for i, entry in readings {
-    text.add("scale s{i} step {entry.step} g\n")
-    text.add("{entry.keyword} {entry.grams} g on s{i} sample {(i + 1) / 2}\n")
+fn check_rejection(case: Case, output: Str) {
+  expect figure(output, "Net load") == slow_model.net(case.loaded.mg, case.empty.mg)
+  expect figure(output, "Less rejected") == figure(output, "Net load")
+  expect figure(output, "Payable") == 0
+  for measure in case.measures() {
+    limit = plain_percent(measure.bands[measure.bands.size - 1].up_to)
+    reason = "The whole range of {measure.name} is above the contract's limit of {limit}."
+    expect output.contains(reason) == measure.possible_bands().all(band => band is none)
   }
-
-  text
 }
 
-const contract_text: Str = embed "../examples/contract.txt"
-
-// The percentage that examples/contract.txt deducts, or none if it rejects the load.
-fn contaminant_rate(found: Int, sorted: Int) -> Int? {
-  if 100 * found <= sorted { return 0 }
-  if 100 * found <= 3 * sorted { return 2 }
-  if 100 * found <= 5 * sorted { 5 } else { none }
+fn check_ticket(case: Case, output: Str) {
+  dirt = case.contaminants.band_of(case.contaminants.as_read()) else panic("every extreme passes")
+  water = case.moisture.band_of(case.moisture.as_read()) else panic("every extreme passes")
+  paid = slow_model.pay(case.loaded.mg, case.empty.mg, dirt, water)
+  expect figure(output, "Net load") == paid.net
+  expect words_after(output, "Less contaminants")?.join(" ")
+    == deduction(paid.contaminants, dirt, paid.net)
+  expect words_after(output, "Less moisture")?.join(" ")
+    == deduction(paid.moisture, water, paid.net - paid.contaminants)
+  tonnes = "{paid.payable / 1000}.{(paid.payable % 1000).zero_pad(3)}"
+  expect words_after(output, "Payable")?.join(" ") == "{paid.payable.with_commas()} kg {tonnes} t"
 }
 
-fn moisture_rate(water: Int, wet: Int) -> Int? {
-  if 100 * water <= 10 * wet { return 0 }
-  if 100 * water <= 12 * wet { return 2 }
-  if 100 * water <= 18 * wet { 8 } else { none }
+fn deduction(amount: Int, band: Band, base: Int) -> Text {
+  "{amount.with_commas()} kg {plain_percent(band.deduct)} of {base.with_commas()} kg"
 }
 
-data Paid { rates: (Int, Int), net: Int, contaminants: Int, moisture: Int, payable: Int }
-
-// Settles exact weights, given in the order of `Delivery.readings`. None is a rejection.
-fn pay(grams: [Int]) -> Paid? {
-  wet = grams[5] + grams[7]
-  dirt_rate = try contaminant_rate(grams[3] + grams[4], grams[2])
-  water_rate = try moisture_rate(wet - grams[6] - grams[8], wet)
-  net = (grams[0] - grams[1] + 500) / 1000
-  contaminants = net * dirt_rate / 100
-  moisture = (net - contaminants) * water_rate / 100
-  payable = net - contaminants - moisture
-  Paid { rates: (dirt_rate, water_rate), net, contaminants, moisture, payable }
-}
-
-fn every_extreme(readings: [Reading]) -> List<Paid?> {
-  List.filled_by(1 << readings.size, corner => {
-    pay(List.filled_by(readings.size, i => {
-      direction = if ((corner >> i) & 1) == 1 { 1 } else { -1 }
-      max(readings[i].grams + direction * readings[i].step / 2, 0)
-    }))
-  })
-}
-
-// The kilograms on the ticket's line that has this label.
-fn figure(output: Str, label: Str) -> Int? {
-  line = try output.lines().first_where(line => line.starts_with(label))
-  (try line[label.size..].words().first()).replace(",", "").to_int()
+fn plain_percent(parts_per_million: Int) -> Text {
+  percent(parts_per_million).without_trailing_zeros()
 }
 
 // Returns the verdict's title.
-fn check_against_model(delivery: Delivery) -> Text {
-  readings = delivery.readings()
-  output = printed(contract_text, load_text(readings))
+fn check_against_model(case: Case, output: Str) -> Text {
+  for measure in case.measures() { check_grade_row(measure, output) }
+
   title = output.lines()[0]
-  outcomes = every_extreme(readings)
+  outcomes = case.outcomes()
   if outcomes.all(paid => paid is none) {
-    expect (title, figure(output, "Payable")) == ("LOAD REJECTED", 0)
-    expect figure(output, "Less rejected") == figure(output, "Net load")
+    expect title == "LOAD REJECTED"
+    check_rejection(case, output)
     return title
   }
 
   payables = outcomes.map(paid => paid?.payable else 0).sorted()
   (least, most) = (payables[0], payables[payables.size - 1])
   expect output.contains("between {least.with_commas()} kg and {most.with_commas()} kg.")
-  if outcomes.any(paid => paid?.rates != outcomes[0]?.rates) {
-    expect (title, figure(output, "Payable")) == ("GRADE IN DOUBT: NO TICKET", none)
-    return title
+  for measure in case.measures() {
+    expect output.contains("The grade for {measure.name} is in doubt.")
+      == (measure.possible_bands().size > 1)
   }
 
-  paid = pay(readings.map(entry => entry.grams)) else panic("every extreme passes")
-  expect title == "SETTLEMENT TICKET"
-  expect figure(output, "Net load") == paid.net
-  expect figure(output, "Less contaminants") == paid.contaminants
-  expect figure(output, "Less moisture") == paid.moisture
-  expect figure(output, "Payable") == paid.payable
+  if case.measures().any(measure => measure.possible_bands().size > 1) {
+    expect (title, figure(output, "Payable")) == ("GRADE IN DOUBT: NO TICKET", none)
+    expect figure(output, "Net load") == slow_model.net(case.loaded.mg, case.empty.mg)
+  } else {
+    expect title == "SETTLEMENT TICKET"
+    check_ticket(case, output)
+  }
+
   title
 }
 
-test "the verdict and its figures match the model" (delivery: Delivery) {
-  _ = check_against_model(delivery)
+type Few = Int where 0 <= it <= 9
+type Many = Int where 0 <= it <= 60
+
+// A load for examples/contract.txt. Moisture is 4% to 23% and contaminants are 0% to 6%, so that
+// every verdict is common.
+data Delivery { tonnes: Many, contaminants: [Many; 2], water: [Many; 2], coarseness: [Few; 8] }
+
+fn Delivery.sample(self, keyword: Str, name: Str, grams: Int, scale: Size) -> Reading {
+  Reading(keyword, name, grams * 1000, step: 2000 * (1 + @coarseness[scale]))
 }
+
+fn whole_percents(rows: [(Str, Int, Int)]) -> List<Band> {
+  rows.map(((grade, up_to, deduct)) => {
+    Band { grade, up_to: up_to * 10_000, deduct: deduct * 10_000 }
+  })
+}
+
+fn Delivery.case(self) -> Case {
+  bridge_step = 500_000 * (1 + @coarseness[0])
+  Case {
+    loaded: Reading("loaded", "", (9000 + @tonnes * 997) * bridge_step, bridge_step),
+    empty: Reading("empty", "", 8000 * bridge_step, bridge_step),
+    contaminants: Measure {
+      name: "contaminants",
+      wholes: [@sample("sorted", "", 2000, 1)],
+      parts: [
+        @sample("contaminant", "a", @contaminants[0], 2),
+        @sample("contaminant", "b", @contaminants[1], 3),
+      ],
+      bands: whole_percents([("clean", 1, 0), ("fair", 3, 2), ("dirty", 5, 5)]),
+    },
+    moisture: Measure {
+      name: "moisture",
+      wholes: [@sample("wet", "a", 1000, 4), @sample("wet", "b", 1000, 6)],
+      parts: [
+        @sample("dry", "a", 960 - 3 * @water[0], 5),
+        @sample("dry", "b", 960 - 3 * @water[1], 7),
+      ],
+      bands: whole_percents([("dry", 10, 0), ("damp", 12, 2), ("wet", 18, 8)]),
+    },
+  }
+}
+
+const example_contract: Str = embed "../examples/contract.txt"
+
+fn Delivery.check(self) -> Text {
+  case = @case()
+  check_against_model(case, printed(example_contract, load_text(case)))
+}
+
+test "the verdict and its figures match the model" (delivery: Delivery) { _ = delivery.check() }
 
 test "they match across every band's limit" {
   var titles = Set<Text>()
@@ -139,7 +140,7 @@ test "they match across every band's limit" {
         coarseness: [9, 4, 0, 0, 1, 0, 1, 0],
       }
 
-      titles.add(check_against_model(delivery))
+      titles.add(delivery.check())
     }
   }
 
@@ -173,7 +174,7 @@ test "extreme samples get a verdict or a refusal, and never a panic" {
     wet {whole} on w
     dry {part} on p
     """
-  output = printed(contract_text, load) catch _ { return }
+  output = printed(example_contract, load) catch _ { return }
   expect output.contains("Net load") and output.contains("999,999,000 kg")
 }
 
@@ -182,6 +183,6 @@ test "a damaged load gets a verdict or a refusal" (position: u16, new_byte: u8?)
   index = Int(position) % load.size
   if new_byte is some(byte) { load[index] = byte } else { load.truncate(index) }
   _ = tasks.isolated(limits: tasks.Limits { cpu: :total(1s), memory: 1 << 28 }, () => {
-    printed(contract_text, load.utf8_lossy()) catch mistake { mistake.message }
+    printed(example_contract, load.utf8_lossy()) catch mistake { mistake.message }
   })
 }

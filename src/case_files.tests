@@ -1,4 +1,5 @@
 // Gives one of the slow model's cases to the program as text, and reads what it prints.
+import random { Rng }
 import ./contract_file
 import ./load_file
 import ./report
@@ -15,15 +16,46 @@ pub fn percent(parts_per_million: Int) -> Text {
   "{parts_per_million / 10_000}.{(parts_per_million % 10_000).zero_pad(4)}%"
 }
 
-pub fn load_text(case: Case) -> Text {
-  var text = "load generated\n"
-  for i, reading in case.readings() {
-    text.add("scale s{i} step {reading.step} mg\n")
-    text.add("{reading.keyword} {reading.mg} mg on s{i} {reading.name}\n")
+pub fn contract_text(case: Case) -> Text {
+  var text = "contract generated\n"
+  for measure in case.measures() {
+    for band in measure.bands {
+      terms = "up to {percent(band.up_to)} deduct {percent(band.deduct)}"
+      text.add("{measure.name} {terms} grade {band.grade}\n")
+    }
   }
 
   text
 }
+
+fn in_any_unit(edit rng: Rng, mg: Int) -> Text {
+  match rng.below(4) {
+    0 => "{mg} mg"
+    1 => "{mg / 1000}.{(mg % 1000).zero_pad(3)} g"
+    2 => "{mg / 1_000_000}.{(mg % 1_000_000).zero_pad(6)} kg"
+    else => "{mg / 1_000_000_000}.{(mg % 1_000_000_000).zero_pad(9)} t"
+  }
+}
+
+// The weighings are shuffled and in mixed units, in a way that depends only on the case.
+pub fn load_text(case: Case) -> Text {
+  var rng = random.new(case.loaded.mg), readings = case.readings()
+  rng.shuffle(edit readings)
+  var text = "load generated\n", steps = Set<Int>()
+  for reading in readings {
+    if not steps.has(reading.step) {
+      steps.add(reading.step)
+      text.add("scale s{reading.step} step {in_any_unit(edit rng, reading.step)}\n")
+    }
+
+    weight = in_any_unit(edit rng, reading.mg)
+    text.add("{reading.keyword} {weight} on s{reading.step} {reading.name}\n")
+  }
+
+  text
+}
+
+pub fn output_for(case: Case) -> Text { printed(contract_text(case), load_text(case)) }
 
 // The words after the label, on the last line that begins with it.
 pub fn words_after(output: Str, label: Str) -> List<Text>? {

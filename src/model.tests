@@ -1,6 +1,7 @@
 // Compares the printed verdict and its figures with the slow model's.
 import tasks
-import ./case_files { figure, load_text, percent, printed, words_after }
+import ./case_files { figure, load_text, output_for, percent, printed, words_after }
+import ./drawn
 import ./slow_model { Band, Case, Measure, Reading }
 
 fn check_grade_row(measure: Measure, output: Str) {
@@ -75,6 +76,21 @@ fn check_against_model(case: Case, output: Str) -> Text {
   }
 
   title
+}
+
+fn check_drawn_case(seed: Int) -> Text {
+  case = drawn.case(seed)
+  check_against_model(case, output_for(case))
+}
+
+test "a drawn load matches the model under a drawn contract" (seed: Int) {
+  _ = check_drawn_case(seed)
+}
+
+test "drawn loads that match it get every verdict often" {
+  var titles = Map<Text, Int>()
+  for seed in 0..1000 { titles.increment(check_drawn_case(seed)) }
+  expect titles.size == 3 and titles.all((_, count) => count >= 40)
 }
 
 type Few = Int where 0 <= it <= 9

@@ -1,0 +1,105 @@
+// Draws loads and contracts for the slow model. Readings are rounded from true weights, so the
+// program has to accept them all. Limits are put near the load's ranges, where mistakes show.
+import random { Rng }
+import ./slow_model { Band, Case, Measure, Reading }
+
+const gram = 1000
+const kilogram = 1000 * gram
+
+// In milligrams, from a laboratory balance to a weighbridge.
+const steps: List<Int> = [2, 10, 100, 500, 1000, 2000, 5000, 20_000, 100_000, 1_000_000, 20_000_000]
+
+fn one_of(edit rng: Rng, choices: [Int]) -> Int { choices[rng.below(choices.size)] }
+
+// Three scales, often the same one, for weighings of at least this weight.
+fn scales(edit rng: Rng, lightest: Int) -> List<Int> {
+  usable = steps.filter(step => step <= lightest)
+  first = one_of(edit rng, usable)
+  [first, first, if rng.chance(0.3) { first } else { one_of(edit rng, usable) }]
+}
+
+fn weigh(edit rng: Rng, keyword: Str, number: Int, weight: Int, on: [Int]) -> Reading {
+  Reading(keyword, "sample {number}", weight, one_of(edit rng, on))
+}
+
+// Some contaminants are absent, or too light for their scale to show.
+fn contaminants(edit rng: Rng) -> Measure {
+  lightest = one_of(edit rng, [kilogram, 20 * kilogram])
+  whole_scales = scales(edit rng, lightest)
+  part_scales = scales(edit rng, kilogram)
+  var measure = Measure { name: "contaminants", parts: [], wholes: [], bands: [] }
+  for number in 0..rng.between(1, 2) {
+    weight = rng.between(lightest, 3 * lightest)
+    measure.wholes.push(weigh(edit rng, "sorted", number, weight, whole_scales))
+  }
+
+  count = rng.between(1, 5)
+  for number in 0..count {
+    weight = rng.between(0, one_of(edit rng, [0, lightest / 50, lightest / 50, lightest / count]))
+    measure.parts.push(weigh(edit rng, "contaminant", number, weight, part_scales))
+  }
+
+  measure
+}
+
+// Some paper is so dry that it reads more after drying, and some is nearly all water.
+fn moisture(edit rng: Rng) -> Measure {
+  lightest = one_of(edit rng, [100 * gram, kilogram])
+  wet_scales = scales(edit rng, lightest)
+  dry_scales = if rng.chance(0.5) { wet_scales } else { scales(edit rng, lightest) }
+  most_water = one_of(edit rng, [2, 200, 200, 200, 1000])
+  var measure = Measure { name: "moisture", parts: [], wholes: [], bands: [] }
+  for number in 0..rng.between(1, 3) {
+    wet = rng.between(lightest, 5 * lightest)
+    dry = wet - rng.between(0, wet * most_water / 1000)
+    measure.wholes.push(weigh(edit rng, "wet", number, wet, wet_scales))
+    measure.parts.push(weigh(edit rng, "dry", number, dry, dry_scales))
+  }
+
+  measure
+}
+
+// A limit that's at or beside an end of the range or its reading, inside it, or anywhere.
+fn limit(edit rng: Rng, marks: [Int]) -> Int {
+  drawn = match rng.below(12) {
+    0..=1 => one_of(edit rng, marks) + rng.between(-2, 2)
+    2 => rng.between(marks[0], marks[2])
+    3..=4 => one_of(edit rng, [0, 1_000_000, 1_000_000])
+    else => rng.between(0, one_of(edit rng, [5 * marks[2], 1_000_000]))
+  }
+
+  drawn.clamp(0, 1_000_000)
+}
+
+fn with_bands(edit rng: Rng, take measure: Measure) -> Measure {
+  (lowest, highest) = measure.range()
+  marks = [lowest, measure.as_read(), highest].map(share => share.parts_per_million(:floor))
+  var limits = List<Int>(), deduct = 0
+  for _ in 0..rng.between(1, 4) { limits.push_unique(limit(edit rng, marks)) }
+  for rank, up_to in limits.sorted() {
+    deduct = min(deduct + rng.between(0, one_of(edit rng, [0, 50_000, 1_500_000])), 1_000_000)
+    measure.bands.push(Band { grade: "grade {rank}", up_to, deduct })
+  }
+
+  measure
+}
+
+// Some trucks carry so little that a new sample could outweigh the load.
+pub fn case(seed: Int) -> Case {
+  var rng = random.new(seed)
+  bridges = [100 * gram, 500 * gram, 10 * kilogram, 20 * kilogram, 50 * kilogram]
+  tare = rng.between(5000 * kilogram, 15_000 * kilogram)
+  cargo = rng.between(0, one_of(edit rng, [100, 30_000, 30_000, 30_000]) * kilogram)
+  empty = weigh(edit rng, "empty", 0, tare, bridges)
+  var loaded = weigh(edit rng, "loaded", 0, tare + cargo, bridges)
+  while loaded.mg <= empty.mg { loaded.mg += loaded.step }
+
+  dirt = contaminants(edit rng)
+  water = moisture(edit rng)
+  Case {
+    loaded,
+    empty,
+    contaminants: with_bands(edit rng, dirt),
+    moisture: with_bands(edit rng, water),
+  }
+}

@@ -18,14 +18,15 @@ pub fn Line.rest(self, start: Size) -> Text {
 pub fn split(text: Str) -> List<Line> {
   var lines = List<Line>()
   for index, content in text.lines() {
-    if content.is_blank() or content.trim().starts_with("#") { continue }
     line = Line { number: index + 1, words: content.words().map(word => Text(word)) }
 
-    // Names are printed on the ticket, where such a character could hide or rewrite a figure.
-    if line.words.any(word => word.char_list().any(c => c.is_unsafe_to_print())) {
+    // Names are printed on the ticket, where such a character could hide or rewrite a figure. And
+    // after a lone CR, what looks like the next entry would be lost in a name or a comment.
+    if content.trim().char_list().any(c => c != '\t' and c.is_unsafe_to_print()) {
       fail line.mistake("the line has a control character")
     }
 
+    if content.is_blank() or content.trim().starts_with("#") { continue }
     lines.push(line)
   }
 

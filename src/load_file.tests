@@ -75,3 +75,15 @@ test "weights beyond the arithmetic's range are refused" {
   expect mistake_after("50 kg", "1000000 t")
     == "0: the 'sorted' lines could weigh over 1000000 t in all"
 }
+
+// An editor may show each of these as two lines.
+test "a stray line ending can't hide a weighing in a name or a comment" {
+  ending = each("\r", "\u{b}", "\u{c}", "\u{85}", "\u{2028}")
+  expect mistake_after("film\n", "film{ending}") == "11: the line has a control character"
+  expect mistake_after("film\n", "film\n# And then:{ending}")
+    == "12: the line has a control character"
+}
+
+test "white space around a line is harmless" {
+  expect parse(example.replace("\n", each("\r\r\n", "\t\n", "\n\u{c}"))) == parse(example)
+}

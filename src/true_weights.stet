@@ -1,5 +1,7 @@
 // What a settlement promises about the load's true weights, which nobody knows. Each promise holds
 // for all the weights that could have given the readings. Nothing here runs.
+part extremes
+
 import ./assay { Assay }
 import ./contract { Band, Bands, Contract }
 import ./load { Load, nearest_kilogram }

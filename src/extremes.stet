@@ -1,0 +1,95 @@
+// The promises in true_weights would all hold if every load were left in doubt, with a payable
+// range from nothing to everything. These rule that out. Each names true weights that could have
+// given the readings, and that the verdict has to allow for. Nothing here runs.
+part of true_weights
+
+// The true part and whole that make the part's share least, and those that make it most.
+spec fn least_part(assay: Assay) -> (Mass, Mass) { (assay.part.low, assay.whole.high) }
+
+spec fn most_part(assay: Assay) -> (Mass, Mass) {
+  whole = max(assay.whole.low, assay.part.low)
+  (min(assay.part.high, whole), whole)
+}
+
+// The heaviest, cleanest and driest that the load could be.
+spec fn best_case(load: Load) -> Truth {
+  (contaminants, sorted) = least_part(load.contaminants)
+  (dry, wet) = most_part(load.moisture)
+  Truth {
+    loaded: load.truck.loaded.high(),
+    empty: load.truck.empty.low(),
+    wet,
+    dry,
+    sorted,
+    contaminants,
+  }
+}
+
+// The lightest, dirtiest and wettest.
+spec fn worst_case(load: Load) -> Truth {
+  (contaminants, sorted) = most_part(load.contaminants)
+  (dry, wet) = least_part(load.moisture)
+  loaded = max(load.truck.loaded.low(), load.truck.empty.low())
+  Truth { loaded, empty: min(load.truck.empty.high(), loaded), wet, dry, sorted, contaminants }
+}
+
+pub proof fn both_cases_could_be_true(load: Load) {
+  claim best_case(load).could_read_as(load), worst_case(load).could_read_as(load)
+}
+
+proof fn the_ends_have_the_best_and_worst_ranks(bands: Bands, assay: Assay) {
+  spec least = bands.rank(assay.measure.unwanted(least_part(assay).0, least_part(assay).1))
+  spec most = bands.rank(assay.measure.unwanted(most_part(assay).0, most_part(assay).1))
+  claim Grading(bands, assay) == match assay.measure {
+    :contaminants => Grading { best: least, worst: most }
+    :moisture => Grading { best: most, worst: least }
+  }
+}
+
+// So a load that fails whatever it truly weighs is rejected.
+pub proof fn a_load_that_is_not_rejected_could_pass(contract: Contract, load: Load) {
+  claim (settle(contract, load) is :rejected) == best_case(load).fails_contract(contract)
+
+  the_ends_have_the_best_and_worst_ranks(contract.contaminants, load.contaminants)
+  the_ends_have_the_best_and_worst_ranks(contract.moisture, load.moisture)
+}
+
+// So a load that has the same grades whatever it truly weighs gets its ticket.
+pub proof fn a_load_in_doubt_could_have_other_grades(
+  contract: Contract,
+  load: Load,
+  contaminants: Band,
+  moisture: Band,
+) {
+  require best_case(load).has_bands(contract, contaminants, moisture)
+
+  claim (settle(contract, load) is :settled(_))
+    == worst_case(load).has_bands(contract, contaminants, moisture)
+
+  the_ends_have_the_best_and_worst_ranks(contract.contaminants, load.contaminants)
+  the_ends_have_the_best_and_worst_ranks(contract.moisture, load.moisture)
+}
+
+// Whether perfect scales would have made this much payable.
+spec fn Truth.pays(self, contract: Contract, payable: Int) -> Bool {
+  if @fails_contract(contract) { return payable == 0 }
+  any contaminants in contract.contaminants.list {
+    any moisture in contract.moisture.list {
+      @has_bands(contract, contaminants, moisture)
+        and payable
+          == Payout(
+            nearest_kilogram(max(@loaded - @empty, 0)),
+            contaminants.deduct,
+            moisture.deduct,
+          ).payable
+    }
+  }
+}
+
+pub proof fn both_ends_of_the_payable_range_could_be_paid(contract: Contract, load: Load) {
+  claim worst_case(load).pays(contract, payable_range(contract, load).least)
+  claim best_case(load).pays(contract, payable_range(contract, load).most)
+
+  the_ends_have_the_best_and_worst_ranks(contract.contaminants, load.contaminants)
+  the_ends_have_the_best_and_worst_ranks(contract.moisture, load.moisture)
+}

@@ -47,6 +47,11 @@ pub type Assay {
 // Returns none if the samples could weigh nothing, or the part surely outweighs them. The part may
 // still read more than the whole, if the whole was on a coarser scale.
 pub fn Assay.of(measure: Measure, take part: Total, take whole: Total) -> Assay? {
+  claim (result is none) == ((old whole).low == 0 or (old part).low > (old whole).high)
+  claim if result is some(assay) {
+    assay.measure == measure and assay.part == old part and assay.whole == old whole
+  }
+
   if whole.low == 0 or part.low > whole.high { return none }
   Assay { measure, part, whole }
 }
@@ -54,6 +59,16 @@ pub fn Assay.of(measure: Measure, take part: Total, take whole: Total) -> Assay?
 // Whether the part and the whole could truly weigh this much.
 pub spec fn Assay.allows(self, part: Int, whole: Int) -> Bool {
   @part.low <= part <= @part.high and @whole.low <= whole <= @whole.high and part <= whole
+}
+
+// So a claim about all the totals that an assay allows covers all the weights of single samples.
+pub proof fn Assay.allows_the_true_weights(self, parts: [Int], wholes: [Int]) {
+  require @part.could_weigh(parts), @whole.could_weigh(wholes), parts.sum() <= wholes.sum()
+
+  claim @allows(parts.sum(), wholes.sum())
+
+  @part.bounds_the_true_weight(parts)
+  @whole.bounds_the_true_weight(wholes)
 }
 
 // The most of the whole that the part could be. It can't outweigh the whole, whatever the scales
@@ -82,6 +97,8 @@ pub fn Assay.highest(self) -> Share {
 
 // The share if every reading were exact.
 pub fn Assay.as_read(self) -> Share {
+  claim @lowest().is_at_most(result), result.is_at_most(@highest())
+
   @measure.unwanted(min(@part.reading, @whole.reading), @whole.reading)
 }
 

@@ -22,6 +22,9 @@ pub table OutOfOrder | message: Str {
 
 pub fn Bands.add(edit self, take band: Band) {
   claim @list == if succeeds { old @list + [old band] } else { old @list }
+  claim succeeds == every earlier in old @list {
+    earlier.up_to < (old band).up_to and earlier.deduct <= (old band).deduct
+  }
 
   if @list.last() is some(last) {
     if band.up_to <= last.up_to { fail OutOfOrder.limit }

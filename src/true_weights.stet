@@ -9,7 +9,7 @@ import ./payout { Payout }
 import ./settlement { Grading, payable_range, settle }
 import ./units { Mass, million }
 
-// The samples' weights are totals. `Total.bounds_the_true_weight` ties them to single weighings.
+// The samples' weights are totals. `Assay.allows_the_true_weights` ties them to single weighings.
 pub data Truth { loaded: Mass, empty: Mass, wet: Mass, dry: Mass, sorted: Mass, contaminants: Mass }
 
 spec fn Truth.could_read_as(self, load: Load) -> Bool {
@@ -131,4 +131,18 @@ pub proof fn a_load_that_may_fail_may_pay_nothing(contract: Contract, load: Load
   // Each measure's true grade lies between its best and its worst.
   true_rank_is_in_range(contract.contaminants, load.contaminants, truth.contaminants, truth.sorted)
   true_rank_is_in_range(contract.moisture, load.moisture, truth.dry, truth.wet)
+}
+
+pub proof fn a_ticket_pays_within_its_range(contract: Contract, load: Load) {
+  spec range = payable_range(contract, load)
+  claim if settle(contract, load) is :settled(ticket) {
+    range.least <= ticket.payout.payable <= range.most
+  }
+
+  if settle(contract, load) is :settled(ticket) {
+    (dirt, water) = (ticket.contaminants.deduct, ticket.moisture.deduct)
+    truck = load.truck
+    payout.a_better_load_never_pays_less(truck.least_net(), truck.net(), dirt, dirt, water, water)
+    payout.a_better_load_never_pays_less(truck.net(), truck.most_net(), dirt, dirt, water, water)
+  }
 }

@@ -68,3 +68,9 @@ pub fn words_after(output: Str, label: Str) -> List<Text>? {
 pub fn figure(output: Str, label: Str) -> Int? {
   (try words_after(output, label))[0].replace(",", "").to_int()
 }
+
+// The paragraph on this measure's doubt, or none if the output has none.
+pub fn doubt_about(output: Str, measure: Str) -> Text? {
+  paragraphs = output.split_text("\n\n")
+  try paragraphs.first_where(text => text.starts_with("The grade for {measure} is in doubt."))
+}

@@ -63,11 +63,10 @@ fn check_against_model(case: Case, output: Str) -> Text {
   (least, most) = (payables[0], payables[payables.size - 1])
   expect output.contains("between {least.with_commas()} kg and {most.with_commas()} kg.")
   for measure in case.measures() {
-    expect output.contains("The grade for {measure.name} is in doubt.")
-      == (measure.possible_bands().size > 1)
+    expect output.contains("The grade for {measure.name} is in doubt.") == measure.is_in_doubt()
   }
 
-  if case.measures().any(measure => measure.possible_bands().size > 1) {
+  if case.measures().any(measure => measure.is_in_doubt()) {
     expect (title, figure(output, "Payable")) == ("GRADE IN DOUBT: NO TICKET", none)
     expect figure(output, "Net load") == slow_model.net(case.loaded.mg, case.empty.mg)
   } else {

@@ -26,6 +26,12 @@ pub fn Ratio.times(self, other: Ratio) -> Ratio {
   }
 }
 
+pub fn Ratio.over(self, other: Ratio) -> Ratio {
+  require other.numerator.sign() > 0
+
+  @times(Ratio { numerator: other.denominator, denominator: other.numerator })
+}
+
 // Returns -1, 0 or 1.
 pub fn Ratio.compare(self, other: Ratio) -> Int {
   @numerator.mul(other.denominator).sub(other.numerator.mul(@denominator)).sign()

@@ -1,12 +1,12 @@
 // The text that the command prints for a verdict.
 import unicode { format_table }
-import ./assay { Assay }
+import ./assay { Assay, Measure }
 import ./coarseness
 import ./contract { Bands, Contract }
 import ./load { Load }
-import ./resample
+import ./resample { Advice }
 import ./settlement { Grading, Ticket, Verdict }
-import ./units { Kilograms, Mass, Percent, mass_text, percent_text }
+import ./units { Kilograms, Mass, mass_text, percent_text }
 
 pub fn text(contract: Contract, load: Load, verdict: Verdict) -> Text {
   (title, conclusion) = match verdict {
@@ -131,32 +131,23 @@ fn blame(samples: Assay) -> Text {
 }
 
 fn advice(bands: Bands, samples: Assay, net: Mass) -> Text {
-  half = resample.half_width(samples)
-  clearance = resample.clearance(bands, samples.as_read())
-  halving = if half > 0 {
-    new_sample(samples, half, net)
-  } else {
-    "it's already under 0.0003 points wide"
-  }
-
-  deciding = if clearance > 0 {
-    new_sample(samples, clearance, net)
-  } else {
-    "no sample is sure to, as it reads on a band's limit"
-  }
-
+  halving = new_sample(samples.measure, resample.to_halve(samples, net))
+    else "it's already under 0.0003 points wide"
+  deciding = new_sample(samples.measure, resample.to_decide(bands, samples, net))
+    else "no sample is sure to, as it reads on a band's limit"
   "Replace the old sample with a new one, in the same weighings on the same scales.\n"
     + "  To halve the range: {halving}.\n"
     + "  To decide the grade, if the load is truly as read: {deciding}.\n"
 }
 
-fn new_sample(samples: Assay, width: Percent, net: Mass) -> Text {
-  require width > 0
-
-  weight = resample.weight_for(samples, width, net)
-    else return "use finer scales, as these would need more than the load"
-  match samples.measure {
-    :contaminants => "sort at least {mass_text(weight)} in all"
-    :moisture => "dry at least {mass_text(weight)} of wet paper in all"
+// Returns none if the aim is out of reach, which each aim explains in its own words.
+fn new_sample(measure: Measure, advised: Advice) -> Text? {
+  match advised {
+    :weigh(weight) => match measure {
+      :contaminants => "sort at least {mass_text(weight)} in all"
+      :moisture => "dry at least {mass_text(weight)} of wet paper in all"
+    }
+    :finer_scales => "use finer scales, as these would need more than the load"
+    :out_of_reach => none
   }
 }

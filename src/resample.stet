@@ -7,6 +7,25 @@ import ./fraction_lemmas
 import ./settlement { Grading }
 import ./units { Mass, Percent, million }
 
+pub type Advice =
+  | weigh(Mass)   // a new sample of at least this weight
+  | finer_scales  // the load doesn't hold such a sample
+  | out_of_reach  // the range would have to be narrower than a Percent's last place
+
+// `load` is the net load, which no sample can outweigh.
+pub fn to_halve(samples: Assay, load: Mass) -> Advice {
+  to_narrow(samples, half_width(samples), load)
+}
+
+pub fn to_decide(bands: Bands, samples: Assay, load: Mass) -> Advice {
+  to_narrow(samples, clearance(bands, samples.as_read()), load)
+}
+
+fn to_narrow(samples: Assay, width: Percent, load: Mass) -> Advice {
+  if width <= 0 { return :out_of_reach }
+  if weight_for(samples, width, load) is some(weight) { :weigh(weight) } else { :finer_scales }
+}
+
 // Whether the range's ends are at most `width` apart.
 spec fn is_no_wider(samples: Assay, width: Percent) -> Bool {
   low = samples.lowest()
@@ -46,7 +65,7 @@ fn round_figure(weight: Mass) -> Mass {
 }
 
 // A weight for the new sample, or none if the load doesn't hold that much.
-pub fn weight_for(samples: Assay, width: Percent, load: Mass) -> Mass? {
+fn weight_for(samples: Assay, width: Percent, load: Mass) -> Mass? {
   require width > 0
 
   claim if result is some(weight) { is_enough(samples, width, weight) and weight <= load }
@@ -56,7 +75,7 @@ pub fn weight_for(samples: Assay, width: Percent, load: Mass) -> Mass? {
 }
 
 // Half of the present range's width. It's zero if that's below a Percent's last place.
-pub fn half_width(samples: Assay) -> Percent {
+fn half_width(samples: Assay) -> Percent {
   spec low = samples.lowest()
   spec high = samples.highest()
   claim 2 * result.units * low.whole * high.whole
@@ -86,7 +105,7 @@ spec fn is_clear_of(limit: Percent, share: Share, gap: Percent) -> Bool {
 
 // The widest that a range around `share` can be, and still be sure to lie in one band. It's zero if
 // the share is on a limit.
-pub fn clearance(bands: Bands, share: Share) -> Percent {
+fn clearance(bands: Bands, share: Share) -> Percent {
   claim 0 <= result <= 100
   claim every band in bands.list { is_clear_of(band.up_to, share, result) }
 

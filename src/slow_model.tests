@@ -44,10 +44,17 @@ pub fn Measure.range(self) -> (Ratio, Ratio) {
   (shares[0], shares[shares.size - 1])
 }
 
+pub fn Measure.width(self) -> Ratio {
+  (lowest, highest) = @range()
+  highest.minus(lowest)
+}
+
 // None is a share that fails the contract.
 pub fn Measure.band_of(self, share: Ratio) -> Band? {
   @bands.first_where(band => share.compare(Ratio(band.up_to, 1_000_000)) <= 0)
 }
+
+pub fn Measure.is_in_doubt(self) -> Bool { @possible_bands().size > 1 }
 
 // The band of every share in the range. A band that's inside the range holds its own limit.
 pub fn Measure.possible_bands(self) -> List<Band?> {

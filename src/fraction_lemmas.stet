@@ -32,3 +32,10 @@ pub proof fn stays_above(a: Int, b: Int, c: Int, d: Int, width: Int, limit: Int)
 
   claim if c * million > (limit + width) * d { a * million > limit * b }
 }
+
+// If a / b is at most a width that's at most half of c / d, it's at most half of c / d too.
+pub proof fn within_half(a: Int, b: Int, c: Int, d: Int, width: Int) {
+  require b > 0, d > 0, a * million <= width * b, 2 * width * d <= c * million
+
+  claim 2 * a * d <= c * b
+}

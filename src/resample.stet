@@ -1,11 +1,14 @@
 // How large a new sample has to be to narrow an assay's range. The new sample replaces the old one,
 // and goes through the same weighings on the same scales, so the steps' error stays the same while
 // the weights grow.
+part advice_promises
+
 import ./assay { Assay, Share }
 import ./contract { Bands }
 import ./fraction_lemmas
 import ./settlement { Grading }
 import ./units { Mass, Percent, million }
+import ./weighing
 
 pub type Advice =
   | weigh(Mass)   // a new sample of at least this weight
@@ -22,6 +25,9 @@ pub fn to_decide(bands: Bands, samples: Assay, load: Mass) -> Advice {
 }
 
 fn to_narrow(samples: Assay, width: Percent, load: Mass) -> Advice {
+  claim never panics
+  claim terminates
+
   if width <= 0 { return :out_of_reach }
   if weight_for(samples, width, load) is some(weight) { :weigh(weight) } else { :finer_scales }
 }
@@ -37,8 +43,8 @@ spec fn is_no_wider(samples: Assay, width: Percent) -> Bool {
 // (p + ratio * w) / (weight - w) wide, where ratio is the part's true share of the whole.
 spec fn is_enough(samples: Assay, width: Percent, weight: Int) -> Bool {
   ratio = samples.largest_part()
-  error = samples.part.steps() * ratio.whole + samples.whole.steps() * ratio.part
-  error * million <= width.units * (weight - samples.whole.steps()) * ratio.whole
+  error = samples.part.steps * ratio.whole + samples.whole.steps * ratio.part
+  error * million <= width.units * (weight - samples.whole.steps) * ratio.whole
 }
 
 // The least weight of a new sample whose range is sure to be no wider than `width`. Returns none if
@@ -49,8 +55,8 @@ fn least_weight(samples: Assay, width: Percent) -> Mass? {
   claim if result is some(weight) { is_enough(samples, width, weight) }
 
   ratio = samples.largest_part()
-  whole_steps = samples.whole.steps()
-  error = samples.part.steps() + (whole_steps.mul_div(ratio.part, ratio.whole, :ceiling) else never)
+  whole_steps = samples.whole.steps
+  error = samples.part.steps + (whole_steps.mul_div(ratio.part, ratio.whole, :ceiling) else never)
   lowest_whole = try error.mul_div(million, width.units, :ceiling)
   Mass.of(try lowest_whole.checked_add(whole_steps))
 }
@@ -120,70 +126,4 @@ fn clearance(bands: Bands, share: Share) -> Percent {
   }
 
   nearest
-}
-
-// The new sample's true weights are `part` and `whole`. It has to be of material that the old
-// sample's range allows, and be weighed no more coarsely.
-pub proof fn the_advised_weight_narrows_the_range(
-  first: Assay,
-  second: Assay,
-  part: Mass,
-  whole: Mass,
-  width: Percent,
-  load: Mass,
-) {
-  require width > 0
-  require second.allows(part, whole), Share { part, whole }.is_at_most(first.largest_part())
-  require second.part.steps() <= first.part.steps(), second.whole.steps() <= first.whole.steps()
-
-  claim if weight_for(first, width, load) is some(weight) and second.whole.reading >= weight {
-    is_no_wider(second, width)
-  }
-
-  if weight_for(first, width, load) is some(weight) and second.whole.reading >= weight {
-    least = Share { part: second.part.low, whole: second.whole.high }
-    most = second.largest_part()
-    ratio = first.largest_part()
-    fraction_lemmas.width_from_steps(
-      least.part,
-      least.whole,
-      most.part,
-      most.whole,
-      first.part.steps(),
-      first.whole.steps(),
-      ratio.part,
-      ratio.whole,
-      width.units,
-    )
-  }
-}
-
-pub proof fn a_range_within_the_clearance_decides(bands: Bands, share: Share, samples: Assay) {
-  require samples.lowest().is_at_most(share), share.is_at_most(samples.highest())
-  require is_no_wider(samples, clearance(bands, share))
-
-  claim not Grading(bands, samples).is_in_doubt()
-
-  low = samples.lowest()
-  high = samples.highest()
-  gap = clearance(bands, share)
-  bands.more_never_ranks_better(low, high)
-
-  // If the ends had different grades, the range would cross the better one's limit.
-  if bands.list.get(bands.rank(low)) is some(band) {
-    limit = band.up_to
-    prove is_clear_of(limit, share, gap)
-    fraction_lemmas.stays_above(low.part, low.whole, high.part, high.whole, gap.units, limit.units)
-    fraction_lemmas.stays_above(
-      low.part,
-      low.whole,
-      high.part,
-      high.whole,
-      gap.units,
-      (limit - gap).units,
-    )
-    assay.more_also_exceeds(share, high, limit + gap)
-    assay.more_also_exceeds(low, share, limit - gap)
-    prove not high.exceeds(limit)
-  }
 }

@@ -33,40 +33,41 @@ pub type Total {
   pub readonly reading: Mass,
   pub readonly low: Mass,
   pub readonly high: Mass,
+  pub readonly steps: Int,  // the widest that a total on these scales can be, whatever they read
 }
   claim @reading == @weighings.sum(weighing => weighing.reading)
   claim @low == @weighings.sum(weighing => weighing.low())
   claim @high == @weighings.sum(weighing => weighing.high())
+  claim @steps == @weighings.sum(weighing => weighing.scale.step)
   claim @low <= @reading <= @high
+  claim @high - @low <= @steps <= 2 * (@high - @low)
 
 // Returns none if the total could be above `max_mass`.
 pub fn Total.of(weighings: [Weighing]) -> Total? {
   claim (result is none) == (weighings.sum(weighing => weighing.high()) > max_mass)
   claim if result is some(total) { total.weighings == weighings }
 
-  var reading: Mass = 0, low: Mass = 0, high: Mass = 0
+  var reading: Mass = 0, low: Mass = 0, high: Mass = 0, steps = 0
   for weighing in weighings {
     high = try Mass.of(high + weighing.high())
     reading += weighing.reading
     low += weighing.low()
+    steps += weighing.scale.step
   }
 
-  Total { weighings: copy weighings, reading, low, high }
+  Total { weighings: copy weighings, reading, low, high, steps }
 }
 
-// The widest that a total of these weighings can be, whatever they read.
-pub fn Total.steps(self) -> Int {
-  claim result >= @high - @low
-
-  @weighings.sum(weighing => weighing.scale.step)
+pub spec fn Total.has_the_scales_of(self, other: Total) -> Bool {
+  @weighings.size == other.weighings.size
+    and every i, weighing in @weighings { weighing.scale == other.weighings[i].scale }
 }
 
 // Advice on a new sample relies on this.
 pub proof fn the_same_scales_have_the_same_steps(first: Total, second: Total) {
-  require first.weighings.size == second.weighings.size
-  require every i, weighing in first.weighings { weighing.scale == second.weighings[i].scale }
+  require first.has_the_scales_of(second)
 
-  claim first.steps() == second.steps()
+  claim first.steps == second.steps
 }
 
 // Whether the things that were weighed could truly have these weights, one for each weighing.

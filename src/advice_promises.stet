@@ -14,13 +14,6 @@ spec fn follows(advice: Advice, second: Assay, whole: Mass) -> Bool {
   advice is :weigh(weight) and (second.whole.reading >= weight or whole >= weight)
 }
 
-// A range's width is `spread / span`.
-spec fn spread(samples: Assay) -> Int {
-  samples.highest().part * samples.lowest().whole - samples.lowest().part * samples.highest().whole
-}
-
-spec fn span(samples: Assay) -> Int { samples.lowest().whole * samples.highest().whole }
-
 // The new sample can be of any material that the old range allows.
 pub proof fn the_weight_for_halving_halves_the_range(
   first: Assay,

@@ -26,6 +26,12 @@ pub proof fn width_from_ends(a: Int, b: Int, c: Int, d: Int, low: Int, high: Int
   claim (high - low) * b * d <= (c * b - a * d) * million
 }
 
+pub proof fn width_within_ends(a: Int, b: Int, c: Int, d: Int, low: Int, high: Int) {
+  require b > 0, d > 0, low * b < a * million, c * million < high * d
+
+  claim (c * b - a * d) * million < (high - low) * b * d
+}
+
 // A range that reaches more than its width above a limit is wholly above it.
 pub proof fn stays_above(a: Int, b: Int, c: Int, d: Int, width: Int, limit: Int) {
   require b > 0, d > 0, (c * b - a * d) * million <= width * b * d

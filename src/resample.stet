@@ -7,7 +7,7 @@ import ./assay { Assay, Share }
 import ./contract { Bands }
 import ./fraction_lemmas
 import ./settlement { Grading }
-import ./units { Mass, Percent, million }
+import ./units { Mass, Percent, max_mass, million }
 import ./weighing
 
 pub type Advice =
@@ -32,11 +32,15 @@ fn to_narrow(samples: Assay, width: Percent, load: Mass) -> Advice {
   if weight_for(samples, width, load) is some(weight) { :weigh(weight) } else { :finer_scales }
 }
 
-// Whether the range's ends are at most `width` apart.
+// A range's width is `spread / span`.
+spec fn spread(samples: Assay) -> Int {
+  samples.highest().part * samples.lowest().whole - samples.lowest().part * samples.highest().whole
+}
+
+spec fn span(samples: Assay) -> Int { samples.lowest().whole * samples.highest().whole }
+
 spec fn is_no_wider(samples: Assay, width: Percent) -> Bool {
-  low = samples.lowest()
-  high = samples.highest()
-  (high.part * low.whole - low.part * high.whole) * million <= width.units * low.whole * high.whole
+  spread(samples) * million <= width.units * span(samples)
 }
 
 // With steps that add up to p for the part and w for the whole, a range is at most
@@ -52,18 +56,21 @@ spec fn is_enough(samples: Assay, width: Percent, weight: Int) -> Bool {
 fn least_weight(samples: Assay, width: Percent) -> Mass? {
   require width > 0
 
-  claim if result is some(weight) { is_enough(samples, width, weight) }
+  claim match result {
+    some(weight) => is_enough(samples, width, weight) and not is_enough(samples, width, weight - 1)
+    none => not is_enough(samples, width, max_mass)
+  }
 
   ratio = samples.largest_part()
-  whole_steps = samples.whole.steps
-  error = samples.part.steps + (whole_steps.mul_div(ratio.part, ratio.whole, :ceiling) else never)
-  lowest_whole = try error.mul_div(million, width.units, :ceiling)
-  Mass.of(try lowest_whole.checked_add(whole_steps))
+  error = i128(samples.part.steps) * ratio.whole + i128(samples.whole.steps) * ratio.part
+  lowest_whole = try error.mul_div(million, i128(width.units) * ratio.whole, :ceiling)
+  if lowest_whole > max_mass - samples.whole.steps { return none }
+  Mass(lowest_whole + samples.whole.steps)
 }
 
 // Rounds up to two significant digits, as nobody weighs out 1,372.6 g.
 fn round_figure(weight: Mass) -> Mass {
-  claim result >= weight
+  claim weight <= result, 10 * result <= 11 * weight
 
   var place = 1
   while weight / place >= 100 { place *= 10 }
@@ -76,6 +83,13 @@ fn weight_for(samples: Assay, width: Percent, load: Mass) -> Mass? {
 
   claim if result is some(weight) { is_enough(samples, width, weight) and weight <= load }
 
+  // Only the rounding adds to the least weight that would do.
+  claim every enough: Mass {
+    if is_enough(samples, width, enough) {
+      if result is some(weight) { 10 * weight <= 11 * enough } else { 10 * load < 11 * enough }
+    }
+  }
+
   weight = round_figure(try least_weight(samples, width))
   if weight <= load { weight } else { none }
 }
@@ -84,8 +98,9 @@ fn weight_for(samples: Assay, width: Percent, load: Mass) -> Mass? {
 fn half_width(samples: Assay) -> Percent {
   spec low = samples.lowest()
   spec high = samples.highest()
-  claim 2 * result.units * low.whole * high.whole
-    <= (high.part * low.whole - low.part * high.whole) * million
+  claim result >= 0
+  claim 2 * result.units * span(samples) <= spread(samples) * million
+  claim spread(samples) * million < (2 * result.units + 3) * span(samples)
 
   width = samples.highest().percent(:floor) - samples.lowest().percent(:ceiling)
   proof fraction_lemmas.width_from_ends(
@@ -95,6 +110,14 @@ fn half_width(samples: Assay) -> Percent {
     high.whole,
     low.percent(:ceiling).units,
     high.percent(:floor).units,
+  )
+  proof fraction_lemmas.width_within_ends(
+    low.part,
+    low.whole,
+    high.part,
+    high.whole,
+    low.percent(:ceiling).units - 1,
+    high.percent(:floor).units + 1,
   )
   prove low.is_at_most(high)
   max(width, 0).div(2, :floor)
@@ -114,6 +137,8 @@ spec fn is_clear_of(limit: Percent, share: Share, gap: Percent) -> Bool {
 fn clearance(bands: Bands, share: Share) -> Percent {
   claim 0 <= result <= 100
   claim every band in bands.list { is_clear_of(band.up_to, share, result) }
+  claim result == 100
+    or any band in bands.list { not is_clear_of(band.up_to, share, result + 0.0001) }
 
   percent = share.percent(:ceiling)
   var nearest: Percent = 100

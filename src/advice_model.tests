@@ -92,6 +92,41 @@ fn check_deciding(edit rng: Rng, case: Case, measure: Measure, weight: Int) {
   }
 }
 
+// A width that surely meets the aim, with room for the program's rounding to 0.0001 points.
+fn width_that_will_do(measure: Measure, aim: Aim) -> Ratio {
+  if aim is :halve {
+    return measure.width().minus(Ratio(3, 1_000_000)).times(Ratio(1, 2))
+  }
+
+  share = measure.as_read()
+  var nearest = Ratio(1)
+  for band in measure.bands.filter(band => band.up_to < 1_000_000) {
+    limit = Ratio(band.up_to, 1_000_000)
+    distance = if share.compare(limit) > 0 { share.minus(limit) } else { limit.minus(share) }
+    if distance.compare(nearest) < 0 { nearest = distance }
+  }
+
+  nearest.minus(Ratio(1, 1_000_000))
+}
+
+// A new sample's range is at most (p + kept * w) / (weight - w) wide, where p and w are the steps
+// of its part and its whole. The advice may add a tenth to that weight, to round it.
+fn check_size(case: Case, measure: Measure, aim: Aim, advice: Told) {
+  width = width_that_will_do(measure, aim)
+  if width.compare(Ratio(0)) <= 0 { return }
+
+  (lowest, highest) = measure.range()
+  kept = if measure.name == "moisture" { Ratio(1).minus(lowest) } else { highest }
+  p = Ratio(measure.parts.sum(reading => reading.step))
+  w = Ratio(measure.wholes.sum(reading => reading.step))
+  most = p.plus(kept.times(w)).over(width).plus(w).times(Ratio(11, 10)).round(:ceiling)
+  expect match advice {
+    :milligrams(weight) => weight <= most
+    :finer_scales => case.loaded.mg - case.empty.mg < most
+    :out_of_reach => false
+  }
+}
+
 // Returns what was advised.
 fn follow_advice(seed: Int) -> List<(Aim, Told)> {
   var rng = random.stream(seed, 1), all_told = List<(Aim, Told)>()
@@ -102,6 +137,7 @@ fn follow_advice(seed: Int) -> List<(Aim, Told)> {
     for aim in Aim.all {
       advice = told(paragraph, measure, aim)
       all_told.push((aim, advice))
+      check_size(case, measure, aim, advice)
       :milligrams(weight) = advice else continue
       expect measure.whole_reading() < weight <= case.loaded.mg - case.empty.mg
       match aim {

@@ -89,6 +89,8 @@ pub fn Assay.lowest(self) -> Share {
 }
 
 pub fn Assay.highest(self) -> Share {
+  claim @lowest().is_at_most(result)
+
   match @measure {
     :contaminants => @with_most_part()
     :moisture => @with_least_part()

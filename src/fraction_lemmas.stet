@@ -20,16 +20,14 @@ pub proof fn width_from_steps(
   claim (c * b - a * d) * million <= width * b * d
 }
 
-pub proof fn width_from_ends(a: Int, b: Int, c: Int, d: Int, low: Int, high: Int) {
-  require b > 0, d > 0, a * million <= low * b, high * d <= c * million
+// The ends are rounded inward to `low` and `high`.
+pub proof fn half_width_from_ends(a: Int, b: Int, c: Int, d: Int, low: Int, high: Int, half: Int) {
+  require b > 0, d > 0, a * d <= c * b, half == max(high - low, 0) / 2
+  require (low - 1) * b < a * million <= low * b, high * d <= c * million < (high + 1) * d
 
-  claim (high - low) * b * d <= (c * b - a * d) * million
-}
+  claim 2 * half * (b * d) <= (c * b - a * d) * million < (2 * half + 3) * (b * d)
 
-pub proof fn width_within_ends(a: Int, b: Int, c: Int, d: Int, low: Int, high: Int) {
-  require b > 0, d > 0, low * b < a * million, c * million < high * d
-
-  claim (c * b - a * d) * million < (high - low) * b * d
+  prove (high - low) * (b * d) <= (c * b - a * d) * million < (high - low + 2) * (b * d)
 }
 
 // A range that reaches more than its width above a limit is wholly above it.
@@ -44,4 +42,13 @@ pub proof fn within_half(a: Int, b: Int, c: Int, d: Int, width: Int) {
   require b > 0, d > 0, a * million <= width * b, 2 * width * d <= c * million
 
   claim 2 * a * d <= c * b
+}
+
+// A sample of weight w, whose steps add up to s, has a range that's wide / narrow times too wide.
+// Ten elevenths of e is then enough to narrow it.
+pub proof fn a_fifth_more_is_enough(w: Int, s: Int, e: Int, wide: Int, narrow: Int) {
+  require s >= 2, 25 * s <= w, 0 < narrow <= wide, 6 * w * wide <= 5 * e * narrow
+
+  claim 6 * w <= 5 * e
+  claim wide * (2 * w + s) <= 2 * narrow * (10 * e / 11 - s)
 }

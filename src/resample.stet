@@ -1,13 +1,13 @@
 // How large a new sample has to be to narrow an assay's range. The new sample replaces the old one,
 // and goes through the same weighings on the same scales, so the steps' error stays the same while
 // the weights grow.
-part advice_promises
+part advice_promises, advice_bounds
 
 import ./assay { Assay, Share }
 import ./contract { Bands }
 import ./fraction_lemmas
 import ./settlement { Grading }
-import ./units { Mass, Percent, max_mass, million }
+import ./units { Mass, Percent, Percentage, max_mass, million }
 import ./weighing
 
 pub type Advice =
@@ -96,31 +96,17 @@ fn weight_for(samples: Assay, width: Percent, load: Mass) -> Mass? {
 
 // Half of the present range's width. It's zero if that's below a Percent's last place.
 fn half_width(samples: Assay) -> Percent {
-  spec low = samples.lowest()
-  spec high = samples.highest()
   claim result >= 0
   claim 2 * result.units * span(samples) <= spread(samples) * million
   claim spread(samples) * million < (2 * result.units + 3) * span(samples)
 
-  width = samples.highest().percent(:floor) - samples.lowest().percent(:ceiling)
-  proof fraction_lemmas.width_from_ends(
-    low.part,
-    low.whole,
-    high.part,
-    high.whole,
-    low.percent(:ceiling).units,
-    high.percent(:floor).units,
+  (low, high) = (samples.lowest(), samples.highest())
+  (from, to) = (low.percent(:ceiling), high.percent(:floor))
+  half = max(to - from, 0).div(2, :floor)
+  proof fraction_lemmas.half_width_from_ends(
+    low.part, low.whole, high.part, high.whole, from.units, to.units, half.units,
   )
-  proof fraction_lemmas.width_within_ends(
-    low.part,
-    low.whole,
-    high.part,
-    high.whole,
-    low.percent(:ceiling).units - 1,
-    high.percent(:floor).units + 1,
-  )
-  prove low.is_at_most(high)
-  max(width, 0).div(2, :floor)
+  half
 }
 
 // Whether every share within `gap` of this one is on the same side of the limit.

@@ -40,7 +40,7 @@ pub type Total {
   claim @high == @weighings.sum(weighing => weighing.high())
   claim @steps == @weighings.sum(weighing => weighing.scale.step)
   claim @low <= @reading <= @high
-  claim @high - @low <= @steps <= 2 * (@high - @low)
+  claim @high - @low <= @steps, 2 * (@high - @reading) == @steps
 
 // Returns none if the total could be above `max_mass`.
 pub fn Total.of(weighings: [Weighing]) -> Total? {
@@ -56,6 +56,16 @@ pub fn Total.of(weighings: [Weighing]) -> Total? {
   }
 
   Total { weighings: copy weighings, reading, low, high, steps }
+}
+
+pub spec fn Total.has_no_zero_reading(self) -> Bool {
+  every weighing in @weighings { weighing.reading >= weighing.scale.step }
+}
+
+pub proof fn Total.is_as_wide_as_its_steps(self) {
+  require @has_no_zero_reading()
+
+  claim @high - @low == @steps
 }
 
 pub spec fn Total.has_the_scales_of(self, other: Total) -> Bool {

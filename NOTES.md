@@ -5,6 +5,7 @@
 2. **Are contaminants picked out of the moisture samples?** I took it that they are, and that contaminants are weighed wet, as found. If wet rubbish is left in a moisture sample, its water raises the paper's moisture grade too, and no reading shows that.
 3. **Who decides a load that lies on a band's limit?** No sample can. The command keeps reporting the doubt, with the payable range, and leaves it to the buyer and the supplier.
 4. **Who gets the fractions of a kilogram?** I gave them to the supplier: each deduction is rounded down.
+5. **Which weighing "leaves the grade in doubt"?** I blame the one that adds most to the range's width, wherever the band's limit lies. A reading of zero widens only the top of a range, and a range that's cut off at 0% or 100% has only one end that can move. In those cases, a finer scale for another weighing may sometimes do more to decide the grade.
 
 ## What must always hold
 1. My payable weight plus all deductions equals my net load, to the kilogram.
@@ -19,6 +20,6 @@
 - Readings that can't be true are refused: a truck that isn't heavier loaded than empty, a sample of zero, a sample that surely gained weight in drying, or contaminants that surely outweigh what was sorted. "Surely" means by more than the scales' steps can explain.
 - Ranges are worked out from the samples' totals. If one of several moisture samples reads almost no water, the range can be a little wider than it need be, and never narrower.
 - Weights go down to 0.01 mg and percentages to four decimals. No weight, or total of one kind of weighing, may pass a million tonnes, which keeps the arithmetic exact.
-- The weighing that's blamed for a doubt is the one whose step adds most to the range. Of several that add as much, the first in the file is named, and the others are counted.
+- The weighing that's blamed for a doubt is the one whose step adds most to the range. Of several that add as much, the first in the file is named, and the others are counted. What each adds is measured before the range is cut off at 0% or 100%.
 - A new sample's weight is rounded up to two digits. If that's more than the net load, the advice is to use finer scales.
 - A share within 0.0001 points of a band's limit counts as on it, for advice only.

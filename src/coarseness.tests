@@ -28,6 +28,18 @@ test "a reading of zero hides only half a step" {
   expect blame(:contaminants, found, [weighed("50 kg", "1 g", "sorted")]) == ("cans", 57, 0)
 }
 
+test "a coarse scale for the whole is blamed even if every part reads zero" {
+  // The five could hide 2.5 kg, which is 5% of 50 kg but 8.3% of 30 kg.
+  found = List.filled(5, weighed("0 g", "1 kg", "glass"))
+  expect blame(:contaminants, found, [weighed("40 kg", "20 kg", "sorted")]) == ("sorted", 20, 0)
+}
+
+test "a range that's cut off at 0% is split up as if it weren't" {
+  // The dry sample could read more than the wet. The terms are 100 * 221 and 1 * 200.
+  expect blame(:moisture, [weighed("221 g", "1 g", "dry")], [weighed("200 g", "100 g", "wet")])
+    == ("wet", 99, 0)
+}
+
 test "a tie goes to the earlier line, and is reported" {
   later = Weighing { ..weighed("200 g", "10 g", "later"), line: 9 }
   found = [later, weighed("300 g", "10 g", "earlier")]

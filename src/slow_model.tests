@@ -11,12 +11,16 @@ pub fn Reading.new(keyword: Str, name: Str, weight: Int, step: Int) -> Reading {
   Reading { keyword, name, mg: (weight + step / 2) / step * step, step }
 }
 
+pub fn Reading.least(self) -> Int { max(@mg - @step / 2, 0) }
+
+pub fn Reading.most(self) -> Int { @mg + @step / 2 }
+
 // The total, for every choice of which scales rounded all the way up and which all the way down.
 fn extreme_totals(readings: [Reading]) -> List<Int> {
   var totals: List<Int> = [0]
   for reading in readings {
-    totals = totals.map(total => total + max(reading.mg - reading.step / 2, 0))
-      + totals.map(total => total + reading.mg + reading.step / 2)
+    totals =
+      totals.map(total => total + reading.least()) + totals.map(total => total + reading.most())
   }
 
   totals

@@ -43,10 +43,13 @@ pub type Assay {
   pub readonly whole: Total,
 }
   claim @whole.low > 0, @part.low <= @whole.high
+  claim @part.steps > 0  // The part was weighed, so there's always a weighing to blame.
 
 // Returns none if the samples could weigh nothing, or the part surely outweighs them. The part may
 // still read more than the whole, if the whole was on a coarser scale.
 pub fn Assay.of(measure: Measure, take part: Total, take whole: Total) -> Assay? {
+  require part.weighings.size > 0
+
   claim (result is none) == ((old whole).low == 0 or (old part).low > (old whole).high)
   claim if result is some(assay) {
     assay.measure == measure and assay.part == old part and assay.whole == old whole

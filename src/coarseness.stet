@@ -19,6 +19,7 @@ type Term { weighing: Weighing, size: i128 }
 
 fn terms_of(total: Total, other: Total) -> List<Term> {
   claim result.size == total.weighings.size
+  claim every term in result { term.size >= 0 }
   claim every i, weighing in total.weighings {
     result[i].weighing == weighing and result[i].size == effect(weighing, other)
   }
@@ -95,6 +96,8 @@ pub fn coarsest(samples: Assay) -> Coarsest {
   terms = terms_of(part, whole) + terms_of(whole, part)
   proof the_effects_add_up_to_the_range(samples)
   prove terms.sum(term => term.size) == width(samples)
+  prove every term in terms { term.size >= 0 }
+  prove width(samples) > 0
   largest =
     terms.min_by(term => (-term.size, term.weighing.line)) else panic("an assay has weighings")
   spec (blamed_line, most) = (largest.weighing.line, largest.size)

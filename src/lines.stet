@@ -3,7 +3,7 @@
 // The line is none if the mistake is in no one line, as when an entry is missing.
 pub data Mistake { line: Int? = none, message: Text }
 
-pub data Line { number: Int, words: List<Text> }
+pub data Line { number: Int, words: List<Text> } where words.size > 0
 
 pub fn Line.mistake(self, message: Str) -> Mistake { Mistake { line: @number, message } }
 
@@ -18,16 +18,17 @@ pub fn Line.rest(self, start: Size) -> Text {
 pub fn split(text: Str) -> List<Line> {
   var lines = List<Line>()
   for index, content in text.lines() {
-    line = Line { number: index + 1, words: content.words().map(word => Text(word)) }
+    number = index + 1
 
     // Names are printed on the ticket, where such a character could hide or rewrite a figure. And
     // after a lone CR, what looks like the next entry would be lost in a name or a comment.
     if content.trim().char_list().any(c => c != '\t' and c.is_unsafe_to_print()) {
-      fail line.mistake("the line has a control character")
+      fail Mistake { line: number, message: "the line has a control character" }
     }
 
-    if content.is_blank() or content.trim().starts_with("#") { continue }
-    lines.push(line)
+    words = content.words().map(word => Text(word))
+    if words.is_empty() or content.is_blank() or words[0].starts_with("#") { continue }
+    lines.push(Line { number, words })
   }
 
   lines

@@ -56,6 +56,8 @@ fn Entries.add_scale(edit self, line: Line) {
 const name_start = 5
 
 fn Entries.weighing(self, line: Line) -> Weighing {
+  claim if succeeds { line.words.size >= name_start }
+
   [keyword, number, unit, "on", scale_name, ..] =
     line.words else fail line.mistake("expected a weighing, as in '{line.words[0]} 20 kg on SCALE'")
   reading = mass(line, number, unit)
@@ -82,6 +84,8 @@ fn mass(line: Line, number: Str, unit: Str) -> Mass {
 }
 
 fn add_sample(edit samples: Map<Text, Weighing>, line: Line, take sample: Weighing) {
+  require line.words.size >= name_start
+
   name = line.rest(name_start)
   if samples.has(name) {
     fail mistake_in(sample, "comes twice, so give each sample its own name")
@@ -130,6 +134,8 @@ fn refuse_zero(sample: Weighing) {
 }
 
 fn total(keyword: Str, weighings: [Weighing]) -> Total {
+  claim if succeeds { result.weighings.size > 0 }
+
   if weighings.is_empty() { fail missing(keyword) }
   Total.of(weighings)
     else fail Mistake { message: "the '{keyword}' lines could weigh over 1000000 t in all" }

@@ -85,5 +85,6 @@ test "a stray line ending can't hide a weighing in a name or a comment" {
 }
 
 test "white space around a line is harmless" {
+  expect parse(example + "\u{a0}\n") == parse(example)
   expect parse(example.replace("\n", each("\r\r\n", "\t\n", "\n\u{c}"))) == parse(example)
 }

@@ -1,6 +1,8 @@
 // settle CONTRACT LOAD
 //
 // Reads the two files, and prints a ticket, a rejection or what leaves the grade in doubt.
+must only panic explicitly
+
 import cli
 import io
 import system

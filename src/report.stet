@@ -9,6 +9,9 @@ import ./settlement { Grading, Ticket, Verdict }
 import ./units { Kilograms, Mass, mass_text, percent_text }
 
 pub fn text(contract: Contract, load: Load, verdict: Verdict) -> Text {
+  // So the claims on `settle` hold of every verdict that's printed.
+  proved require verdict == settlement.settle(contract, load)
+
   (title, conclusion) = match verdict {
     :settled(ticket) => ("SETTLEMENT TICKET", deductions(ticket) + "\n" + bounds(contract, load))
     :rejected => ("LOAD REJECTED", rejection(contract, load))

@@ -64,8 +64,6 @@ pub proof fn halving_is_advised_and_modest(samples: Assay, enough: Mass, load: M
   claim to_halve(samples, load) is :weigh(weight) and weight <= enough
 
   width = half_width(samples)
-  prove 97 * spread(samples) * million <= 200 * width.units * span(samples)
-  prove is_in_proportion(samples, width, enough)
   a_weight_in_proportion_will_do(samples, width, enough, load)
 }
 
@@ -84,11 +82,9 @@ pub proof fn deciding_is_advised_and_modest(
   claim to_decide(bands, samples, load) is :weigh(weight) and weight <= enough
 
   width = clearance(bands, samples.as_read())
-  prove gap <= width
   if is_no_wider(samples, width) {
     a_range_within_the_clearance_decides(bands, samples.as_read(), samples)
   }
 
-  prove is_in_proportion(samples, width, enough)
   a_weight_in_proportion_will_do(samples, width, enough, load)
 }

@@ -71,7 +71,7 @@ pub proof fn Assay.allows_the_true_weights(self, parts: [Int], wholes: [Int]) {
   claim @allows(parts.sum(), wholes.sum())
 
   @part.bounds_the_true_weight(parts)
-  @whole.bounds_the_true_weight(wholes)
+  @whole.bounds_the_true_weight(wholes)  // The same goes for the whole.
 }
 
 // The most of the whole that the part could be. It can't outweigh the whole, whatever the scales

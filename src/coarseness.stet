@@ -46,8 +46,6 @@ proof fn sum_of_effects(total: Total, other: Total) {
   claim total.weighings.sum(weighing => effect(weighing, other))
     == (total.high - total.low) * (other.low + other.high)
 
-  prove total.weighings.sum(weighing => weighing.high() - weighing.low()) == total.high - total.low
-
   sum_scaled(
     total.weighings,
     other.low + other.high,
@@ -63,7 +61,7 @@ pub proof fn the_effects_add_up_to_the_range(samples: Assay) {
     == width(samples)
 
   sum_of_effects(samples.part, samples.whole)
-  sum_of_effects(samples.whole, samples.part)
+  sum_of_effects(samples.whole, samples.part)  // The same goes for the whole.
 }
 
 // Whether each of the total's weighings adds less than `most`, or as much and on no earlier line.
@@ -100,6 +98,8 @@ pub fn coarsest(samples: Assay) -> Coarsest {
   prove width(samples) > 0
   largest =
     terms.min_by(term => (-term.size, term.weighing.line)) else panic("an assay has weighings")
+
+  // These steps carry what's known of the terms over to the weighings that they came from.
   spec (blamed_line, most) = (largest.weighing.line, largest.size)
   spec of_part = terms_of(part, whole)
   spec of_whole = terms_of(whole, part)

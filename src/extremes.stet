@@ -49,9 +49,6 @@ proof fn the_ends_have_the_best_and_worst_ranks(bands: Bands, assay: Assay) {
 // So a load that fails whatever it truly weighs is rejected.
 pub proof fn a_load_that_is_not_rejected_could_pass(contract: Contract, load: Load) {
   claim (settle(contract, load) is :rejected) == best_case(load).fails_contract(contract)
-
-  the_ends_have_the_best_and_worst_ranks(contract.contaminants, load.contaminants)
-  the_ends_have_the_best_and_worst_ranks(contract.moisture, load.moisture)
 }
 
 // So a load that has the same grades whatever it truly weighs gets its ticket.

@@ -26,8 +26,6 @@ pub proof fn half_width_from_ends(a: Int, b: Int, c: Int, d: Int, low: Int, high
   require (low - 1) * b < a * million <= low * b, high * d <= c * million < (high + 1) * d
 
   claim 2 * half * (b * d) <= (c * b - a * d) * million < (2 * half + 3) * (b * d)
-
-  prove (high - low) * (b * d) <= (c * b - a * d) * million < (high - low + 2) * (b * d)
 }
 
 // A range that reaches more than its width above a limit is wholly above it.

@@ -88,3 +88,14 @@ test "white space around a line is harmless" {
   expect parse(example + "\u{a0}\n") == parse(example)
   expect parse(example.replace("\n", each("\r\r\n", "\t\n", "\n\u{c}"))) == parse(example)
 }
+
+test "a sample that could have weighed the same dry is accepted" {
+  // Both could be 250.5 g.
+  expect mistake_after("223 g", "251 g") == "no mistake"
+}
+
+test "a sample of zero is refused even beside a good one" {
+  expect mistake_after("on floor\n", "on floor\nsorted 0 kg on floor\n")
+    == "11: sorted has to weigh more than zero"
+  expect mistake_after("300 g", "0 g") == "16: wet (rear bale) has to weigh more than zero"
+}

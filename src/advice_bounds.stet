@@ -1,5 +1,5 @@
 // The promises in advice_promises would hold if no weight were ever advised, or only a huge one.
-// These rule that out, without the formula that the advice comes from. Nothing here runs.
+// These rule that out. Nothing here runs.
 part of resample
 
 pub proof fn only_a_very_narrow_range_cannot_be_halved(samples: Assay, load: Mass) {
@@ -14,6 +14,32 @@ pub proof fn only_a_reading_on_a_limit_cannot_be_decided(bands: Bands, samples: 
     any band in bands.list {
       (share.part * million - band.up_to.units * share.whole).abs() <= share.whole
     }
+  }
+}
+
+// Whether the advice asks for at most a tenth more than `enough`, or the load can't hold that.
+spec fn is_near(advice: Advice, enough: Mass, load: Mass) -> Bool {
+  match advice {
+    :weigh(weight) => 10 * weight <= 11 * enough and weight <= load
+    :finer_scales => 10 * load < 11 * enough
+    :out_of_reach => true
+  }
+}
+
+// This covers every sample, but rests on `is_enough`, which is the advice's own formula. The
+// claims below don't.
+pub proof fn only_rounding_adds_to_the_weight(
+  bands: Bands,
+  samples: Assay,
+  enough: Mass,
+  load: Mass,
+) {
+  claim if is_enough(samples, half_width(samples), enough) {
+    is_near(to_halve(samples, load), enough, load)
+  }
+
+  claim if is_enough(samples, clearance(bands, samples.as_read()), enough) {
+    is_near(to_decide(bands, samples, load), enough, load)
   }
 }
 

@@ -99,3 +99,15 @@ test "a sample of zero is refused even beside a good one" {
     == "11: sorted has to weigh more than zero"
   expect mistake_after("300 g", "0 g") == "16: wet (rear bale) has to weigh more than zero"
 }
+
+test "a sample that outweighs the whole load is refused" {
+  expect mistake_after("50 kg", "50 t") == "0: the 'sorted' lines weigh more than the whole load"
+  expect mistake_after("250 g", "250 t") == "0: the 'wet' lines weigh more than the whole load"
+}
+
+test "a load that may have been sorted whole is accepted" {
+  // The load could be 18180 kg, and so could a reading of 18180 kg, but not one of 18180.1 kg.
+  expect mistake_after("50 kg", "18180 kg") == "no mistake"
+  expect mistake_after("50 kg", "18180.1 kg")
+    == "0: the 'sorted' lines weigh more than the whole load"
+}

@@ -86,6 +86,13 @@ fn with_bands(edit rng: Rng, take measure: Measure) -> Measure {
 
 // Some trucks carry so little that a new sample could outweigh the load.
 pub fn case(seed: Int) -> Case {
+  var drawn = case_of_any_weight(seed)
+  while not drawn.holds_its_samples() { drawn.loaded.mg += drawn.loaded.step }
+  drawn
+}
+
+// The truck is drawn apart from the samples, so these readings may not all be true.
+pub fn case_of_any_weight(seed: Int) -> Case {
   var rng = random.new(seed)
   bridges = [100 * gram, 500 * gram, 10 * kilogram, 20 * kilogram, 50 * kilogram]
   tare = rng.between(5000 * kilogram, 15_000 * kilogram)

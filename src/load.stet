@@ -7,7 +7,15 @@ pub data Truck { loaded: Weighing, empty: Weighing }
   where empty.reading < loaded.reading, loaded.high() <= max_mass
 
 pub data Load { name: Text, truck: Truck, contaminants: Assay, moisture: Assay }
-  where contaminants.measure == :contaminants, moisture.measure == :moisture
+  where contaminants.measure == :contaminants,
+    moisture.measure == :moisture,
+    truck.could_hold(contaminants),
+    truck.could_hold(moisture)
+
+// The two measures are tested apart, since the same paper may be sorted and then dried.
+pub fn Truck.could_hold(self, samples: Assay) -> Bool {
+  samples.whole.low <= @loaded.high() - @empty.low()
+}
 
 // Half a kilogram rounds up.
 pub fn nearest_kilogram(mass: Mass) -> Kilograms {

@@ -92,6 +92,28 @@ test "drawn loads that match it get every verdict often" {
   expect titles.size == 3 and titles.all((_, count) => count >= 40)
 }
 
+// Returns whether the load was accepted.
+fn check_case_of_any_weight(seed: Int) -> Bool {
+  case = drawn.case_of_any_weight(seed)
+  output = output_for(case) catch mistake {
+    expect mistake.message.ends_with("lines weigh more than the whole load")
+    expect not case.holds_its_samples()
+    return false
+  }
+
+  expect case.holds_its_samples()
+  _ = check_against_model(case, output)
+  true
+}
+
+test "a drawn load is refused just when it couldn't have held its samples" (seed: Int) {
+  _ = check_case_of_any_weight(seed)
+}
+
+test "drawn loads are often too light for their samples" {
+  expect List.filled_by(500, seed => check_case_of_any_weight(seed)).count(ok => not ok) >= 10
+}
+
 type Few = Int where 0 <= it <= 9
 type Many = Int where 0 <= it <= 60
 

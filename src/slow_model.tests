@@ -91,6 +91,13 @@ pub fn Case.readings(self) -> List<Reading> {
   @measures().flat_map(measure => measure.wholes + measure.parts) + [@loaded, @empty]
 }
 
+// Whether there's a way that the scales could have rounded in which the load held its samples.
+pub fn Case.holds_its_samples(self) -> Bool {
+  @measures().all(measure => {
+    extreme_totals(measure.wholes).any(weight => @empty.least() + weight <= @loaded.most())
+  })
+}
+
 // What's paid at each extreme of the truck's weights in each possible grade. None is a rejection.
 pub fn Case.outcomes(self) -> List<Paid?> {
   var outcomes = List<Paid?>()

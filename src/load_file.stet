@@ -20,12 +20,17 @@ type Entries {
 pub fn parse(text: Str) -> Load {
   var entries = Entries {}
   for line in lines.split(text) { entries.add(line) }
-  Load {
-    name: entries.name else fail missing("load"),
-    truck: entries.truck(),
-    contaminants: entries.contaminant_assay(),
-    moisture: entries.moisture_assay(),
-  }
+  name = entries.name else fail missing("load")
+  truck = entries.truck()
+  contaminants = entries.contaminant_assay()
+  moisture = entries.moisture_assay()
+  if not truck.could_hold(contaminants) { fail heavier_than_the_load("sorted") }
+  if not truck.could_hold(moisture) { fail heavier_than_the_load("wet") }
+  Load { name, truck, contaminants, moisture }
+}
+
+fn heavier_than_the_load(keyword: Str) -> Mistake {
+  Mistake { message: "the '{keyword}' lines weigh more than the whole load" }
 }
 
 fn Entries.add(edit self, line: Line) {

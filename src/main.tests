@@ -29,6 +29,21 @@ test "a sample of the advised size gets the ticket" with scenarios {
   })
 }
 
+test "a limit between two bands of the same grade and rate leaves no doubt" with scenarios {
+  with_load(in_doubt, () => {
+    write_file("same", contract_text.replace("8%  grade wet", "2%  grade damp"))
+    run = run_command("same load")
+    expect run.exit_code == 0
+    expect run.stdout.contains("12.6733%  damp\n") and run.stdout.contains("16,582 kg  16.582 t")
+
+    write_file(
+      "other",
+      contract_text.replace("8%  grade wet", each("8%  grade damp", "2%  grade wet")),
+    )
+    expect run_command("other load").exit_code == 3
+  })
+}
+
 test "the advice says when no sample will do" with scenarios {
   on_limit = in_doubt.replace("221 g", "220 g")
   with_load(on_limit, () => {

@@ -13,6 +13,11 @@ pub type Bands { pub readonly list: List<Band> = [] }
     }
   }
 
+  // Crossing a limit always changes the ticket, so a range that does is a real doubt.
+  claim every i in 1..@list.size {
+    @list[i - 1].grade != @list[i].grade or @list[i - 1].deduct != @list[i].deduct
+  }
+
 pub fn Bands.new() -> Bands { Bands {} }
 
 pub table OutOfOrder | message: Str {

@@ -78,7 +78,10 @@ fn with_bands(edit rng: Rng, take measure: Measure) -> Measure {
   for _ in 0..rng.between(1, 4) { limits.push_unique(limit(edit rng, marks)) }
   for rank, up_to in limits.sorted() {
     deduct = min(deduct + rng.between(0, one_of(edit rng, [0, 50_000, 1_500_000])), 1_000_000)
-    measure.bands.push(Band { grade: "grade {rank}", up_to, deduct })
+
+    // Some bands repeat the grade before them, at the same rate or at another.
+    grade = if up_to % 3 == 0 { measure.bands.last()?.grade } else { none }
+    measure.bands.push(Band { grade: grade else "grade {rank}", up_to, deduct })
   }
 
   measure

@@ -60,14 +60,14 @@ pub fn Measure.band_of(self, share: Ratio) -> Band? {
 
 pub fn Measure.is_in_doubt(self) -> Bool { @possible_bands().size > 1 }
 
-// The band of every share in the range. A band that's inside the range holds its own limit.
+// A band for each grade and rate in the range. A band that's inside the range holds its own limit.
 pub fn Measure.possible_bands(self) -> List<Band?> {
   (lowest, highest) = @range()
   inside = @bands
     .map(band => Ratio(band.up_to, 1_000_000))
     .filter(limit => lowest.compare(limit) < 0 and limit.compare(highest) < 0)
   var bands = (copy [lowest][..] + inside + [highest]).map(share => @band_of(share))
-  bands.dedup()
+  bands.dedup_by(band => (band?.grade, band?.deduct))
   bands
 }
 

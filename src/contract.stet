@@ -25,8 +25,17 @@ pub table OutOfOrder | message: Str {
   deduction          | "a band can't deduct less than the band before it"
 }
 
+// A band with the same grade and rate as the last one extends it.
 pub fn Bands.add(edit self, take band: Band) {
-  claim @list == if succeeds { old @list + [old band] } else { old @list }
+  claim if fails { @list == old @list }
+  claim if succeeds {
+    if (old @list).last() is some(last) and last == Band { ..old band, up_to: last.up_to } {
+      @list == (old @list)[..(old @list).size - 1] + [old band]
+    } else {
+      @list == old @list + [old band]
+    }
+  }
+
   claim succeeds == every earlier in old @list {
     earlier.up_to < (old band).up_to and earlier.deduct <= (old band).deduct
   }
@@ -34,6 +43,7 @@ pub fn Bands.add(edit self, take band: Band) {
   if @list.last() is some(last) {
     if band.up_to <= last.up_to { fail OutOfOrder.limit }
     if band.deduct < last.deduct { fail OutOfOrder.deduction }
+    if band.grade == last.grade and band.deduct == last.deduct { _ = @list.pop() }
   }
 
   @list.push(band)

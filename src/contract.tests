@@ -15,3 +15,8 @@ test "limits rise, and deductions never fall" {
   expect bands([("a", 10, 2), ("b", 12, 1)]) fails OutOfOrder.deduction
   expect bands([("a", 10, 2), ("b", 12, 2)]).list.size == 2
 }
+
+test "bands in a row with the same grade and rate are one band" {
+  expect bands([("a", 5, 0), ("b", 10, 2), ("b", 11, 2), ("b", 12, 2), ("b", 13, 3)])
+    == bands([("a", 5, 0), ("b", 12, 2), ("b", 13, 3)])
+}

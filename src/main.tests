@@ -133,3 +133,11 @@ test "a reader that goes away ends the command with 141" with scenarios {
     expect process.wait_for_exit(1m) == 141
   })
 }
+
+test "one very long name doesn't pad every row to its width" with scenarios {
+  long = "contaminant 0 g on bench {"x".repeat(10_000)}\n"
+  with_load(settled + long + "contaminant 0 g on bench\n".repeat(100), () => {
+    run = run_command("contract load")
+    expect run.exit_code == 0 and run.stdout.size < 100_000
+  })
+}

@@ -19,6 +19,7 @@
 
 ## Other rules
 - A line with a control character other than a tab inside it is refused, even a comment. Names are printed on the ticket, and a lone CR could hide the entry after it.
+- In the table of weighings, a weighing's or a scale's name is shortened after 200 bytes.
 - Readings that can't be true are refused: a truck that isn't heavier loaded than empty, a sample of zero, a sample that surely gained weight in drying, contaminants that surely outweigh what was sorted, or `sorted` or `wet` samples that surely outweigh the net load. "Surely" means by more than the scales' steps can explain.
 - Ranges are worked out from the samples' totals. If one of several moisture samples reads almost no water, the range can be a little wider than it need be, and never narrower.
 - Weights go down to 0.01 mg and percentages to four decimals. No weight, or total of one kind of weighing, may pass a million tonnes, which keeps the arithmetic exact.

@@ -26,6 +26,13 @@ fn kilograms(weight: Kilograms) -> Text { "{weight.with_commas()} kg" }
 
 type Tonnes = Decimal(3)
 
+const max_cell_bytes = 200
+
+// Every row is padded to a column's widest cell, so one long name would be paid for on each.
+fn cell(name: Str) -> Text {
+  if name.size <= max_cell_bytes { name } else { "{name.first_bytes(max_cell_bytes)}..." }
+}
+
 fn weighings(load: Load) -> Text {
   var all = copy [load.truck.loaded, load.truck.empty][..]
   for samples in [load.contaminants, load.moisture] {
@@ -36,7 +43,8 @@ fn weighings(load: Load) -> Text {
   var rows: List<List<Text>> = [["Weighing", "Reading", "Scale", "Step"]]
   for weighing in all.sorted_by(weighing => weighing.line) {
     scale = weighing.scale
-    rows.push([weighing.label, mass_text(weighing.reading), scale.name, mass_text(scale.step)])
+    (label, scale_name) = (cell(weighing.label), cell(scale.name))
+    rows.push([label, mass_text(weighing.reading), scale_name, mass_text(scale.step)])
   }
 
   format_table(rows, [:left, :right, :left, :right])

@@ -44,6 +44,31 @@ test "a limit between two bands of the same grade and rate leaves no doubt" with
   })
 }
 
+// The load in doubt, with these moisture samples in place of its own.
+fn with_samples(samples: [Str], scene: fn()) {
+  with_load("{in_doubt.cut_text("wet").0}scale hook step 50 g\n{samples.join("\n")}", scene)
+}
+
+test "one sample can't hide another's water by gaining weight" with scenarios {
+  // The first could have lost nothing, which leaves at least 149 g of water in 1240 g.
+  first = ["wet 250 g on hook a", "dry 240 g on bench a"]
+  with_samples(first + ["dry 850 g on bench b", "wet 1000 g on bench b"], () => {
+    run = run_command("contract load")
+    expect run.exit_code == 0
+    expect run.stdout.contains("moisture      12.8000%  12.0161%  14.6218%  wet\n")
+  })
+}
+
+test "nor can it save a load that surely fails" with scenarios {
+  // The totals read 16.7%, but there's at least 239 g of water in 1240 g.
+  first = ["wet 200 g on floor a", "dry 240 g on bench a"]
+  with_samples(["dry 760 g on bench b"] + first + ["wet 1000 g on bench b"], () => {
+    run = run_command("contract load")
+    expect run.exit_code == 1
+    expect run.stdout.contains("moisture      19.2742%  19.2741%  20.1120%  rejected\n")
+  })
+}
+
 test "the advice says when no sample will do" with scenarios {
   on_limit = in_doubt.replace("221 g", "220 g")
   with_load(on_limit, () => {

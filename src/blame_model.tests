@@ -26,6 +26,16 @@ fn effects_of(readings: [Reading], total_effect: Ratio, file: Str) -> List<Effec
   })
 }
 
+// Then the range is cut off at that sample's 0%.
+fn may_have_lost_nothing(measure: Measure) -> Bool {
+  if measure.name != "moisture" { return false }
+  for i, wet in measure.wholes {
+    if measure.parts[i].most() > wet.least() { return true }
+  }
+
+  false
+}
+
 // How far each total moves part / whole, on average over the two ends of the other. The effects
 // are in the order of the file's lines.
 fn effects(measure: Measure, file: Str) -> List<Effect> {
@@ -38,7 +48,7 @@ fn effects(measure: Measure, file: Str) -> List<Effect> {
     Ratio(light_part, light).minus(Ratio(light_part, heavy)),
     Ratio(heavy_part, light).minus(Ratio(heavy_part, heavy)),
   )
-  if heavy_part <= light {
+  if heavy_part <= light and not may_have_lost_nothing(measure) {
     expect of_parts.plus(of_wholes).compare(measure.width()) == 0
   }
 

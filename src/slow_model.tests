@@ -26,9 +26,26 @@ fn extreme_totals(readings: [Reading]) -> List<Int> {
   totals
 }
 
+pub data Weights { part: Int, whole: Int }
+
+// Each extreme that one sample's true weights could be at. It can't gain weight in drying, so one
+// weighing may stop at an end of the other's step.
+pub fn extreme_dryings(dry: Reading, wet: Reading) -> List<Weights> {
+  ends = [dry.least(), dry.most(), wet.least(), wet.most()]
+  var extremes = List<Weights>()
+  for part in ends.filter(weight => dry.least() <= weight <= dry.most()) {
+    for whole in ends.filter(weight => wet.least() <= weight <= wet.most()) {
+      if part <= whole { extremes.push_unique(Weights { part, whole }) }
+    }
+  }
+
+  extremes
+}
+
 pub data Band { grade: Text, up_to: Int, deduct: Int }
 
-// One measure's weighings and bands. The parts are what was sorted out, or left after drying.
+// One measure's weighings and bands. The parts are what was sorted out, or left after drying. A
+// dried part has the same position as its whole.
 pub data Measure { name: Text, parts: List<Reading>, wholes: List<Reading>, bands: List<Band> }
 
 pub fn Measure.share(self, part: Int, whole: Int) -> Ratio {
@@ -36,14 +53,35 @@ pub fn Measure.share(self, part: Int, whole: Int) -> Ratio {
   Ratio(if @name == "moisture" { whole - possible_part } else { possible_part }, whole)
 }
 
+// The share in the range that's nearest to what the totals read.
 pub fn Measure.as_read(self) -> Ratio {
-  @share(@parts.sum(reading => reading.mg), @wholes.sum(reading => reading.mg))
+  read_share = @share(@parts.sum(reading => reading.mg), @wholes.sum(reading => reading.mg))
+  lowest = @range().0
+  if read_share.compare(lowest) < 0 { lowest } else { read_share }
+}
+
+// The totals, for every choice of extremes.
+fn Measure.extremes(self) -> List<Weights> {
+  if @name == "contaminants" {
+    return extreme_totals(@parts)
+      .flat_map(part => extreme_totals(@wholes).map(whole => Weights { part, whole }))
+  }
+
+  var totals: List<Weights> = [Weights { part: 0, whole: 0 }]
+  for i, wet in @wholes {
+    totals = extreme_dryings(@parts[i], wet).flat_map(sample => {
+      totals.map(total => {
+        Weights { part: total.part + sample.part, whole: total.whole + sample.whole }
+      })
+    })
+  }
+
+  totals
 }
 
 // The lowest share and the highest.
 pub fn Measure.range(self) -> (Ratio, Ratio) {
-  var shares = extreme_totals(@parts)
-    .flat_map(part => extreme_totals(@wholes).map(whole => @share(part, whole)))
+  var shares = @extremes().map(total => @share(total.part, total.whole))
   shares.sort_with((a, b) => a.compare(b) < 0)
   (shares[0], shares[shares.size - 1])
 }

@@ -14,14 +14,14 @@
 4. A ticket is issued only when no scale's step could have changed my load's grade.
 5. What perfect scales would have paid me is within the payable range that I'm shown.
 6. A new sample of the size that I'm told narrows the range as far as I'm promised.
-7. My load is left in doubt only when the scales' steps could have changed its grade, and my payable range is no wider than they make it. Pooling, below, is the one exception.
+7. My load is left in doubt only when the scales' steps could have changed its grade, and my payable range is no wider than they make it.
 8. The weighing that I'm told to blame is the one whose step adds most to the range.
 
 ## Other rules
 - A line with a control character other than a tab inside it is refused, even a comment. Names are printed on the ticket, and a lone CR could hide the entry after it.
 - In the table of weighings, a weighing's or a scale's name is shortened after 200 bytes.
 - Readings that can't be true are refused: a truck that isn't heavier loaded than empty, a sample of zero, a sample that surely gained weight in drying, contaminants that surely outweigh what was sorted, or `sorted` or `wet` samples that surely outweigh the net load. "Surely" means by more than the scales' steps can explain.
-- Ranges are worked out from the samples' totals. If one of several moisture samples reads almost no water, the range can be a little wider than it need be, and never narrower.
+- "As read" is the share that the totals read. If a sample reads more dry than wet, that can be below the range, and the range's lowest is shown and advised on instead.
 - Weights go down to 0.01 mg and percentages to four decimals. No weight, or total of one kind of weighing, may pass a million tonnes, which keeps the arithmetic exact.
 - Of several weighings that add most to a range, the first in the file is blamed, and the others are counted. What each adds is measured before the range is cut off at 0% or 100%.
 - A new sample's weight is rounded up to two digits. If that's more than the net load, the advice is to use finer scales.

@@ -43,13 +43,24 @@ pub proof fn only_rounding_adds_to_the_weight(
   }
 }
 
-// No reading is zero, the part surely weighs no more than the whole, and the whole's steps add up
+// No reading is zero, each part surely weighs no more than its whole, and the whole's steps add up
 // to at most 4% of it.
 spec fn is_ordinary(samples: Assay) -> Bool {
   samples.part.has_no_zero_reading()
     and samples.whole.has_no_zero_reading()
     and samples.part.high <= samples.whole.low
+    and samples.dryings.all(sample => sample.dry.high() <= sample.wet.low())
     and 25 * samples.whole.steps <= samples.whole.reading
+}
+
+proof fn an_ordinary_range_is_not_cut_off(samples: Assay) {
+  require is_ordinary(samples)
+
+  claim samples.largest_part.part == samples.part.high
+  claim samples.largest_part.whole == samples.whole.low
+
+  sum_same(samples.dryings, sample => sample.most_dry(), sample => sample.dry.high())
+  sum_same(samples.dryings, sample => sample.wet_at_driest(), sample => sample.wet.low())
 }
 
 // Whether `enough` is at least 1.2 times the old sample for each time that `width` goes into the
@@ -67,6 +78,7 @@ proof fn a_weight_in_proportion_will_do(samples: Assay, width: Percent, enough: 
   (part, whole) = (samples.part, samples.whole)
   part.is_as_wide_as_its_steps()
   whole.is_as_wide_as_its_steps()
+  an_ordinary_range_is_not_cut_off(samples)
   prove spread(samples) == part.steps * whole.low + whole.steps * part.high
   prove span(samples) == whole.low * whole.high
   prove whole.steps >= 2

@@ -55,7 +55,8 @@ pub proof fn the_weight_for_deciding_gives_the_grade_as_read(
   load: Mass,
 ) {
   require is_weighed_like(first, second), second.allows(part, whole)
-  require part * first.whole.reading == min(first.part.reading, first.whole.reading) * whole
+  require first.measure.unwanted(part, whole).is_at_most(first.as_read())
+  require first.as_read().is_at_most(first.measure.unwanted(part, whole))
 
   spec rank = bands.rank(first.as_read())
   claim if follows(to_decide(bands, first, load), second, whole) {
@@ -64,14 +65,12 @@ pub proof fn the_weight_for_deciding_gives_the_grade_as_read(
 
   if follows(to_decide(bands, first, load), second, whole) {
     share = first.as_read()
-    truth = second.measure.unwanted(part, whole)
     weighing.the_same_scales_have_the_same_steps(first.part, second.part)
     weighing.the_same_scales_have_the_same_steps(first.whole, second.whole)
     second.bounds_the_true_share(part, whole)
-    prove truth.is_at_most(share) and share.is_at_most(truth)
     prove second.lowest().is_at_most(share)
     prove share.is_at_most(second.highest())
-    prove Share { part, whole }.is_at_most(first.largest_part())
+    prove Share { part, whole }.is_at_most(first.largest_part)
     the_advised_weight_narrows_the_range(first, second, part, whole, clearance(bands, share), load)
     a_range_within_the_clearance_decides(bands, share, second)
     bands.more_never_ranks_better(second.lowest(), share)
@@ -90,7 +89,7 @@ proof fn the_advised_weight_narrows_the_range(
   load: Mass,
 ) {
   require width > 0
-  require second.allows(part, whole), Share { part, whole }.is_at_most(first.largest_part())
+  require second.allows(part, whole), Share { part, whole }.is_at_most(first.largest_part)
   require second.part.steps <= first.part.steps, second.whole.steps <= first.whole.steps
 
   claim if weight_for(first, width, load) is some(weight) and second.whole.high >= weight {
@@ -99,8 +98,8 @@ proof fn the_advised_weight_narrows_the_range(
 
   if weight_for(first, width, load) is some(weight) and second.whole.high >= weight {
     least = Share { part: second.part.low, whole: second.whole.high }
-    most = second.largest_part()
-    ratio = first.largest_part()
+    most = second.largest_part
+    ratio = first.largest_part
     fraction_lemmas.width_from_steps(
       least.part, least.whole, most.part, most.whole, first.part.steps, first.whole.steps,
       ratio.part, ratio.whole, width.units,

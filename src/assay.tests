@@ -1,4 +1,4 @@
-import ./fixtures { dried, sorted, total, weighed }
+import ./fixtures { dried, moisture, sorted, total, weighed }
 
 fn Assay.percents(self) -> (Percent, Percent, Percent) {
   (@lowest().percent(:floor), @as_read().percent(:half_even), @highest().percent(:ceiling))
@@ -19,16 +19,14 @@ test "a share stays between 0% and 100%" {
   expect sorted("100 g", "100 g", step: "1 g").percents() == (99.0049, 100, 100)
 }
 
-test "a dry reading may pass a coarse wet one, but only within their steps" {
-  wet = total([weighed("200 g", step: "100 g")])
-  possible = Assay.of(:moisture, total([weighed("221 g", step: "1 g")]), wet)
-  expect possible?.percents() == (0, 0, 11.8)
-  expect Assay.of(:moisture, total([weighed("251 g", step: "1 g")]), wet) is none
+test "a dry reading may pass a coarse wet one" {
+  wet = weighed("200 g", step: "100 g")
+  expect moisture([Drying { wet, dry: weighed("221 g", step: "1 g") }]).percents() == (0, 0, 11.8)
 }
 
 test "a sample that could weigh nothing has no share" {
   nothing = total([weighed("0 g", step: "1 g")])
-  expect Assay.of(each(Measure.all), nothing, nothing) is none
+  expect Assay.of_contaminants(nothing, nothing) is none
 }
 
 test "a share that equals a limit doesn't exceed it, and the least bit more does" {

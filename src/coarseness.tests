@@ -1,8 +1,13 @@
 import ./assay { Measure }
-import ./fixtures { total, weighed }
+import ./drying { Drying }
+import ./fixtures { moisture, total, weighed }
 
 fn blame(measure: Measure, part: [Weighing], whole: [Weighing]) -> (Text, Int, Int) {
-  samples = Assay.of(measure, total(part), total(whole)) else panic("the part fits")
+  samples = match measure {
+    :contaminants => Assay.of_contaminants(total(part), total(whole)) else panic("the part fits")
+    :moisture => moisture(List.filled_by(part.size, i => Drying { wet: whole[i], dry: part[i] }))
+  }
+
   found = coarsest(samples)
   (found.weighing.label, found.percent_of_range, found.ties)
 }

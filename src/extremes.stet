@@ -4,11 +4,11 @@
 part of true_weights
 
 // The true part and whole that make the part's share least, and those that make it most.
+// `Assay.single_samples_could_reach_both_ends` ties them to single moisture samples.
 spec fn least_part(assay: Assay) -> (Mass, Mass) { (assay.part.low, assay.whole.high) }
 
 spec fn most_part(assay: Assay) -> (Mass, Mass) {
-  whole = max(assay.whole.low, assay.part.low)
-  (min(assay.part.high, whole), whole)
+  (assay.largest_part.part, assay.largest_part.whole)
 }
 
 // The heaviest, cleanest and driest that the load could be.

@@ -1,6 +1,7 @@
 // Short ways to build values for tests.
 import ./assay { Assay }
 import ./contract { Band, Bands, Contract }
+import ./drying { Drying }
 import ./load { Truck }
 import ./units { Mass, Percentage }
 import ./weighing { Scale, Step, Total, Weighing }
@@ -18,14 +19,17 @@ pub fn weighed(reading: Str, step: Str, label: Str = "") -> Weighing {
 
 pub fn total(weighings: [Weighing]) -> Total { Total.of(weighings) else panic("the total fits") }
 
+pub fn moisture(dryings: [Drying]) -> Assay {
+  Assay.of_moisture(dryings) else panic("the totals fit")
+}
+
 pub fn dried(wet: Str, dry: Str, step: Str) -> Assay {
-  Assay.of(:moisture, total([weighed(dry, step, "dry")]), total([weighed(wet, step, "wet")]))
-    else panic("drying loses weight")
+  moisture([Drying { wet: weighed(wet, step, "wet"), dry: weighed(dry, step, "dry") }])
 }
 
 pub fn sorted(sample: Str, found: Str, step: Str) -> Assay {
   part = total([weighed(found, step, "contaminant")])
-  Assay.of(:contaminants, part, total([weighed(sample, step, "sorted")]))
+  Assay.of_contaminants(part, total([weighed(sample, step, "sorted")]))
     else panic("the contaminants came from the sample")
 }
 

@@ -1,5 +1,6 @@
 // Reads a load's file, which README.md describes, and refuses readings that can't be true.
 import ./assay { Assay }
+import ./drying { Drying }
 import ./lines { Line, Mistake, missing }
 import ./load { Load, Truck }
 import ./units { Mass, mass_text, max_mass }
@@ -112,30 +113,36 @@ fn Entries.truck(self) -> Truck {
 }
 
 fn Entries.contaminant_assay(self) -> Assay {
+  claim if succeeds { result.measure == :contaminants }
+
   for sample in @sorted { refuse_zero(sample) }
   whole = total("sorted", @sorted)
-  Assay.of(:contaminants, total("contaminant", @contaminants), whole)
+  Assay.of_contaminants(total("contaminant", @contaminants), whole)
     else fail Mistake { message: "the contaminants weigh more than all that was sorted" }
 }
 
 fn Entries.moisture_assay(self) -> Assay {
+  claim if succeeds { result.measure == :moisture }
+
   for name, dry in @dry {
     if not @wet.has(name) { fail mistake_in(dry, "has no 'wet' line with the same name") }
   }
 
+  var dryings = List<Drying>()
   for name, wet in @wet {
     refuse_zero(wet)
     dry = @dry.get(name) else fail mistake_in(wet, "has no 'dry' line with the same name")
     if dry.low() > wet.high() { fail mistake_in(dry, "weighs more than it did wet") }
+    dryings.push(Drying { wet, dry })
   }
 
-  whole = total("wet", @wet.values())
-  Assay.of(:moisture, total("dry", @dry.values()), whole)
-    else panic("no sample is empty or gained weight, so neither did their total")
+  if dryings.is_empty() { fail missing("wet") }
+  Assay.of_moisture(dryings)
+    else fail Mistake { message: "the 'wet' or 'dry' lines could weigh over 1000000 t in all" }
 }
 
 fn refuse_zero(sample: Weighing) {
-  if sample.reading == 0 { fail mistake_in(sample, "has to weigh more than zero") }
+  if sample.low() == 0 { fail mistake_in(sample, "has to weigh more than zero") }
 }
 
 fn total(keyword: Str, weighings: [Weighing]) -> Total {

@@ -74,6 +74,8 @@ test "weights beyond the arithmetic's range are refused" {
   expect mistake_after("31240 kg", "1000000 t") == "7: loaded could weigh over 1000000 t"
   expect mistake_after("50 kg", "1000000 t")
     == "0: the 'sorted' lines could weigh over 1000000 t in all"
+  expect mistake_after("250 g", "1000000 t")
+    == "0: the 'wet' or 'dry' lines could weigh over 1000000 t in all"
 }
 
 // An editor may show each of these as two lines.

@@ -46,7 +46,7 @@ spec fn is_no_wider(samples: Assay, width: Percent) -> Bool {
 // With steps that add up to p for the part and w for the whole, a range is at most
 // (p + ratio * w) / (weight - w) wide, where ratio is the part's true share of the whole.
 spec fn is_enough(samples: Assay, width: Percent, weight: Int) -> Bool {
-  ratio = samples.largest_part()
+  ratio = samples.largest_part
   error = samples.part.steps * ratio.whole + samples.whole.steps * ratio.part
   error * million <= width.units * (weight - samples.whole.steps) * ratio.whole
 }
@@ -61,7 +61,7 @@ fn least_weight(samples: Assay, width: Percent) -> Mass? {
     none => not is_enough(samples, width, max_mass)
   }
 
-  ratio = samples.largest_part()
+  ratio = samples.largest_part
   error = i128(samples.part.steps) * ratio.whole + i128(samples.whole.steps) * ratio.part
   lowest_whole = try error.mul_div(million, i128(width.units) * ratio.whole, :ceiling)
   if lowest_whole > max_mass - samples.whole.steps { return none }

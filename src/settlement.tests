@@ -41,6 +41,6 @@ test "a range that only touches the last limit isn't rejected" {
   // The least that this can be is 54.5 g in 1090 g, which is 5% exactly.
   whole = fixtures.total([fixtures.weighed("1080 g", step: "20 g")])
   part = fixtures.total([fixtures.weighed("55 g", step: "1 g")])
-  contaminants = Assay.of(:contaminants, part, whole) else panic("the part fits")
+  contaminants = Assay.of_contaminants(part, whole) else panic("the part fits")
   expect settle(mixed_paper(), Load { ..sampled("5 g", dry: "950 g"), contaminants }) == :in_doubt
 }

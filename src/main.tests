@@ -69,6 +69,17 @@ test "nor can it save a load that surely fails" with scenarios {
   })
 }
 
+test "a coarse weighing isn't blamed for weights that its sample can't have had" with scenarios {
+  // The first reads 200 g, but it truly weighed from 248.5 g to 250 g.
+  first = ["wet 200 g on floor a", "dry 249 g on bench a"]
+  with_samples(first + ["wet 1000 g on spring b", "dry 850 g on bench b"], () => {
+    expect run_command("contract load").stdout.contains("""
+      The weighing most to blame is wet (b), on line 17.
+      Its step of 5 g, on spring, makes 57% of the range.
+      """)
+  })
+}
+
 test "the advice says when no sample will do" with scenarios {
   on_limit = in_doubt.replace("221 g", "220 g")
   with_load(on_limit, () => {

@@ -1,5 +1,5 @@
-// Checks the printed blame on drawn loads, by moving each weighing through its step in the slow
-// model and seeing how far the share moves.
+// Checks the printed blame on drawn loads, by moving each weighing through the weights that it
+// could truly have in the slow model, and seeing how far the share moves.
 import ./case_files { doubt_about, load_text, output_for }
 import ./drawn
 import ./ratio { Ratio }
@@ -7,21 +7,45 @@ import ./slow_model { Case, Measure, Reading }
 
 data Effect { reading: Reading, line: Int, size: Ratio }
 
+// The least and the most that what was weighed could truly be.
+data Hidden { reading: Reading, least: Int, most: Int }
+
+fn among(reading: Reading, weights: [Int]) -> Hidden {
+  sorted = weights.sorted()
+  Hidden { reading, least: sorted[0], most: sorted[sorted.size - 1] }
+}
+
+// For the parts, and for the wholes.
+fn hidden_in(measure: Measure) -> (List<Hidden>, List<Hidden>) {
+  var parts = measure.parts.map(reading => among(reading, [reading.least(), reading.most()]))
+  var wholes = measure.wholes.map(reading => among(reading, [reading.least(), reading.most()]))
+  if measure.name == "moisture" {
+    for i, wet in measure.wholes {
+      extremes = slow_model.extreme_dryings(measure.parts[i], wet)
+      parts[i] = among(measure.parts[i], extremes.map(sample => sample.part))
+      wholes[i] = among(wet, extremes.map(sample => sample.whole))
+    }
+  }
+
+  (parts, wholes)
+}
+
 // The least and the most that these could add up to.
-fn ends(readings: [Reading]) -> (Int, Int) {
-  (readings.sum(reading => reading.least()), readings.sum(reading => reading.most()))
+fn ends(weighed: [Hidden]) -> (Int, Int) {
+  (weighed.sum(hidden => hidden.least), weighed.sum(hidden => hidden.most))
 }
 
 fn average(a: Ratio, b: Ratio) -> Ratio { a.plus(b).times(Ratio(1, 2)) }
 
 // Splits a total's effect among its weighings, by how much weight each could hide.
-fn effects_of(readings: [Reading], total_effect: Ratio, file: Str) -> List<Effect> {
-  (least, most) = ends(readings)
-  readings.map(reading => {
+fn effects_of(weighed: [Hidden], total_effect: Ratio, file: Str) -> List<Effect> {
+  (least, most) = ends(weighed)
+  weighed.map(hidden => {
+    reading = hidden.reading
     index = file.lines()
         .find_where(line => line.starts_with(reading.keyword) and line.ends_with(reading.name))
       else panic("each reading has a line")
-    size = total_effect.times(Ratio(reading.most() - reading.least(), most - least))
+    size = total_effect.times(Ratio(hidden.most - hidden.least, most - least))
     Effect { reading, line: index + 1, size }
   })
 }
@@ -39,7 +63,8 @@ fn may_have_lost_nothing(measure: Measure) -> Bool {
 // How far each total moves part / whole, on average over the two ends of the other. The effects
 // are in the order of the file's lines.
 fn effects(measure: Measure, file: Str) -> List<Effect> {
-  ((light_part, heavy_part), (light, heavy)) = (ends(measure.parts), ends(measure.wholes))
+  (parts, wholes) = hidden_in(measure)
+  ((light_part, heavy_part), (light, heavy)) = (ends(parts), ends(wholes))
   of_parts = average(
     Ratio(heavy_part, light).minus(Ratio(light_part, light)),
     Ratio(heavy_part, heavy).minus(Ratio(light_part, heavy)),
@@ -52,9 +77,9 @@ fn effects(measure: Measure, file: Str) -> List<Effect> {
     expect of_parts.plus(of_wholes).compare(measure.width()) == 0
   }
 
-  (
-    effects_of(measure.parts, of_parts, file) + effects_of(measure.wholes, of_wholes, file)
-  ).sorted_by(effect => effect.line)
+  (effects_of(parts, of_parts, file) + effects_of(wholes, of_wholes, file)).sorted_by(
+    effect => effect.line
+  )
 }
 
 fn step_text(mg: Int) -> Text {
@@ -94,19 +119,17 @@ fn check_blame(paragraph: Str, all_effects: [Effect]) -> Blame {
   Blame { reading, ties }
 }
 
-// Doubles a reading, so that the middle of what it could be is a whole number. A perfect scale
+// Doubles a weight, so that the middle of what it could be is a whole number. A perfect scale
 // shows that middle.
-fn doubled(reading: Reading, is_perfect: Bool) -> Reading {
-  if is_perfect {
-    return Reading { ..reading, mg: reading.least() + reading.most(), step: 0 }
-  }
-
-  Reading { ..reading, mg: 2 * reading.mg, step: 2 * reading.step }
+fn doubled(hidden: Hidden, perfected: Reading) -> Hidden {
+  middle = hidden.least + hidden.most
+  if hidden.reading == perfected { return Hidden { ..hidden, least: middle, most: middle } }
+  Hidden { ..hidden, least: 2 * hidden.least, most: 2 * hidden.most }
 }
 
 // The range's width before it's cut off at 0% or 100%. Within a range that's cut off, the middle
 // of a step may not be a possible weight, so no perfect scale could show it.
-fn uncut_width(parts: [Reading], wholes: [Reading]) -> Ratio {
+fn uncut_width(parts: [Hidden], wholes: [Hidden]) -> Ratio {
   (light_part, heavy_part) = ends(parts)
   (light, heavy) = ends(wholes)
   Ratio(heavy_part, light).minus(Ratio(light_part, heavy))
@@ -114,16 +137,17 @@ fn uncut_width(parts: [Reading], wholes: [Reading]) -> Ratio {
 
 // How much narrower the range would be with this one weighing on a perfect scale.
 fn gain(measure: Measure, perfected: Reading) -> Ratio {
-  parts = measure.parts.map(reading => doubled(reading, reading == perfected))
-  wholes = measure.wholes.map(reading => doubled(reading, reading == perfected))
-  uncut_width(measure.parts, measure.wholes).minus(uncut_width(parts, wholes))
+  (parts, wholes) = hidden_in(measure)
+  finer_parts = parts.map(hidden => doubled(hidden, perfected))
+  finer_wholes = wholes.map(hidden => doubled(hidden, perfected))
+  uncut_width(parts, wholes).minus(uncut_width(finer_parts, finer_wholes))
 }
 
 // The harm would be to buy the wrong scale. This asks nothing of how the range is split up. A
 // perfect scale for the whole also trims the others' effects, by less than the whole's own doubt,
 // so that much of a margin is allowed.
 fn check_no_better_buy(measure: Measure, blamed: Reading) {
-  (light, heavy) = ends(measure.wholes)
+  (light, heavy) = ends(hidden_in(measure).1)
   with_margin = gain(measure, blamed).times(Ratio(heavy, light))
   for other in measure.parts + measure.wholes {
     expect with_margin.compare(gain(measure, other)) >= 0

@@ -23,6 +23,6 @@
 - Readings that can't be true are refused: a truck that isn't heavier loaded than empty, a sample of zero, a sample that surely gained weight in drying, contaminants that surely outweigh what was sorted, or `sorted` or `wet` samples that surely outweigh the net load. "Surely" means by more than the scales' steps can explain.
 - "As read" is the share that the totals read. If a sample reads more dry than wet, that can be below the range, and the range's lowest is shown and advised on instead.
 - Weights go down to 0.01 mg and percentages to four decimals. No weight, or total of one kind of weighing, may pass a million tonnes, which keeps the arithmetic exact.
-- Of several weighings that add most to a range, the first in the file is blamed, and the others are counted. What each adds is measured before the range is cut off at 0% or 100%.
+- Of several weighings that add most to a range, the first in the file is blamed, and the others are counted. What each adds is measured before the range is cut off at 0% or 100%, but leaves out any weight that a moisture sample's other weighing rules out.
 - A new sample's weight is rounded up to two digits. If that's more than the net load, the advice is to use finer scales.
 - A share within 0.0001 points of a band's limit counts as on it, for advice only.

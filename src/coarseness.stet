@@ -2,12 +2,14 @@
 //
 // If a part and a whole lie in ranges of widths p and w, with middles P and W, the range of their
 // ratio has a width in proportion to p * W + w * P. So each weighing has its own term, and the
-// terms can be compared. A middle isn't always a reading, since a zero can only be too low.
+// terms can be compared. A middle isn't always a reading, since a zero can only be too low,
+// and a moisture sample's two weighings limit each other.
 //
 // The scale with the largest step needn't have the largest term: an error in 50 kg of sorted paper
 // matters far less than the same error in the 500 g of contaminants that came out of it.
 import ./assay { Assay }
-import ./weighing { Total, Weighing }
+import ./leeway { Leeway, Leeways }
+import ./weighing { Weighing }
 
 pub data Coarsest {
   weighing: Weighing,
@@ -17,85 +19,97 @@ pub data Coarsest {
 
 type Term { weighing: Weighing, size: i128 }
 
-fn terms_of(total: Total, other: Total) -> List<Term> {
-  claim result.size == total.weighings.size
+fn terms_of(side: Leeways, other: Leeways) -> List<Term> {
+  claim result.size == side.list.size
   claim every term in result { term.size >= 0 }
-  claim every i, weighing in total.weighings {
-    result[i].weighing == weighing and result[i].size == effect(weighing, other)
+  claim every i, one in side.list {
+    result[i].weighing == one.weighing and result[i].size == effect(one, other)
   }
 
-  claim result.sum(term => term.size) == total.weighings.sum(weighing => effect(weighing, other))
+  claim result.sum(term => term.size) == side.list.sum(one => effect(one, other))
 
-  total.weighings.map(weighing => {
-    Term { weighing, size: i128(weighing.high() - weighing.low()) * (other.low + other.high) }
+  side.list.map(one => {
+    Term { weighing: one.weighing, size: i128(one.high - one.low) * (other.low + other.high) }
   })
 }
 
 // What a weighing adds to the width of the range of part / whole, as a fraction over
-// 2 * whole.low * whole.high. `other` is the total that it isn't in.
-spec fn effect(weighing: Weighing, other: Total) -> Int {
-  (weighing.high() - weighing.low()) * (other.low + other.high)
+// 2 * whole.low * whole.high. `other` is the side that it isn't on.
+spec fn effect(one: Leeway, other: Leeways) -> Int {
+  (one.high - one.low) * (other.low + other.high)
 }
 
 // The width from part.low / whole.high to part.high / whole.low, over the same denominator.
-spec fn width(samples: Assay) -> Int {
-  2 * (samples.part.high * samples.whole.high - samples.part.low * samples.whole.low)
+spec fn width(part: Leeways, whole: Leeways) -> Int {
+  2 * (part.high * whole.high - part.low * whole.low)
 }
 
-proof fn sum_of_effects(total: Total, other: Total) {
-  claim total.weighings.sum(weighing => effect(weighing, other))
-    == (total.high - total.low) * (other.low + other.high)
+proof fn sum_of_effects(side: Leeways, other: Leeways) {
+  claim side.list.sum(one => effect(one, other))
+    == (side.high - side.low) * (other.low + other.high)
 
   sum_scaled(
-    total.weighings,
+    side.list,
     other.low + other.high,
-    weighing => weighing.high() - weighing.low(),
-    weighing => effect(weighing, other),
+    one => one.high - one.low,
+    one => effect(one, other),
   )
 }
 
 // So the effects account for the whole range, and for nothing else.
-pub proof fn the_effects_add_up_to_the_range(samples: Assay) {
-  claim samples.part.weighings.sum(weighing => effect(weighing, samples.whole))
-      + samples.whole.weighings.sum(weighing => effect(weighing, samples.part))
-    == width(samples)
+pub proof fn the_effects_add_up_to_the_range(part: Leeways, whole: Leeways) {
+  claim part.list.sum(one => effect(one, whole)) + whole.list.sum(one => effect(one, part))
+    == width(part, whole)
 
-  sum_of_effects(samples.part, samples.whole)
-  sum_of_effects(samples.whole, samples.part)  // The same goes for the whole.
+  sum_of_effects(part, whole)
+  sum_of_effects(whole, part)  // The same goes for the whole.
 }
 
-// Whether each of the total's weighings adds less than `most`, or as much and on no earlier line.
-spec fn none_comes_before(line: Int, most: Int, total: Total, other: Total) -> Bool {
-  every weighing in total.weighings {
-    effect(weighing, other) < most or (effect(weighing, other) == most and weighing.line >= line)
+// Whether each of the side's weighings adds less than `most`, or as much and on no earlier line.
+spec fn none_comes_before(line: Int, most: Int, side: Leeways, other: Leeways) -> Bool {
+  every one in side.list {
+    effect(one, other) < most or (effect(one, other) == most and one.weighing.line >= line)
   }
 }
 
-// Whether this is the answer, given that its weighing adds `most`.
-spec fn Coarsest.is_right(self, samples: Assay, most: Int) -> Bool {
-  (part, whole) = (samples.part, samples.whole)
-  as_much = part.weighings.count(weighing => effect(weighing, whole) == most)
-    + whole.weighings.count(weighing => effect(weighing, part) == most)
-  none_comes_before(@weighing.line, most, part, whole)
+spec fn adds(weighing: Weighing, size: Int, side: Leeways, other: Leeways) -> Bool {
+  any one in side.list { one.weighing == weighing and effect(one, other) == size }
+}
+
+// Whether this is the answer, and its weighing adds `most`.
+spec fn Coarsest.is_right(self, part: Leeways, whole: Leeways, most: Int) -> Bool {
+  as_much = part.list.count(one => effect(one, whole) == most)
+    + whole.list.count(one => effect(one, part) == most)
+  (adds(@weighing, most, part, whole) or adds(@weighing, most, whole, part))
+    and none_comes_before(@weighing.line, most, part, whole)
     and none_comes_before(@weighing.line, most, whole, part)
     and @ties == as_much - 1
-    and 2 * (100 * most - @percent_of_range * width(samples)).abs() <= width(samples)
+    and 2 * (100 * most - @percent_of_range * width(part, whole)).abs() <= width(part, whole)
 }
 
 // Of weighings that add equally, this returns the one that comes first in the load's file.
 pub fn coarsest(samples: Assay) -> Coarsest {
-  spec blamed = result.weighing
-  claim (samples.part.weighings.has(blamed)
-      and result.is_right(samples, effect(blamed, samples.whole)))
-    or (samples.whole.weighings.has(blamed)
-      and result.is_right(samples, effect(blamed, samples.part)))
+  proved require not samples.highest().is_at_most(samples.lowest())  // The range has some width.
 
-  (part, whole) = (samples.part, samples.whole)
+  claim any most: i128 {
+    result.is_right(leeway.of_parts(samples), leeway.of_wholes(samples), most)
+  }
+
+  (part, whole) = (leeway.of_parts(samples), leeway.of_wholes(samples))
+  prove samples.largest_part.part * whole.high > part.low * samples.largest_part.whole
+  prove width(part, whole) > 0
+  coarsest_of(part, whole)
+}
+
+fn coarsest_of(part: Leeways, whole: Leeways) -> Coarsest {
+  proved require width(part, whole) > 0
+
+  claim any most: i128 { result.is_right(part, whole, most) }
+
   terms = terms_of(part, whole) + terms_of(whole, part)
-  proof the_effects_add_up_to_the_range(samples)
-  prove terms.sum(term => term.size) == width(samples)
+  proof the_effects_add_up_to_the_range(part, whole)
+  prove terms.sum(term => term.size) == width(part, whole)
   prove every term in terms { term.size >= 0 }
-  prove width(samples) > 0
   largest =
     terms.min_by(term => (-term.size, term.weighing.line)) else panic("an assay has weighings")
 
@@ -104,25 +118,22 @@ pub fn coarsest(samples: Assay) -> Coarsest {
   spec of_part = terms_of(part, whole)
   spec of_whole = terms_of(whole, part)
   prove of_part.has(largest) or of_whole.has(largest)
-  prove if of_part.has(largest) {
-    part.weighings.has(largest.weighing) and most == effect(largest.weighing, whole)
-  }
-
-  prove if of_whole.has(largest) {
-    whole.weighings.has(largest.weighing) and most == effect(largest.weighing, part)
-  }
-
+  prove if of_part.has(largest) { adds(largest.weighing, most, part, whole) }
+  prove if of_whole.has(largest) { adds(largest.weighing, most, whole, part) }
   prove none_comes_before(blamed_line, most, part, whole)
   prove none_comes_before(blamed_line, most, whole, part)
   prove of_part.count(term => term.size == most)
-    == part.weighings.count(weighing => effect(weighing, whole) == most)
+    == part.list.count(one => effect(one, whole) == most)
   prove of_whole.count(term => term.size == most)
-    == whole.weighings.count(weighing => effect(weighing, part) == most)
-  Coarsest {
+    == whole.list.count(one => effect(one, part) == most)
+  answer = Coarsest {
     weighing: largest.weighing,
     percent_of_range: nearest_percent(largest.size, terms.sum(term => term.size)),
     ties: terms.count(term => term.size == largest.size) - 1,
   }
+
+  prove answer.is_right(part, whole, most)
+  answer
 }
 
 fn nearest_percent(size: i128, total: i128) -> Int {

@@ -39,10 +39,16 @@ test "a coarse scale for the whole is blamed even if every part reads zero" {
   expect blame(:contaminants, found, [weighed("40 kg", "20 kg", "sorted")]) == ("sorted", 20, 0)
 }
 
-test "a range that's cut off at 0% is split up as if it weren't" {
-  // The dry sample could read more than the wet. The terms are 100 * 221 and 1 * 200.
+test "a wet weighing hides no weight that's less than the dry one" {
+  // It's truly from 220.5 g to 250 g. The terms are 29.5 * 221 and 1 * 235.25.
   expect blame(:moisture, [weighed("221 g", "1 g", "dry")], [weighed("200 g", "100 g", "wet")])
-    == ("wet", 99, 0)
+    == ("wet", 97, 0)
+}
+
+test "a dry weighing hides no weight that's more than the wet one" {
+  // It's truly from 250 g to 280.5 g. The terms are 30.5 * 280 and 1 * 265.25.
+  expect blame(:moisture, [weighed("300 g", "100 g", "dry")], [weighed("280 g", "1 g", "wet")])
+    == ("dry", 97, 0)
 }
 
 test "a tie goes to the earlier line, and is reported" {

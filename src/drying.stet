@@ -1,4 +1,5 @@
 // One moisture sample's two weighings. It can't gain weight in drying, so each limits the other.
+import ./units { Mass }
 import ./weighing { Weighing }
 
 pub data Drying { wet: Weighing, dry: Weighing } where wet.low() > 0, dry.low() <= wet.high()
@@ -7,7 +8,19 @@ pub spec fn Drying.could_weigh(self, dry: Int, wet: Int) -> Bool {
   @dry.could_weigh(dry) and @wet.could_weigh(wet) and dry <= wet
 }
 
-pub fn Drying.most_dry(self) -> Int { min(@dry.high(), @wet.high()) }
+pub fn Drying.most_dry(self) -> Int {
+  claim @could_weigh(result, @wet.high())
+  claim every wet: Int { not @could_weigh(result + 1, wet) }
+
+  min(@dry.high(), @wet.high())
+}
+
+pub fn Drying.least_wet(self) -> Mass {
+  claim @could_weigh(@dry.low(), result)
+  claim every dry: Int { not @could_weigh(dry, result - 1) }
+
+  max(@wet.low(), @dry.low())
+}
 
 // The wet weight at which the sample is driest, given that its dry weight is `most_dry`.
 pub fn Drying.wet_at_driest(self) -> Int {

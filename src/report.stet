@@ -122,12 +122,15 @@ fn doubt(contract: Contract, load: Load) -> Text {
 // Returns nothing if this measure's grade is sure.
 fn measure_in_doubt(bands: Bands, samples: Assay, net: Mass) -> Text {
   if not Grading(bands, samples).is_in_doubt() { return "" }
+  proof settlement.a_doubt_has_some_width(bands, samples)
   "\nThe grade for {samples.measure.name} is in doubt.\n"
     + blame(samples)
     + advice(bands, samples, net)
 }
 
 fn blame(samples: Assay) -> Text {
+  proved require not samples.highest().is_at_most(samples.lowest())
+
   coarsest = coarseness.coarsest(samples)
   weighing = coarsest.weighing
   ties = match coarsest.ties {

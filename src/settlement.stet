@@ -14,6 +14,17 @@ pub fn Grading.new(bands: Bands, assay: Assay) -> Grading {
 
 pub fn Grading.is_in_doubt(self) -> Bool { @best != @worst }
 
+pub proof fn a_doubt_has_some_width(bands: Bands, assay: Assay) {
+  require Grading(bands, assay).is_in_doubt()
+
+  claim not assay.highest().is_at_most(assay.lowest())
+
+  bands.more_never_ranks_better(assay.lowest(), assay.highest())
+  if assay.highest().is_at_most(assay.lowest()) {
+    bands.more_never_ranks_better(assay.highest(), assay.lowest())
+  }
+}
+
 pub fn Grading.surely_fails(self, bands: Bands) -> Bool { @best == bands.list.size }
 
 pub data Ticket { contaminants: Band, moisture: Band, payout: Payout }

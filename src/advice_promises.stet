@@ -68,13 +68,10 @@ pub proof fn the_weight_for_deciding_gives_the_grade_as_read(
     weighing.the_same_scales_have_the_same_steps(first.part, second.part)
     weighing.the_same_scales_have_the_same_steps(first.whole, second.whole)
     second.bounds_the_true_share(part, whole)
-    prove second.lowest().is_at_most(share)
-    prove share.is_at_most(second.highest())
     prove Share { part, whole }.is_at_most(first.largest_part)
     the_advised_weight_narrows_the_range(first, second, part, whole, clearance(bands, share), load)
     a_range_within_the_clearance_decides(bands, share, second)
     bands.more_never_ranks_better(second.lowest(), share)
-    bands.more_never_ranks_better(share, second.highest())
   }
 }
 

@@ -97,7 +97,6 @@ pub fn coarsest(samples: Assay) -> Coarsest {
 
   (part, whole) = (leeway.of_parts(samples), leeway.of_wholes(samples))
   prove samples.largest_part.part * whole.high > part.low * samples.largest_part.whole
-  prove width(part, whole) > 0
   coarsest_of(part, whole)
 }
 

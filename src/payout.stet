@@ -70,6 +70,7 @@ pub proof fn a_better_load_never_pays_less(
 
   claim Payout(light, dirtier, wetter).payable <= Payout(heavy, cleaner, drier).payable
 
+  // The contaminants leave at least as much of the better load.
   more_weight_at_a_lower_rate_keeps_more(light, heavy, dirtier, cleaner)
 
   // The same holds for the moisture, on what the contaminants leave.

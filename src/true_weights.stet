@@ -54,8 +54,8 @@ proof fn true_rank_is_in_range(bands: Bands, assay: Assay, part: Mass, whole: Ma
   spec share = assay.measure.unwanted(part, whole)
   claim grading.best <= bands.rank(share) <= grading.worst
 
-  assay.bounds_the_true_share(part, whole)
-  bands.more_never_ranks_better(assay.lowest(), share)
+  assay.bounds_the_true_share(part, whole)               // The true share is within the range,
+  bands.more_never_ranks_better(assay.lowest(), share)   // so it ranks no better than the low end.
   bands.more_never_ranks_better(share, assay.highest())  // The same goes for the other end.
 }
 
@@ -66,7 +66,7 @@ pub proof fn a_rejected_load_truly_fails(contract: Contract, load: Load, truth: 
 
   // Each measure's true grade lies between its best and its worst.
   true_rank_is_in_range(contract.contaminants, load.contaminants, truth.contaminants, truth.sorted)
-  true_rank_is_in_range(contract.moisture, load.moisture, truth.dry, truth.wet)
+  true_rank_is_in_range(contract.moisture, load.moisture, truth.dry, truth.wet)  // And moisture's.
 }
 
 pub proof fn a_ticket_has_the_true_grades(contract: Contract, load: Load, truth: Truth) {
@@ -130,7 +130,7 @@ pub proof fn a_load_that_may_fail_may_pay_nothing(contract: Contract, load: Load
 
   // Each measure's true grade lies between its best and its worst.
   true_rank_is_in_range(contract.contaminants, load.contaminants, truth.contaminants, truth.sorted)
-  true_rank_is_in_range(contract.moisture, load.moisture, truth.dry, truth.wet)
+  true_rank_is_in_range(contract.moisture, load.moisture, truth.dry, truth.wet)  // And moisture's.
 }
 
 pub proof fn a_ticket_pays_within_its_range(contract: Contract, load: Load) {

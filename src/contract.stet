@@ -1,21 +1,41 @@
-// A contract's deduction bands, and which of them a share falls in.
+// A contract's deduction bands, which of them a share falls in, and at what rate.
 import ./assay { Share }
-import ./units { Percentage }
+import ./units { Percent, Percentage, million }
 
 // A band takes the shares above the limit of the band before it, up to and including its own.
-pub data Band { grade: Text, up_to: Percentage, deduct: Percentage }
+// A flat band has one rate. A sliding band's starts at `deduct`, and rises in a straight line.
+pub data Band { grade: Text, up_to: Percentage, deduct: Percentage, slides_to: Percentage? = none }
+  where if slides_to is some(top) { deduct < top and up_to > 0 }
+
+pub fn Band.last_rate(self) -> Percentage { @slides_to else @deduct }
+
+fn Band.is_one_with(self, next: Band) -> Bool {
+  @slides_to is none and next.slides_to is none and @grade == next.grade and @deduct == next.deduct
+}
+
+// The rate for a share in this band, which begins at `start`. It's rounded down.
+fn Band.rate(self, start: Percentage, share: Share) -> Percentage {
+  top = @slides_to else return @deduct
+  covered = i128(share.part) * million - i128(start.units) * share.whole
+  width = i128(@up_to.units - start.units) * share.whole
+  rise = i128(top.units - @deduct.units) * covered / width
+  Percent.units(@deduct.units + Int(rise))
+}
 
 // One measure's bands, from best to worst. A share above them all fails the contract.
 pub type Bands { pub readonly list: List<Band> = [] }
   claim every j in 0..@list.size {
     every i in 0..j {
-      @list[i].up_to < @list[j].up_to and @list[i].deduct <= @list[j].deduct
+      @list[i].up_to < @list[j].up_to and @list[i].last_rate() <= @list[j].deduct
     }
   }
 
-  // Crossing a limit always changes the ticket, so a range that does is a real doubt.
+  // Crossing a limit between flat bands always changes the ticket, so a range that does is a real
+  // doubt.
   claim every i in 1..@list.size {
-    @list[i - 1].grade != @list[i].grade or @list[i - 1].deduct != @list[i].deduct
+    if @list[i - 1].slides_to is none and @list[i].slides_to is none {
+      @list[i - 1].grade != @list[i].grade or @list[i - 1].deduct != @list[i].deduct
+    }
   }
 
 pub fn Bands.new() -> Bands { Bands {} }
@@ -25,11 +45,13 @@ pub table OutOfOrder | message: Str {
   deduction          | "a band can't deduct less than the band before it"
 }
 
-// A band with the same grade and rate as the last one extends it.
+// A flat band with the same grade and flat rate as the last one extends it.
 pub fn Bands.add(edit self, take band: Band) {
   claim if fails { @list == old @list }
   claim if succeeds {
-    if (old @list).last() is some(last) and last == Band { ..old band, up_to: last.up_to } {
+    if (old @list).last() is some(last)
+        and last.slides_to is none
+        and old band == Band { ..last, up_to: (old band).up_to } {
       @list == (old @list)[..(old @list).size - 1] + [old band]
     } else {
       @list == old @list + [old band]
@@ -37,13 +59,13 @@ pub fn Bands.add(edit self, take band: Band) {
   }
 
   claim succeeds == every earlier in old @list {
-    earlier.up_to < (old band).up_to and earlier.deduct <= (old band).deduct
+    earlier.up_to < (old band).up_to and earlier.last_rate() <= (old band).deduct
   }
 
   if @list.last() is some(last) {
     if band.up_to <= last.up_to { fail OutOfOrder.limit }
-    if band.deduct < last.deduct { fail OutOfOrder.deduction }
-    if band.grade == last.grade and band.deduct == last.deduct { _ = @list.pop() }
+    if band.deduct < last.last_rate() { fail OutOfOrder.deduction }
+    if last.is_one_with(band) { _ = @list.pop() }
   }
 
   @list.push(band)
@@ -63,6 +85,17 @@ pub proof fn Bands.more_never_ranks_better(self, less: Share, more: Share) {
   claim @rank(less) <= @rank(more)
 
   if @list.get(@rank(more)) is some(band) { assay.more_also_exceeds(less, more, band.up_to) }
+}
+
+// What the contract makes of one share.
+pub data Grade { band: Band, rate: Percentage }
+
+// Returns none if the share fails the contract.
+pub fn Bands.grade(self, share: Share) -> Grade? {
+  rank = @rank(share)
+  band = try @list.get(rank)
+  start: Percentage = if rank == 0 { 0 } else { @list[rank - 1].up_to }
+  Grade { band, rate: band.rate(start, share) }
 }
 
 pub data Contract { name: Text, contaminants: Bands, moisture: Bands }

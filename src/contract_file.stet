@@ -21,12 +21,28 @@ pub fn parse(text: Str) -> Contract {
 }
 
 fn add_band(edit bands: Bands, line: Line) {
-  [_, "up", "to", limit, "deduct", rate, "grade", _, ..] = line.words
-    else fail line.mistake("expected a band, as in '{line.words[0]} up to 12% deduct 2% grade B'")
-  band = Band {
-    grade: line.rest(7),
-    up_to: percentage(line, limit),
-    deduct: percentage(line, rate),
+  band = match line.words {
+    [_, "up", "to", limit, "deduct", rate, "grade", _, ..] => Band {
+      grade: line.rest(7),
+      up_to: percentage(line, limit),
+      deduct: percentage(line, rate),
+    }
+    [_, "up", "to", limit, "deduct", first, "to", second, "grade", _, ..] => {
+      up_to = percentage(line, limit)
+      (deduct, top) = (percentage(line, first), percentage(line, second))
+      if top <= deduct {
+        fail line.mistake("a band's second rate has to be above its first")
+      }
+
+      if up_to == 0 {
+        fail line.mistake("a sliding band's limit has to be above 0%")
+      }
+
+      Band { grade: line.rest(9), up_to, deduct, slides_to: top }
+    }
+    else => {
+      fail line.mistake("expected a band, as in '{line.words[0]} up to 12% deduct 2% grade B'")
+    }
   }
 
   bands.add(band) catch out_of_order { fail line.mistake(out_of_order.message) }

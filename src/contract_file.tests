@@ -37,3 +37,21 @@ test "bands that are out of order are refused" {
   expect mistake_in(example + "moisture up to 20% deduct 7% grade soaked")
     == "11: a band can't deduct less than the band before it"
 }
+
+test "a sliding band has two rates, and may follow a flat one" {
+  bands = parse(example + "moisture up to 20% deduct 8% to 12.5% grade soaked to the core").moisture
+  expect bands.list.last()
+    == Band { grade: "soaked to the core", up_to: 20, deduct: 8, slides_to: 12.5 }
+}
+
+test "a sliding band has to rise, over some width, from no less than the band before it" {
+  expect mistake_in("moisture up to 1% deduct 2% to {each("2%", "1.9999%")} grade A")
+    == "1: a band's second rate has to be above its first"
+  expect mistake_in("contaminants up to 0% deduct 0% to 2% grade A")
+    == "1: a sliding band's limit has to be above 0%"
+  expect mistake_in(example + "moisture up to 20% deduct 7% to 12% grade soaked")
+    == "11: a band can't deduct less than the band before it"
+  expect mistake_in("moisture up to 1% deduct 2% to 101% grade A")
+    == "1: '101%' isn't a percentage from 0% to 100%, with up to 4 decimals"
+  expect mistake_in("moisture up to 1% deduct 2% to grade A").starts_with("1: expected a band")
+}

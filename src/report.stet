@@ -78,8 +78,8 @@ fn grade_row(bands: Bands, samples: Assay) -> List<Text> {
 
 fn deductions(ticket: Ticket) -> Text {
   split = ticket.payout
-  contaminants = "{percent_text(ticket.contaminants.deduct)} of {kilograms(split.net)}"
-  moisture = "{percent_text(ticket.moisture.deduct)} of {kilograms(split.net - split.contaminants)}"
+  contaminants = "{percent_text(ticket.contaminants.rate)} of {kilograms(split.net)}"
+  moisture = "{percent_text(ticket.moisture.rate)} of {kilograms(split.net - split.contaminants)}"
   rows: List<List<Text>> = [
     ["Net load", kilograms(split.net)],
     ["Less contaminants", kilograms(split.contaminants), contaminants],

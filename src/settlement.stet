@@ -1,6 +1,6 @@
 // Decides a load: a ticket, a rejection, or a grade that's still in doubt.
-import ./assay { Assay }
-import ./contract { Band, Bands, Contract }
+import ./assay { Assay, Share }
+import ./contract { Bands, Contract, Grade }
 import ./load { Load }
 import ./payout { Payout }
 import ./units { Kilograms }
@@ -27,7 +27,7 @@ pub proof fn a_doubt_has_some_width(bands: Bands, assay: Assay) {
 
 pub fn Grading.surely_fails(self, bands: Bands) -> Bool { @best == bands.list.size }
 
-pub data Ticket { contaminants: Band, moisture: Band, payout: Payout }
+pub data Ticket { contaminants: Grade, moisture: Grade, payout: Payout }
 
 pub type Verdict = settled(Ticket) | rejected | in_doubt
 
@@ -41,27 +41,34 @@ pub fn settle(contract: Contract, load: Load) -> Verdict {
 
   if contaminants.is_in_doubt() or moisture.is_in_doubt() { return :in_doubt }
 
-  contaminant_band = contract.contaminants.list[contaminants.best]
-  moisture_band = contract.moisture.list[moisture.best]
-  payout = Payout(load.truck.net(), contaminant_band.deduct, moisture_band.deduct)
-  :settled(Ticket { contaminants: contaminant_band, moisture: moisture_band, payout })
+  if ticket_as_read(contract, load) is some(ticket) { :settled(ticket) } else { :in_doubt }
 }
 
-// What the contract pays for at these ranks, which is nothing if either fails it.
-fn payable(contract: Contract, net: Kilograms, contaminants: Size, moisture: Size) -> Kilograms {
-  contaminant_band = contract.contaminants.list.get(contaminants) else return 0
-  moisture_band = contract.moisture.list.get(moisture) else return 0
-  Payout(net, contaminant_band.deduct, moisture_band.deduct).payable
+// What the contract gives a load of this weight and these shares, or none if either fails it.
+fn ticket_for(contract: Contract, net: Kilograms, dirt: Share, water: Share) -> Ticket? {
+  contaminants = try contract.contaminants.grade(dirt)
+  moisture = try contract.moisture.grade(water)
+  Ticket { contaminants, moisture, payout: Payout(net, contaminants.rate, moisture.rate) }
+}
+
+fn ticket_as_read(contract: Contract, load: Load) -> Ticket? {
+  ticket_for(contract, load.truck.net(), load.contaminants.as_read(), load.moisture.as_read())
+}
+
+// Nothing is paid for a load that fails the contract.
+fn payable(contract: Contract, net: Kilograms, dirt: Share, water: Share) -> Kilograms {
+  ticket_for(contract, net, dirt, water)?.payout.payable else 0
 }
 
 pub data PayableRange { least: Kilograms, most: Kilograms }
 
 // The least and the most that perfect scales could have made payable.
 pub fn payable_range(contract: Contract, load: Load) -> PayableRange {
-  contaminants = Grading(contract.contaminants, load.contaminants)
-  moisture = Grading(contract.moisture, load.moisture)
+  truck = load.truck
+  dirt = load.contaminants
+  water = load.moisture
   PayableRange {
-    least: payable(contract, load.truck.least_net(), contaminants.worst, moisture.worst),
-    most: payable(contract, load.truck.most_net(), contaminants.best, moisture.best),
+    least: payable(contract, truck.least_net(), dirt.highest(), water.highest()),
+    most: payable(contract, truck.most_net(), dirt.lowest(), water.lowest()),
   }
 }

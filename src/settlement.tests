@@ -17,7 +17,7 @@ fn outcome(load: Load) -> (Verdict, Int, Int) {
 
 test "a load whose ranges each lie in one band gets a ticket" {
   (:settled(ticket), least, most) = outcome(sampled("40 g", dry: "850 g")) else panic("no ticket")
-  expect (ticket.contaminants.grade, ticket.moisture.grade) == ("dirty", "wet")
+  expect (ticket.contaminants.band.grade, ticket.moisture.band.grade) == ("dirty", "wet")
   expect (least, ticket.payout.payable, most) == (17_463, 17_480, 17_498)
 }
 

@@ -73,9 +73,8 @@ pub proof fn a_ticket_has_the_true_grades(contract: Contract, load: Load, truth:
   require truth.could_read_as(load)
 
   claim if settle(contract, load) is :settled(ticket) {
-    truth.has_bands(contract, ticket.contaminants, ticket.moisture)
-      and ticket.payout
-        == Payout(load.truck.net(), ticket.contaminants.deduct, ticket.moisture.deduct)
+    truth.has_bands(contract, ticket.contaminants.band, ticket.moisture.band)
+      and ticket.payout == Payout(load.truck.net(), ticket.contaminants.rate, ticket.moisture.rate)
   }
 
   // Each measure's true grade lies between its best and its worst.
@@ -140,7 +139,7 @@ pub proof fn a_ticket_pays_within_its_range(contract: Contract, load: Load) {
   }
 
   if settle(contract, load) is :settled(ticket) {
-    (dirt, water) = (ticket.contaminants.deduct, ticket.moisture.deduct)
+    (dirt, water) = (ticket.contaminants.rate, ticket.moisture.rate)
     truck = load.truck
     payout.a_better_load_never_pays_less(truck.least_net(), truck.net(), dirt, dirt, water, water)
     payout.a_better_load_never_pays_less(truck.net(), truck.most_net(), dirt, dirt, water, water)

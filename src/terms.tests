@@ -1,0 +1,72 @@
+// The owner's cases for sliding bands and a tolerance, run through the real main.
+import server/scenarios { CommandResult, run_command }
+import ./main
+
+const sliding = """
+  contract Mixed paper, sliding
+  contaminants up to 1% deduct 0% grade clean
+  contaminants up to 5% deduct 0% to 4% grade fair
+  moisture up to 10% deduct 0% grade dry
+  moisture up to 12% deduct 0% to 2% grade damp
+  moisture up to 18% deduct 2% to 9% grade wet
+
+  """
+
+const wp_2001 = """
+  load WP-2001
+  scale bridge step 20 kg
+  scale floor step 100 g
+  scale bench step 1 g
+  loaded 31240 kg on bridge
+  empty 13080 kg on bridge
+  sorted 50 kg on floor
+  contaminant 930 g on bench
+  wet 300 g on bench
+  dry 256 g on bench
+
+  """
+
+const wp_2001_ticket = """
+  SETTLEMENT TICKET
+  Load      WP-2001
+  Contract  Mixed paper, sliding
+
+  Weighing      Reading  Scale    Step
+  loaded       31240 kg  bridge  20 kg
+  empty        13080 kg  bridge  20 kg
+  sorted          50 kg  floor   100 g
+  contaminant     930 g  bench     1 g
+  wet             300 g  bench     1 g
+  dry             256 g  bench     1 g
+
+  Measure        As read    Lowest   Highest  Grade
+  contaminants   1.8600%   1.8571%   1.8629%  fair
+  moisture      14.6667%  14.3572%  14.9751%  wet
+
+  Net load           18,160 kg
+  Less contaminants     156 kg  0.86% of 18,160 kg
+  Less moisture         920 kg  5.1111% of 18,004 kg
+  Payable            17,084 kg  17.084 t
+
+  The scales' steps put the payable weight between 17,001 kg and 17,169 kg.
+
+  """
+
+fn expect_result(contract: Str, load: Str, expected: CommandResult) {
+  scenarios.run(
+    main.main,
+    autostart: false,
+    files: [("contract", contract), ("load", load)],
+    () => { expect run_command("contract load") == expected },
+  )
+}
+
+test "a ticket uses the sliding rates as read, and its range those at each end" with scenarios {
+  expect_result(sliding, wp_2001, CommandResult { stdout: wp_2001_ticket })
+}
+
+test "a band that starts below the end of a sliding one is refused" with scenarios {
+  stderr = "settle: contract:6: a band can't deduct less than the band before it\n"
+  contract = sliding.replace("2% to 9%", "1.9999%")
+  expect_result(contract, wp_2001, CommandResult { exit_code: 2, stderr })
+}

@@ -20,7 +20,8 @@ pub fn contract_text(case: Case) -> Text {
   var text = "contract generated\n"
   for measure in case.measures() {
     for band in measure.bands {
-      terms = "up to {percent(band.up_to)} deduct {percent(band.deduct)}"
+      var terms = "up to {percent(band.up_to)} deduct {percent(band.deduct)}"
+      if band.slides_to is some(top) { terms.add(" to {percent(top)}") }
       text.add("{measure.name} {terms} grade {band.grade}\n")
     }
   }

@@ -113,3 +113,25 @@ pub fn case_of_any_weight(seed: Int) -> Case {
     moisture: with_bands(edit rng, water),
   }
 }
+
+// Most bands that have room to slide do, and half of those end at the next band's first rate.
+fn with_slides(edit rng: Rng, take measure: Measure) -> Measure {
+  for i in 0..measure.bands.size {
+    ceiling = measure.bands.get(i + 1)?.deduct else 1_000_000
+    edit band = measure.bands[i]
+    if band.up_to == 0 or band.deduct == ceiling or rng.chance(0.25) { continue }
+    band.slides_to = if rng.chance(0.5) { ceiling } else { rng.between(band.deduct + 1, ceiling) }
+  }
+
+  measure
+}
+
+pub fn sliding_case(seed: Int) -> Case {
+  var rng = random.stream(seed, 2)
+  flat = case(seed)
+  Case {
+    ..flat,
+    contaminants: with_slides(edit rng, flat.contaminants),
+    moisture: with_slides(edit rng, flat.moisture),
+  }
+}

@@ -27,8 +27,8 @@ fn check_rejection(case: Case, output: Str) {
 }
 
 fn check_ticket(case: Case, output: Str) {
-  dirt = case.contaminants.band_of(case.contaminants.as_read()) else panic("every extreme passes")
-  water = case.moisture.band_of(case.moisture.as_read()) else panic("every extreme passes")
+  dirt = case.contaminants.rate_of(case.contaminants.as_read()) else panic("every extreme passes")
+  water = case.moisture.rate_of(case.moisture.as_read()) else panic("every extreme passes")
   paid = slow_model.pay(case.loaded.mg, case.empty.mg, dirt, water)
   expect figure(output, "Net load") == paid.net
   expect words_after(output, "Less contaminants")?.join(" ")
@@ -39,8 +39,8 @@ fn check_ticket(case: Case, output: Str) {
   expect words_after(output, "Payable")?.join(" ") == "{paid.payable.with_commas()} kg {tonnes} t"
 }
 
-fn deduction(amount: Int, band: Band, base: Int) -> Text {
-  "{amount.with_commas()} kg {plain_percent(band.deduct)} of {base.with_commas()} kg"
+fn deduction(amount: Int, rate: Int, base: Int) -> Text {
+  "{amount.with_commas()} kg {plain_percent(rate)} of {base.with_commas()} kg"
 }
 
 fn plain_percent(parts_per_million: Int) -> Text {
@@ -90,6 +90,24 @@ test "drawn loads that match it get every verdict often" {
   var titles = Map<Text, Int>()
   for seed in 0..1000 { titles.increment(check_drawn_case(seed)) }
   expect titles.size == 3 and titles.all((_, count) => count >= 40)
+}
+
+fn check_sliding_case(seed: Int) -> Text {
+  case = drawn.sliding_case(seed)
+  check_against_model(case, output_for(case))
+}
+
+test "a drawn load matches the model under sliding bands" (seed: Int) {
+  _ = check_sliding_case(seed)
+}
+
+test "sliding bands often change a drawn load's ticket, and it still matches" {
+  changed = List.filled_by(500, seed => {
+    check_sliding_case(seed) == "SETTLEMENT TICKET"
+      and output_for(drawn.sliding_case(seed)) != output_for(drawn.case(seed))
+  })
+
+  expect changed.count(is_changed => is_changed) >= 50
 }
 
 // Returns whether the load was accepted.

@@ -42,7 +42,7 @@ pub fn extreme_dryings(dry: Reading, wet: Reading) -> List<Weights> {
   extremes
 }
 
-pub data Band { grade: Text, up_to: Int, deduct: Int }
+pub data Band { grade: Text, up_to: Int, deduct: Int, slides_to: Int? = none }
 
 // One measure's weighings and bands. The parts are what was sorted out, or left after drying. A
 // dried part has the same position as its whole.
@@ -96,16 +96,30 @@ pub fn Measure.band_of(self, share: Ratio) -> Band? {
   @bands.first_where(band => share.compare(Ratio(band.up_to, 1_000_000)) <= 0)
 }
 
+// A sliding rate is the average of its two ends, each weighted by how near the share is to it.
+pub fn Measure.rate_of(self, share: Ratio) -> Int? {
+  band = try @band_of(share)
+  top = band.slides_to else return band.deduct
+  start = @bands.last_where(other => other.up_to < band.up_to)?.up_to else 0
+  along = share.minus(Ratio(start, 1_000_000)).over(Ratio(band.up_to - start, 1_000_000))
+  Ratio(top).times(along).plus(Ratio(band.deduct).times(Ratio(1).minus(along))).round(:floor)
+}
+
 pub fn Measure.is_in_doubt(self) -> Bool { @possible_bands().size > 1 }
 
-// A band for each grade and rate in the range. A band that's inside the range holds its own limit.
-pub fn Measure.possible_bands(self) -> List<Band?> {
+// A share for each band in the range. A band that's inside the range holds its own limit.
+fn Measure.possible_shares(self) -> List<Ratio> {
   (lowest, highest) = @range()
   inside = @bands
     .map(band => Ratio(band.up_to, 1_000_000))
     .filter(limit => lowest.compare(limit) < 0 and limit.compare(highest) < 0)
-  var bands = (copy [lowest][..] + inside + [highest]).map(share => @band_of(share))
-  bands.dedup_by(band => (band?.grade, band?.deduct))
+  copy [lowest][..] + inside + [highest]
+}
+
+// Each sliding band in the range, and a flat one for each other grade and rate.
+pub fn Measure.possible_bands(self) -> List<Band?> {
+  var bands = @possible_shares().map(share => @band_of(share))
+  bands.dedup_by(band => (band?.grade, band?.deduct, band?.slides_to))
   bands
 }
 
@@ -114,10 +128,10 @@ pub data Paid { net: Int, contaminants: Int, moisture: Int, payable: Int }
 // These take milligrams, and return kilograms.
 pub fn net(loaded: Int, empty: Int) -> Int { (max(loaded - empty, 0) + 500_000) / 1_000_000 }
 
-pub fn pay(loaded: Int, empty: Int, contaminant_band: Band, moisture_band: Band) -> Paid {
+pub fn pay(loaded: Int, empty: Int, contaminant_rate: Int, moisture_rate: Int) -> Paid {
   load = net(loaded, empty)
-  contaminants = load * contaminant_band.deduct / 1_000_000
-  moisture = (load - contaminants) * moisture_band.deduct / 1_000_000
+  contaminants = load * contaminant_rate / 1_000_000
+  moisture = (load - contaminants) * moisture_rate / 1_000_000
   Paid { net: load, contaminants, moisture, payable: load - contaminants - moisture }
 }
 
@@ -136,12 +150,12 @@ pub fn Case.holds_its_samples(self) -> Bool {
   })
 }
 
-// What's paid at each extreme of the truck's weights in each possible grade. None is a rejection.
+// What's paid at each extreme of the truck's weights at each possible share. None is a rejection.
 pub fn Case.outcomes(self) -> List<Paid?> {
   var outcomes = List<Paid?>()
-  moisture_bands = @moisture.possible_bands()
-  for dirt in @contaminants.possible_bands() {
-    for water in moisture_bands {
+  moisture_rates = @moisture.possible_shares().map(share => @moisture.rate_of(share))
+  for dirt in @contaminants.possible_shares().map(share => @contaminants.rate_of(share)) {
+    for water in moisture_rates {
       for loaded in extreme_totals([@loaded]) {
         for empty in extreme_totals([@empty]) {
           both = (dirt, water)

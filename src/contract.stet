@@ -98,5 +98,9 @@ pub fn Bands.grade(self, share: Share) -> Grade? {
   Grade { band, rate: band.rate(start, share) }
 }
 
-pub data Contract { name: Text, contaminants: Bands, moisture: Bands }
-  where contaminants.list.size > 0, moisture.list.size > 0
+pub data Contract {
+  name: Text,
+  contaminants: Bands,
+  moisture: Bands,
+  tolerance: Percentage? = none,  // a share of the net load
+} where contaminants.list.size > 0, moisture.list.size > 0

@@ -4,20 +4,24 @@ import ./lines { Line, missing }
 import ./units { Percentage }
 
 pub fn parse(text: Str) -> Contract {
-  var name: Text? = none, contaminants = Bands(), moisture = Bands()
+  var name: Text? = none, tolerance: Percentage? = none
+  var contaminants = Bands(), moisture = Bands()
   for line in lines.split(text) {
     match line.words {
       ["contract", _, ..] => line.set_once(edit name, line.rest(1))
       ["contaminants", ..] => add_band(edit contaminants, line)
       ["moisture", ..] => add_band(edit moisture, line)
-      else => fail line.mistake("expected 'contract NAME', 'contaminants' or 'moisture'")
+      ["tolerance", share] => line.set_once(edit tolerance, percentage(line, share))
+      ["tolerance", ..] => fail line.mistake("expected a tolerance, as in 'tolerance 1%'")
+      else =>
+        fail line.mistake("expected 'contract NAME', 'contaminants', 'moisture' or 'tolerance'")
     }
   }
 
   contract_name = name else fail missing("contract")
   if contaminants.list.is_empty() { fail missing("contaminants") }
   if moisture.list.is_empty() { fail missing("moisture") }
-  Contract { name: contract_name, contaminants, moisture }
+  Contract { name: contract_name, contaminants, moisture, tolerance }
 }
 
 fn add_band(edit bands: Bands, line: Line) {

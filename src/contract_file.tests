@@ -23,7 +23,8 @@ test "a contract needs one name, and bands for both measures" {
 }
 
 test "a line that can't be read is named" {
-  expect mistake_in("ash up to 1%") == "1: expected 'contract NAME', 'contaminants' or 'moisture'"
+  expect mistake_in("ash up to 1%")
+    == "1: expected 'contract NAME', 'contaminants', 'moisture' or 'tolerance'"
   expect mistake_in("moisture up to 1% deduct 0% grade")
     == "1: expected a band, as in 'moisture up to 12% deduct 2% grade B'"
   expect mistake_in("moisture up to 0.12 deduct 0% grade A")
@@ -54,4 +55,18 @@ test "a sliding band has to rise, over some width, from no less than the band be
   expect mistake_in("moisture up to 1% deduct 2% to 101% grade A")
     == "1: '101%' isn't a percentage from 0% to 100%, with up to 4 decimals"
   expect mistake_in("moisture up to 1% deduct 2% to grade A").starts_with("1: expected a band")
+}
+
+test "a tolerance may come anywhere, and be from 0% to 100%" {
+  expect parse("tolerance 0%\n" + example) == Contract { ..mixed_paper(), tolerance: 0 }
+  expect parse(example + "tolerance 100%") == Contract { ..mixed_paper(), tolerance: 100 }
+}
+
+test "a contract has at most one tolerance, which is one percentage" {
+  expect mistake_in("tolerance 1%\ntolerance 1%") == "2: there's already a 'tolerance' line"
+  expect mistake_in(each("tolerance", "tolerance 50 kg", "tolerance 1% 2%"))
+    == "1: expected a tolerance, as in 'tolerance 1%'"
+  share = each("100.0001%", "-1%", "1", "0.00001%")
+  expect mistake_in("tolerance {share}")
+    == "1: '{share}' isn't a percentage from 0% to 100%, with up to 4 decimals"
 }

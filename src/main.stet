@@ -1,6 +1,6 @@
 // settle CONTRACT LOAD
 //
-// Reads the two files, and prints a ticket, a rejection or what leaves the grade in doubt.
+// Reads the two files, and prints a ticket, a rejection or what leaves the load in doubt.
 must only panic explicitly
 
 import cli
@@ -13,9 +13,10 @@ import ./report
 import ./settlement { Verdict }
 
 // Settles a load of wastepaper against a contract.
-// Exits with 0 for a ticket, 1 for a rejection, 2 for bad input, and 3 for a grade in doubt.
+// Exits with 0 for a ticket, 1 for a rejection, 2 for bad input, and 3 for a grade or weight in
+// doubt.
 data Options {
-  contract: cli.File,  // the contract's deduction bands
+  contract: cli.File,  // the contract's deduction bands, and any tolerance
   load: cli.File,      // the load's scales and weighings
 }
 
@@ -25,9 +26,10 @@ const bad_input: u8 = 2
 const lost_output: u8 = 4
 
 table exit_code(verdict: Verdict) -> u8 {
-  :settled(_) => 0
-  :rejected   => 1
-  :in_doubt   => 3
+  :settled(_)         => 0
+  :rejected           => 1
+  :grade_in_doubt     => 3
+  :weight_in_doubt(_) => 3
 }
 
 type Stop { code: u8, message: Text }

@@ -2,10 +2,10 @@
 import unicode { format_table }
 import ./assay { Assay, Measure }
 import ./coarseness
-import ./contract { Bands, Contract }
+import ./contract { Bands, Contract, Grade }
 import ./load { Load }
 import ./resample { Advice }
-import ./settlement { Grading, Ticket, Verdict }
+import ./settlement { Grading, Target, Ticket, Verdict }
 import ./units { Kilograms, Mass, mass_text, percent_text }
 
 pub fn text(contract: Contract, load: Load, verdict: Verdict) -> Text {
@@ -13,9 +13,11 @@ pub fn text(contract: Contract, load: Load, verdict: Verdict) -> Text {
   proved require verdict == settlement.settle(contract, load)
 
   (title, conclusion) = match verdict {
-    :settled(ticket) => ("SETTLEMENT TICKET", deductions(ticket) + "\n" + bounds(contract, load))
+    :settled(ticket) => ("SETTLEMENT TICKET", settled(contract, load, ticket))
     :rejected => ("LOAD REJECTED", rejection(contract, load))
-    :in_doubt => ("GRADE IN DOUBT: NO TICKET", doubt(contract, load))
+    :grade_in_doubt => ("GRADE IN DOUBT: NO TICKET", grade_in_doubt(contract, load))
+    :weight_in_doubt(target) =>
+      ("WEIGHT IN DOUBT: NO TICKET", weight_in_doubt(contract, load, target))
   }
 
   heading = "{title}\nLoad      {load.name}\nContract  {contract.name}\n"
@@ -76,6 +78,21 @@ fn grade_row(bands: Bands, samples: Assay) -> List<Text> {
   ]
 }
 
+fn settled(contract: Contract, load: Load, ticket: Ticket) -> Text {
+  figures = deductions(ticket) + "\n" + bounds(contract, load)
+  tolerance = settlement.tolerance(contract, load) else return figures
+  figures
+    + "Both are within the tolerance of {kilograms(tolerance)}.\n"
+    + grade_taken(contract.contaminants, load.contaminants, ticket.contaminants)
+    + grade_taken(contract.moisture, load.moisture, ticket.moisture)
+}
+
+// Returns nothing if this measure's grade is sure.
+fn grade_taken(bands: Bands, samples: Assay, taken: Grade) -> Text {
+  if not Grading(bands, samples).is_in_doubt() { return "" }
+  "The grade for {samples.measure.name} is taken as read: {taken.band.grade}.\n"
+}
+
 fn deductions(ticket: Ticket) -> Text {
   split = ticket.payout
   contaminants = "{percent_text(ticket.contaminants.rate)} of {kilograms(split.net)}"
@@ -112,9 +129,18 @@ fn failure(bands: Bands, samples: Assay) -> Text {
     + "{percent_text(worst.up_to)}.\n"
 }
 
-fn doubt(contract: Contract, load: Load) -> Text {
-  "Net load  {kilograms(load.truck.net())}\n\n"
-    + bounds(contract, load)
+fn net_and_bounds(contract: Contract, load: Load) -> Text {
+  "Net load  {kilograms(load.truck.net())}\n\n" + bounds(contract, load)
+}
+
+fn weight_in_doubt(contract: Contract, load: Load, target: Target) -> Text {
+  net_and_bounds(contract, load)
+    + "As read it is {kilograms(target.payable)}, "
+    + "and the tolerance is {kilograms(target.tolerance)}.\n"
+}
+
+fn grade_in_doubt(contract: Contract, load: Load) -> Text {
+  net_and_bounds(contract, load)
     + measure_in_doubt(contract.contaminants, load.contaminants, load.truck.net_reading())
     + measure_in_doubt(contract.moisture, load.moisture, load.truck.net_reading())
 }

@@ -1,9 +1,9 @@
-// Decides a load: a ticket, a rejection, or a grade that's still in doubt.
+// Decides a load: a ticket, a rejection, or a grade or a weight that's still in doubt.
 import ./assay { Assay, Share }
 import ./contract { Bands, Contract, Grade }
 import ./load { Load }
 import ./payout { Payout }
-import ./units { Kilograms }
+import ./units { Kilograms, million }
 
 // The best and the worst of the grades that an assay allows, as ranks in its bands.
 pub data Grading { best: Size, worst: Size }
@@ -27,9 +27,14 @@ pub proof fn a_doubt_has_some_width(bands: Bands, assay: Assay) {
 
 pub fn Grading.surely_fails(self, bands: Bands) -> Bool { @best == bands.list.size }
 
+pub fn Grading.might_fail(self, bands: Bands) -> Bool { @worst == bands.list.size }
+
 pub data Ticket { contaminants: Grade, moisture: Grade, payout: Payout }
 
-pub type Verdict = settled(Ticket) | rejected | in_doubt
+// The payable weight as read, and how far from it an end of the payable range may be.
+pub data Target { payable: Kilograms, tolerance: Kilograms }
+
+pub type Verdict = settled(Ticket) | rejected | grade_in_doubt | weight_in_doubt(Target)
 
 // One measure that surely fails rejects the load, since no new sample of the other could save it.
 pub fn settle(contract: Contract, load: Load) -> Verdict {
@@ -39,9 +44,24 @@ pub fn settle(contract: Contract, load: Load) -> Verdict {
     return :rejected
   }
 
-  if contaminants.is_in_doubt() or moisture.is_in_doubt() { return :in_doubt }
+  if contaminants.might_fail(contract.contaminants) or moisture.might_fail(contract.moisture) {
+    return :grade_in_doubt
+  }
 
-  if ticket_as_read(contract, load) is some(ticket) { :settled(ticket) } else { :in_doubt }
+  ticket = ticket_as_read(contract, load) else panic("a load that can't fail passes as read")
+  if tolerance(contract, load) is some(allowed) {
+    target = Target { payable: ticket.payout.payable, tolerance: allowed }
+    if not payable_range(contract, load).is_within(target) { return :weight_in_doubt(target) }
+  } else if contaminants.is_in_doubt() or moisture.is_in_doubt() {
+    return :grade_in_doubt
+  }
+
+  :settled(ticket)
+}
+
+// The contract's share of the net load, rounded down, or none if it has no tolerance.
+pub fn tolerance(contract: Contract, load: Load) -> Kilograms? {
+  load.truck.net() * (try contract.tolerance).units / million
 }
 
 // What the contract gives a load of this weight and these shares, or none if either fails it.
@@ -61,6 +81,10 @@ fn payable(contract: Contract, net: Kilograms, dirt: Share, water: Share) -> Kil
 }
 
 pub data PayableRange { least: Kilograms, most: Kilograms }
+
+fn PayableRange.is_within(self, target: Target) -> Bool {
+  target.payable - @least <= target.tolerance and @most - target.payable <= target.tolerance
+}
 
 // The least and the most that perfect scales could have made payable.
 pub fn payable_range(contract: Contract, load: Load) -> PayableRange {

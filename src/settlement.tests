@@ -22,14 +22,14 @@ test "a load whose ranges each lie in one band gets a ticket" {
 }
 
 test "either range across a limit leaves the grade in doubt" {
-  expect outcome(sampled("5 g", dry: "900 g")) == (:in_doubt, 19_581, 20_020)
-  expect outcome(sampled("10 g", dry: "950 g")) == (:in_doubt, 19_581, 20_020)
+  expect outcome(sampled("5 g", dry: "900 g")) == (:grade_in_doubt, 19_581, 20_020)
+  expect outcome(sampled("10 g", dry: "950 g")) == (:grade_in_doubt, 19_581, 20_020)
 }
 
 test "a reading that fails the contract doesn't reject a load that may still meet it" {
   // This reads 18.02%, but could be 17.93%.
   load = Load { ..sampled("5 g", dry: "900 g"), moisture: dried("999 g", "819 g", step: "1 g") }
-  expect outcome(load) == (:in_doubt, 0, 18_419)
+  expect outcome(load) == (:grade_in_doubt, 0, 18_419)
 }
 
 test "a range that's wholly above the last band rejects the load, whatever the other shows" {
@@ -42,5 +42,37 @@ test "a range that only touches the last limit isn't rejected" {
   whole = fixtures.total([fixtures.weighed("1080 g", step: "20 g")])
   part = fixtures.total([fixtures.weighed("55 g", step: "1 g")])
   contaminants = Assay.of_contaminants(part, whole) else panic("the part fits")
-  expect settle(mixed_paper(), Load { ..sampled("5 g", dry: "950 g"), contaminants }) == :in_doubt
+  expect settle(mixed_paper(), Load { ..sampled("5 g", dry: "950 g"), contaminants })
+    == :grade_in_doubt
+}
+
+fn with_tolerance(share: units.Percentage, load: Load) -> Verdict {
+  settle(Contract { ..mixed_paper(), tolerance: share }, load)
+}
+
+test "each end of the range has to be within the tolerance, which is rounded down" {
+  // This reads dry, for 20,000 kg, and could be paid from 19,581 kg to 20,020 kg.
+  dry = sampled("5 g", dry: "900 g")
+  expect with_tolerance(2.095, dry) is :settled(_)
+  expect with_tolerance(2.0949, dry) == :weight_in_doubt(Target { payable: 20_000, tolerance: 418 })
+
+  // This reads damp, for 19,600 kg, and has the same range.
+  damp = Load { ..dry, moisture: dried("999 g", "899 g", step: "1 g") }
+  expect with_tolerance(2.1, damp) is :settled(_)
+  expect with_tolerance(2.0999, damp)
+    == :weight_in_doubt(Target { payable: 19_600, tolerance: 419 })
+}
+
+test "a tolerance of 0% withholds a ticket for sure grades, unless the weight is sure too" {
+  load = sampled("5 g", dry: "950 g")
+  expect with_tolerance(0, load) is :weight_in_doubt(_)
+  exact = Load { ..load, truck: truck("33000 kg", "13000 kg", step: "100 g") }
+  expect with_tolerance(0, exact) is :settled(_)
+}
+
+test "no tolerance saves a load that fails the contract, or settles one that might" {
+  share: units.Percentage = each(0, 100)
+  expect with_tolerance(share, sampled("5 g", dry: "819 g")) == :rejected
+  expect with_tolerance(share, sampled("5 g", dry: "820 g")) == :grade_in_doubt
+  expect with_tolerance(share, sampled("50 g", dry: "950 g")) == :grade_in_doubt
 }

@@ -70,3 +70,100 @@ test "a band that starts below the end of a sliding one is refused" with scenari
   contract = sliding.replace("2% to 9%", "1.9999%")
   expect_result(contract, wp_2001, CommandResult { exit_code: 2, stderr })
 }
+
+test "a ticket gives the tolerance that its range is just within" with scenarios {
+  stdout = wp_2001_ticket + "Both are within the tolerance of 85 kg.\n"
+  expect_result(sliding + "tolerance 0.4681%\n", wp_2001, CommandResult { stdout })
+}
+
+test "a load that reads on two limits gets a ticket, graded as read" with scenarios {
+  load = """
+    load WP-2002
+    scale bridge step 20 kg
+    scale floor step 100 g
+    scale bench step 1 g
+    loaded 33000 kg on bridge
+    empty 13000 kg on bridge
+    sorted 50 kg on floor
+    contaminant 500 g on bench
+    wet 250 g on bench
+    dry 220 g on bench
+
+    """
+  stdout = """
+    SETTLEMENT TICKET
+    Load      WP-2002
+    Contract  Mixed paper, sliding
+
+    Weighing      Reading  Scale    Step
+    loaded       33000 kg  bridge  20 kg
+    empty        13000 kg  bridge  20 kg
+    sorted          50 kg  floor   100 g
+    contaminant     500 g  bench     1 g
+    wet             250 g  bench     1 g
+    dry             220 g  bench     1 g
+
+    Measure        As read    Lowest   Highest  Grade
+    contaminants   1.0000%   0.9980%   1.0021%  clean or fair
+    moisture      12.0000%  11.6232%  12.3753%  damp or wet
+
+    Net load           20,000 kg
+    Less contaminants       0 kg  0% of 20,000 kg
+    Less moisture         400 kg  2% of 20,000 kg
+    Payable            19,600 kg  19.600 t
+
+    The scales' steps put the payable weight between 19,493 kg and 19,696 kg.
+    Both are within the tolerance of 200 kg.
+    The grade for contaminants is taken as read: clean.
+    The grade for moisture is taken as read: damp.
+
+    """
+  expect_result("tolerance 1%\n" + sliding, load, CommandResult { stdout })
+}
+
+test "a load that might fail stays in doubt, however large the tolerance" with scenarios {
+  load = """
+    load WP-2004
+    scale bridge step 20 kg
+    scale floor step 100 g
+    scale bench step 1 g
+    loaded 33000 kg on bridge
+    empty 13000 kg on bridge
+    sorted 50 kg on floor
+    contaminant 930 g on bench
+    wet 250 g on bench
+    dry 205 g on bench
+
+    """
+  stdout = """
+    GRADE IN DOUBT: NO TICKET
+    Load      WP-2004
+    Contract  Mixed paper, sliding
+
+    Weighing      Reading  Scale    Step
+    loaded       33000 kg  bridge  20 kg
+    empty        13000 kg  bridge  20 kg
+    sorted          50 kg  floor   100 g
+    contaminant     930 g  bench     1 g
+    wet             250 g  bench     1 g
+    dry             205 g  bench     1 g
+
+    Measure        As read    Lowest   Highest  Grade
+    contaminants   1.8600%   1.8571%   1.8629%  fair
+    moisture      18.0000%  17.6352%  18.3633%  wet or rejected
+
+    Net load  20,000 kg
+
+    The scales' steps put the payable weight between 0 kg and 18,148 kg.
+
+    The grade for moisture is in doubt.
+    The weighing most to blame is dry, on line 10.
+    Its step of 1 g, on bench, makes 55% of the range.
+    Replace the old sample with a new one, in the same weighings on the same scales.
+      To halve the range: dry at least 510 g of wet paper in all.
+      To decide the grade, if the load is truly as read: no sample is sure to, as it reads on a band's limit.
+
+    """
+  contract = sliding + each("", "tolerance 0%\n", "tolerance 100%\n")
+  expect_result(contract, load, CommandResult { exit_code: 3, stdout })
+}

@@ -38,3 +38,14 @@ pub fn Truck.least_net(self) -> Kilograms {
 }
 
 pub fn Truck.most_net(self) -> Kilograms { nearest_kilogram(@loaded.high() - @empty.low()) }
+
+// The weighing that adds more to the net load's range, or the first in the file if they add the
+// same. That isn't always the one with the larger step, as a reading of zero can only be too low.
+pub fn Truck.coarser(self) -> Weighing {
+  (of_loaded, of_empty) = (@loaded.high() - @loaded.low(), @empty.high() - @empty.low())
+  if of_loaded == of_empty {
+    return if @loaded.line <= @empty.line { @loaded } else { @empty }
+  }
+
+  if of_loaded > of_empty { @loaded } else { @empty }
+}

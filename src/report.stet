@@ -3,10 +3,12 @@ import unicode { format_table }
 import ./assay { Assay, Measure }
 import ./coarseness
 import ./contract { Bands, Contract, Grade }
-import ./load { Load }
+import ./doubts { Doubts }
+import ./load { Load, Truck }
 import ./resample { Advice }
 import ./settlement { Grading, Target, Ticket, Verdict }
 import ./units { Kilograms, Mass, mass_text, percent_text }
+import ./weighing { Weighing }
 
 pub fn text(contract: Contract, load: Load, verdict: Verdict) -> Text {
   // So the claims on `settle` hold of every verdict that's printed.
@@ -134,9 +136,34 @@ fn net_and_bounds(contract: Contract, load: Load) -> Text {
 }
 
 fn weight_in_doubt(contract: Contract, load: Load, target: Target) -> Text {
+  made = Doubts(contract, load)
+  net = load.truck.net_reading()
+  paragraph = match made.largest() {
+    :truck => truck_in_doubt(load.truck)
+    :contaminants => rate_in_doubt(contract.contaminants, load.contaminants, net)
+    :moisture => rate_in_doubt(contract.moisture, load.moisture, net)
+  }
+
   net_and_bounds(contract, load)
     + "As read it is {kilograms(target.payable)}, "
     + "and the tolerance is {kilograms(target.tolerance)}.\n"
+    + "The truck makes {kilograms(made.truck)} of doubt, "
+    + "contaminants {kilograms(made.contaminants)} and moisture {kilograms(made.moisture)}.\n"
+    + paragraph
+}
+
+fn truck_in_doubt(truck: Truck) -> Text {
+  "\nThe net load is in doubt.\n"
+    + most_to_blame(truck.coarser())
+    + "Weigh the truck on a finer scale.\n"
+}
+
+// If the grade is in doubt too, the paragraph is about that.
+fn rate_in_doubt(bands: Bands, samples: Assay, net: Mass) -> Text {
+  proved require not samples.highest().is_at_most(samples.lowest())
+
+  if Grading(bands, samples).is_in_doubt() { return measure_in_doubt(bands, samples, net) }
+  "\nThe rate for {samples.measure.name} is in doubt.\n" + blame(samples) + halving(samples, net)
 }
 
 fn grade_in_doubt(contract: Contract, load: Load) -> Text {
@@ -151,7 +178,12 @@ fn measure_in_doubt(bands: Bands, samples: Assay, net: Mass) -> Text {
   proof settlement.a_doubt_has_some_width(bands, samples)
   "\nThe grade for {samples.measure.name} is in doubt.\n"
     + blame(samples)
-    + advice(bands, samples, net)
+    + halving(samples, net)
+    + deciding(bands, samples, net)
+}
+
+fn most_to_blame(weighing: Weighing) -> Text {
+  "The weighing most to blame is {weighing.label}, on line {weighing.line}.\n"
 }
 
 fn blame(samples: Assay) -> Text {
@@ -165,19 +197,22 @@ fn blame(samples: Assay) -> Text {
     else => " {coarsest.ties} other weighings each add as much."
   }
 
-  "The weighing most to blame is {weighing.label}, on line {weighing.line}.\n"
+  most_to_blame(weighing)
     + "Its step of {mass_text(weighing.scale.step)}, on {weighing.scale.name}, "
     + "makes {coarsest.percent_of_range}% of the range.{ties}\n"
 }
 
-fn advice(bands: Bands, samples: Assay, net: Mass) -> Text {
-  halving = new_sample(samples.measure, resample.to_halve(samples, net))
+fn halving(samples: Assay, net: Mass) -> Text {
+  advice = new_sample(samples.measure, resample.to_halve(samples, net))
     else "it's already under 0.0003 points wide"
-  deciding = new_sample(samples.measure, resample.to_decide(bands, samples, net))
-    else "no sample is sure to, as it reads on a band's limit"
   "Replace the old sample with a new one, in the same weighings on the same scales.\n"
-    + "  To halve the range: {halving}.\n"
-    + "  To decide the grade, if the load is truly as read: {deciding}.\n"
+    + "  To halve the range: {advice}.\n"
+}
+
+fn deciding(bands: Bands, samples: Assay, net: Mass) -> Text {
+  advice = new_sample(samples.measure, resample.to_decide(bands, samples, net))
+    else "no sample is sure to, as it reads on a band's limit"
+  "  To decide the grade, if the load is truly as read: {advice}.\n"
 }
 
 // Returns none if the aim is out of reach, which each aim explains in its own words.

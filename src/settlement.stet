@@ -76,7 +76,7 @@ fn ticket_as_read(contract: Contract, load: Load) -> Ticket? {
 }
 
 // Nothing is paid for a load that fails the contract.
-fn payable(contract: Contract, net: Kilograms, dirt: Share, water: Share) -> Kilograms {
+pub fn payable(contract: Contract, net: Kilograms, dirt: Share, water: Share) -> Kilograms {
   ticket_for(contract, net, dirt, water)?.payout.payable else 0
 }
 

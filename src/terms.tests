@@ -2,6 +2,9 @@
 import server/scenarios { CommandResult, run_command }
 import ./main
 
+const flat: Str = embed "../examples/contract.txt"
+const wp_1043: Str = embed "../examples/in-doubt.txt"
+
 const sliding = """
   contract Mixed paper, sliding
   contaminants up to 1% deduct 0% grade clean
@@ -166,4 +169,120 @@ test "a load that might fail stays in doubt, however large the tolerance" with s
     """
   contract = sliding + each("", "tolerance 0%\n", "tolerance 100%\n")
   expect_result(contract, load, CommandResult { exit_code: 3, stdout })
+}
+
+test "a kilogram beyond the tolerance leaves the weight in doubt, with sure grades" with scenarios {
+  stdout = """
+    WEIGHT IN DOUBT: NO TICKET
+    Load      WP-2001
+    Contract  Mixed paper, sliding
+
+    Weighing      Reading  Scale    Step
+    loaded       31240 kg  bridge  20 kg
+    empty        13080 kg  bridge  20 kg
+    sorted          50 kg  floor   100 g
+    contaminant     930 g  bench     1 g
+    wet             300 g  bench     1 g
+    dry             256 g  bench     1 g
+
+    Measure        As read    Lowest   Highest  Grade
+    contaminants   1.8600%   1.8571%   1.8629%  fair
+    moisture      14.6667%  14.3572%  14.9751%  wet
+
+    Net load  18,160 kg
+
+    The scales' steps put the payable weight between 17,001 kg and 17,169 kg.
+    As read it is 17,084 kg, and the tolerance is 84 kg.
+    The truck makes 38 kg of doubt, contaminants 1 kg and moisture 129 kg.
+
+    The rate for moisture is in doubt.
+    The weighing most to blame is dry, on line 10.
+    Its step of 1 g, on bench, makes 54% of the range.
+    Replace the old sample with a new one, in the same weighings on the same scales.
+      To halve the range: dry at least 610 g of wet paper in all.
+
+    """
+  expect_result(sliding + "tolerance 0.468%\n", wp_2001, CommandResult { exit_code: 3, stdout })
+}
+
+test "of two grades in doubt, only the one that moves the weight more gets advice" with scenarios {
+  stdout = """
+    WEIGHT IN DOUBT: NO TICKET
+    Load      WP-1043, Harbor Salvage
+    Contract  Mixed paper, sliding
+
+    Weighing      Reading  Scale    Step
+    loaded       29860 kg  bridge  20 kg
+    empty        12940 kg  bridge  20 kg
+    sorted          50 kg  floor   100 g
+    contaminant     500 g  bench     1 g
+    wet             250 g  spring    5 g
+    dry             221 g  bench     1 g
+
+    Measure        As read    Lowest   Highest  Grade
+    contaminants   1.0000%   0.9980%   1.0021%  clean or fair
+    moisture      11.6000%  10.5050%  12.6733%  damp or wet
+
+    Net load  16,920 kg
+
+    The scales' steps put the payable weight between 16,430 kg and 16,855 kg.
+    As read it is 16,650 kg, and the tolerance is 169 kg.
+    The truck makes 39 kg of doubt, contaminants 0 kg and moisture 386 kg.
+
+    The grade for moisture is in doubt.
+    The weighing most to blame is wet, on line 14.
+    Its step of 5 g, on spring, makes 82% of the range.
+    Replace the old sample with a new one, in the same weighings on the same scales.
+      To halve the range: dry at least 520 g of wet paper in all.
+      To decide the grade, if the load is truly as read: dry at least 1.4 kg of wet paper in all.
+
+    """
+  load = wp_1043.replace("340 g", "500 g")
+  expect_result(sliding + "tolerance 1%\n", load, CommandResult { exit_code: 3, stdout })
+}
+
+test "a light load's doubt is blamed on the truck's coarser weighing" with scenarios {
+  load = """
+    load WP-2003
+    scale bridge step 20 kg
+    scale floor step 100 g
+    scale bench step 1 g
+    scale old step 50 kg
+    loaded 4520 kg on bridge
+    empty 3300 kg on old
+    sorted 50 kg on floor
+    contaminant 930 g on bench
+    wet 250 g on bench
+    dry 223 g on bench
+
+    """
+  stdout = """
+    WEIGHT IN DOUBT: NO TICKET
+    Load      WP-2003
+    Contract  Mixed paper
+
+    Weighing     Reading  Scale    Step
+    loaded       4520 kg  bridge  20 kg
+    empty        3300 kg  old     50 kg
+    sorted         50 kg  floor   100 g
+    contaminant    930 g  bench     1 g
+    wet            250 g  bench     1 g
+    dry            223 g  bench     1 g
+
+    Measure        As read    Lowest   Highest  Grade
+    contaminants   1.8600%   1.8571%   1.8629%  fair
+    moisture      10.8000%  10.4208%  11.1777%  damp
+
+    Net load  1,220 kg
+
+    The scales' steps put the payable weight between 1,139 kg and 1,206 kg.
+    As read it is 1,173 kg, and the tolerance is 12 kg.
+    The truck makes 67 kg of doubt, contaminants 0 kg and moisture 0 kg.
+
+    The net load is in doubt.
+    The weighing most to blame is empty, on line 7.
+    Weigh the truck on a finer scale.
+
+    """
+  expect_result("{flat}tolerance 1%\n", load, CommandResult { exit_code: 3, stdout })
 }

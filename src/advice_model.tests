@@ -128,13 +128,13 @@ fn check_size(case: Case, measure: Measure, aim: Aim, advice: Told) {
 }
 
 // Returns what was advised.
-fn follow_advice(seed: Int) -> List<(Aim, Told)> {
+fn follow_advice(case: Case, seed: Int) -> List<(Aim, Told)> {
   var rng = random.stream(seed, 1), all_told = List<(Aim, Told)>()
-  case = drawn.case(seed)
   output = output_for(case)
   for measure in case.measures() {
     paragraph = doubt_about(output, measure.name) else continue
     for aim in Aim.all {
+      if aim is :decide and not measure.is_in_doubt() { continue }
       advice = told(paragraph, measure, aim)
       all_told.push((aim, advice))
       check_size(case, measure, aim, advice)
@@ -150,10 +150,17 @@ fn follow_advice(seed: Int) -> List<(Aim, Told)> {
   all_told
 }
 
-test "a sample of the advised weight does as promised" (seed: Int) { _ = follow_advice(seed) }
+test "a sample of the advised weight does as promised" (seed: Int) {
+  _ = follow_advice(drawn.case(seed), seed)
+}
+
+test "so it does under a tolerance" (seed: Int) {
+  _ = follow_advice(drawn.tolerant_case(seed), seed)
+}
 
 test "drawn loads get each kind of advice for each aim, and it holds" {
-  all_told = List.filled_by(600, seed => follow_advice(seed)).flat_map(advice => advice)
+  all_told =
+    List.filled_by(600, seed => follow_advice(drawn.case(seed), seed)).flat_map(advice => advice)
   for aim in Aim.all {
     advised = all_told.filter(entry => entry.0 == aim).map(entry => entry.1)
     expect advised.count(advice => advice is :milligrams(_)) >= 200

@@ -154,8 +154,9 @@ fn check_no_better_buy(measure: Measure, blamed: Reading) {
   }
 }
 
-fn check_drawn_case(seed: Int) -> List<Blame> {
-  case = drawn.case(seed)
+fn check_drawn_case(seed: Int) -> List<Blame> { check_case(drawn.case(seed)) }
+
+fn check_case(case: Case) -> List<Blame> {
   output = output_for(case)
   var blames = List<Blame>()
   for measure in case.measures() {
@@ -169,6 +170,8 @@ fn check_drawn_case(seed: Int) -> List<Blame> {
 }
 
 test "the weighing that moves the share most is blamed" (seed: Int) { _ = check_drawn_case(seed) }
+
+test "so it is under a tolerance" (seed: Int) { _ = check_case(drawn.tolerant_case(seed)) }
 
 test "so it is when the contaminants could outweigh all that was sorted" {
   expect check_drawn_case(-1_801_740_093).any(blame => blame.reading.keyword == "sorted")

@@ -18,6 +18,7 @@ pub fn percent(parts_per_million: Int) -> Text {
 
 pub fn contract_text(case: Case) -> Text {
   var text = "contract generated\n"
+  if case.tolerance is some(share) { text.add("tolerance {percent(share)}\n") }
   for measure in case.measures() {
     for band in measure.bands {
       var terms = "up to {percent(band.up_to)} deduct {percent(band.deduct)}"
@@ -73,5 +74,7 @@ pub fn figure(output: Str, label: Str) -> Int? {
 // The paragraph on this measure's doubt, or none if the output has none.
 pub fn doubt_about(output: Str, measure: Str) -> Text? {
   paragraphs = output.split_text("\n\n")
-  try paragraphs.first_where(text => text.starts_with("The grade for {measure} is in doubt."))
+  try paragraphs.first_where(text => {
+    ["grade", "rate"].any(what => text.starts_with("The {what} for {measure} is in doubt."))
+  })
 }

@@ -135,3 +135,13 @@ pub fn sliding_case(seed: Int) -> Case {
     moisture: with_slides(edit rng, flat.moisture),
   }
 }
+
+// The tolerance is often the least that gets a ticket, or just under it. Some bands slide.
+pub fn tolerant_case(seed: Int) -> Case {
+  var rng = random.stream(seed, 3)
+  drawn = if rng.chance(0.7) { sliding_case(seed) } else { case(seed) }
+  net = max(slow_model.net(drawn.loaded.mg, drawn.empty.mg), 1)
+  enough = (drawn.worst_error() * 1_000_000).ceil_div(net)
+  share = one_of(edit rng, [enough, enough, enough - 1, enough - 1, enough / 2, 0, 1_000_000])
+  Case { ..drawn, tolerance: share.clamp(0, 1_000_000) }
+}

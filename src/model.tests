@@ -2,7 +2,7 @@
 import tasks
 import ./case_files { figure, load_text, output_for, percent, printed, words_after }
 import ./drawn
-import ./slow_model { Band, Case, Measure, Reading }
+import ./slow_model { Band, Case, Measure, Reading, Varied }
 
 fn check_grade_row(measure: Measure, output: Str) {
   (lowest, highest) = measure.range()
@@ -47,6 +47,69 @@ fn plain_percent(parts_per_million: Int) -> Text {
   percent(parts_per_million).without_trailing_zeros()
 }
 
+fn kilograms(weight: Int) -> Text { "{weight.with_commas()} kg" }
+
+fn lines_after_the_range(output: Str) -> List<Text> {
+  lines = output.lines().map(line => Text(line))
+  range = lines.find_where(line => line.starts_with("The scales' steps")) else panic("no range")
+  copy lines[range + 1..]
+}
+
+// For a load that can't fail the contract.
+fn check_tolerance(case: Case, share: Int, output: Str) {
+  tolerance = slow_model.net(case.loaded.mg, case.empty.mg) * share / 1_000_000
+  if case.worst_error() > tolerance { return check_weight_in_doubt(case, tolerance, output) }
+
+  expect output.lines()[0] == "SETTLEMENT TICKET"
+  check_ticket(case, output)
+  var ending: List<Text> = ["Both are within the tolerance of {kilograms(tolerance)}."]
+  for measure in case.measures().filter(measure => measure.is_in_doubt()) {
+    band = measure.band_of(measure.as_read()) else panic("every extreme passes")
+    ending.push("The grade for {measure.name} is taken as read: {band.grade}.")
+  }
+
+  expect lines_after_the_range(output) == ending
+}
+
+fn check_weight_in_doubt(case: Case, tolerance: Int, output: Str) {
+  expect (output.lines()[0], figure(output, "Payable")) == ("WEIGHT IN DOUBT: NO TICKET", none)
+  expect figure(output, "Net load") == slow_model.net(case.loaded.mg, case.empty.mg)
+  truck = case.doubt(Varied { truck: true })
+  dirt = case.doubt(Varied { contaminants: true })
+  water = case.doubt(Varied { moisture: true })
+  ending = lines_after_the_range(output)
+  [as_read, split, "", ..] = ending else panic("two lines come before the paragraph")
+  expect as_read
+    == "As read it is {kilograms(case.payable_as_read())}, "
+      + "and the tolerance is {kilograms(tolerance)}."
+  expect split
+    == "The truck makes {kilograms(truck)} of doubt, "
+      + "contaminants {kilograms(dirt)} and moisture {kilograms(water)}."
+
+  paragraph = ending[3..]
+  largest = max(truck, max(dirt, water))
+  if truck == largest { return check_truck_in_doubt(case, paragraph) }
+
+  // The lines after the first are checked in blame_model.tests and advice_model.tests.
+  measure = if dirt == largest { case.contaminants } else { case.moisture }
+  (what, size) = if measure.is_in_doubt() { ("grade", 6) } else { ("rate", 5) }
+  expect (paragraph[0], paragraph.size) == ("The {what} for {measure.name} is in doubt.", size)
+}
+
+fn check_truck_in_doubt(case: Case, paragraph: [Text]) {
+  var most = 0, blame = ""
+  for index, line in load_text(case).lines() {
+    reading =
+      [case.loaded, case.empty].first_where(one => line.starts_with(one.keyword)) else continue
+    if reading.most() - reading.least() <= most { continue }
+    most = reading.most() - reading.least()
+    blame = "The weighing most to blame is {reading.keyword} ({reading.name}), on line {index + 1}."
+  }
+
+  expect paragraph.join("\n")
+    == "The net load is in doubt.\n{blame}\nWeigh the truck on a finer scale."
+}
+
 // Returns the verdict's title.
 fn check_against_model(case: Case, output: Str) -> Text {
   for measure in case.measures() { check_grade_row(measure, output) }
@@ -62,6 +125,12 @@ fn check_against_model(case: Case, output: Str) -> Text {
   payables = outcomes.map(paid => paid?.payable else 0).sorted()
   (least, most) = (payables[0], payables[payables.size - 1])
   expect output.contains("between {least.with_commas()} kg and {most.with_commas()} kg.")
+  if case.tolerance is some(share) and outcomes.all(paid => paid is not none) {
+    check_tolerance(case, share, output)
+    return title
+  }
+
+  expect not output.contains("tolerance")
   for measure in case.measures() {
     expect output.contains("The grade for {measure.name} is in doubt.") == measure.is_in_doubt()
   }
@@ -108,6 +177,37 @@ test "sliding bands often change a drawn load's ticket, and it still matches" {
   })
 
   expect changed.count(is_changed => is_changed) >= 50
+}
+
+// Returns the output.
+fn check_tolerant_case(seed: Int) -> Text {
+  case = drawn.tolerant_case(seed)
+  output = output_for(case)
+  if check_against_model(case, output) is "LOAD REJECTED" | "GRADE IN DOUBT: NO TICKET" {
+    expect output == output_for(Case { ..case, tolerance: none })
+  }
+
+  output
+}
+
+test "a drawn load matches the model under a tolerance" (seed: Int) {
+  _ = check_tolerant_case(seed)
+}
+
+test "drawn loads under a tolerance often get each kind of report, and they match" {
+  outputs = List.filled_by(1000, seed => check_tolerant_case(seed))
+  for words in [
+    "LOAD REJECTED",
+    "GRADE IN DOUBT",
+    "The grade for contaminants is taken as read",
+    "The grade for moisture is taken as read",
+    "The rate for contaminants",
+    "The rate for moisture",
+    "The net load is in doubt.\nThe weighing most to blame is loaded",
+    "The net load is in doubt.\nThe weighing most to blame is empty",
+  ] {
+    expect outputs.count(output => output.contains(words)) >= 10
+  }
 }
 
 // Returns whether the load was accepted.

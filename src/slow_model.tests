@@ -135,7 +135,13 @@ pub fn pay(loaded: Int, empty: Int, contaminant_rate: Int, moisture_rate: Int) -
   Paid { net: load, contaminants, moisture, payable: load - contaminants - moisture }
 }
 
-pub data Case { loaded: Reading, empty: Reading, contaminants: Measure, moisture: Measure }
+pub data Case {
+  loaded: Reading,
+  empty: Reading,
+  contaminants: Measure,
+  moisture: Measure,
+  tolerance: Int? = none,
+}
 
 pub fn Case.measures(self) -> List<Measure> { [@contaminants, @moisture] }
 
@@ -150,14 +156,26 @@ pub fn Case.holds_its_samples(self) -> Bool {
   })
 }
 
+// Which of the three are tried all through their ranges. The others stay as read.
+pub data Varied { truck: Bool = false, contaminants: Bool = false, moisture: Bool = false }
+
+fn Measure.rates(self, is_varied: Bool) -> List<Int?> {
+  if not is_varied { return [@rate_of(@as_read())] }
+  @possible_shares().map(share => @rate_of(share))
+}
+
+fn Reading.weights(self, is_varied: Bool) -> List<Int> {
+  if is_varied { [@least(), @most()] } else { [@mg] }
+}
+
 // What's paid at each extreme of the truck's weights at each possible share. None is a rejection.
-pub fn Case.outcomes(self) -> List<Paid?> {
+pub fn Case.outcomes_of(self, varied: Varied) -> List<Paid?> {
   var outcomes = List<Paid?>()
-  moisture_rates = @moisture.possible_shares().map(share => @moisture.rate_of(share))
-  for dirt in @contaminants.possible_shares().map(share => @contaminants.rate_of(share)) {
+  moisture_rates = @moisture.rates(varied.moisture)
+  for dirt in @contaminants.rates(varied.contaminants) {
     for water in moisture_rates {
-      for loaded in extreme_totals([@loaded]) {
-        for empty in extreme_totals([@empty]) {
+      for loaded in @loaded.weights(varied.truck) {
+        for empty in @empty.weights(varied.truck) {
           both = (dirt, water)
           outcomes.push(if both is (some(d), some(w)) { pay(loaded, empty, d, w) } else { none })
         }
@@ -166,4 +184,23 @@ pub fn Case.outcomes(self) -> List<Paid?> {
   }
 
   outcomes
+}
+
+pub fn Case.outcomes(self) -> List<Paid?> {
+  @outcomes_of(Varied { truck: true, contaminants: true, moisture: true })
+}
+
+pub fn Case.payable_as_read(self) -> Int { @outcomes_of(Varied {})[0]?.payable else 0 }
+
+// The most that a ticket as read could be out by, in kilograms.
+pub fn Case.worst_error(self) -> Int {
+  as_read = @payable_as_read()
+  @outcomes().map(paid => ((paid?.payable else 0) - as_read).abs()).max()
+    else panic("there are some")
+}
+
+// How far the payable weight moves.
+pub fn Case.doubt(self, varied: Varied) -> Int {
+  payables = @outcomes_of(varied).map(paid => paid?.payable else 0).sorted()
+  payables[payables.size - 1] - payables[0]
 }

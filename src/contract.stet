@@ -1,5 +1,6 @@
 // A contract's deduction bands, which of them a share falls in, and at what rate.
 import ./assay { Share }
+import ./fraction_lemmas
 import ./units { Percent, Percentage, million }
 
 // A band takes the shares above the limit of the band before it, up to and including its own.
@@ -13,13 +14,36 @@ fn Band.is_one_with(self, next: Band) -> Bool {
   @slides_to is none and next.slides_to is none and @grade == next.grade and @deduct == next.deduct
 }
 
+// Whether the share lies in this band, if that begins at `start`.
+spec fn Band.spans(self, start: Percentage, share: Share) -> Bool {
+  start.units * share.whole <= share.part * million <= @up_to.units * share.whole
+    and (start < @up_to or @slides_to is none)
+}
+
 // The rate for a share in this band, which begins at `start`. It's rounded down.
 fn Band.rate(self, start: Percentage, share: Share) -> Percentage {
+  proved require @spans(start, share)
+
+  claim @deduct <= result <= @last_rate()
+
   top = @slides_to else return @deduct
   covered = i128(share.part) * million - i128(start.units) * share.whole
   width = i128(@up_to.units - start.units) * share.whole
   rise = i128(top.units - @deduct.units) * covered / width
   Percent.units(@deduct.units + Int(rise))
+}
+
+proof fn Band.never_falls(self, start: Percentage, less: Share, more: Share) {
+  require @spans(start, less), @spans(start, more), less.is_at_most(more)
+
+  claim @rate(start, less) <= @rate(start, more)
+
+  if @slides_to is some(top) {
+    (run, rise) = (@up_to.units - start.units, top.units - @deduct.units)
+    fraction_lemmas.a_line_never_falls(
+      less.part, less.whole, more.part, more.whole, start.units, run, rise,
+    )
+  }
 }
 
 // One measure's bands, from best to worst. A share above them all fails the contract.
@@ -87,6 +111,12 @@ pub proof fn Bands.more_never_ranks_better(self, less: Share, more: Share) {
   if @list.get(@rank(more)) is some(band) { assay.more_also_exceeds(less, more, band.up_to) }
 }
 
+fn Bands.start(self, rank: Size) -> Percentage {
+  require rank < @list.size
+
+  if rank == 0 { 0 } else { @list[rank - 1].up_to }
+}
+
 // What the contract makes of one share.
 pub data Grade { band: Band, rate: Percentage }
 
@@ -94,8 +124,21 @@ pub data Grade { band: Band, rate: Percentage }
 pub fn Bands.grade(self, share: Share) -> Grade? {
   rank = @rank(share)
   band = try @list.get(rank)
-  start: Percentage = if rank == 0 { 0 } else { @list[rank - 1].up_to }
-  Grade { band, rate: band.rate(start, share) }
+  Grade { band, rate: band.rate(@start(rank), share) }
+}
+
+pub proof fn Bands.more_never_deducts_less(self, less: Share, more: Share) {
+  require less.is_at_most(more)
+
+  claim if @grade(more) is some(worse) {
+    @grade(less) is some(better) and better.rate <= worse.rate
+  }
+
+  @more_never_ranks_better(less, more)
+  rank = @rank(more)
+  if @rank(less) == rank and @list.get(rank) is some(band) {
+    band.never_falls(@start(rank), less, more)
+  }
 }
 
 pub data Contract {

@@ -51,14 +51,14 @@ pub proof fn a_load_that_is_not_rejected_could_pass(contract: Contract, load: Lo
   claim (settle(contract, load) is :rejected) == best_case(load).fails_contract(contract)
 }
 
-// So a load that has the same grades whatever it truly weighs gets its ticket.
+// So without a tolerance, a load that has the same grades whatever it truly weighs gets its ticket.
 pub proof fn a_load_in_doubt_could_have_other_grades(
   contract: Contract,
   load: Load,
   contaminants: Band,
   moisture: Band,
 ) {
-  require best_case(load).has_bands(contract, contaminants, moisture)
+  require best_case(load).has_bands(contract, contaminants, moisture), contract.tolerance is none
 
   claim (settle(contract, load) is :settled(_))
     == worst_case(load).has_bands(contract, contaminants, moisture)
@@ -67,26 +67,10 @@ pub proof fn a_load_in_doubt_could_have_other_grades(
   the_ends_have_the_best_and_worst_ranks(contract.moisture, load.moisture)
 }
 
-// Whether perfect scales would have made this much payable.
-spec fn Truth.pays(self, contract: Contract, payable: Int) -> Bool {
-  if @fails_contract(contract) { return payable == 0 }
-  any contaminants in contract.contaminants.list {
-    any moisture in contract.moisture.list {
-      @has_bands(contract, contaminants, moisture)
-        and payable
-          == Payout(
-            nearest_kilogram(max(@loaded - @empty, 0)),
-            contaminants.deduct,
-            moisture.deduct,
-          ).payable
-    }
-  }
-}
-
 pub proof fn both_ends_of_the_payable_range_could_be_paid(contract: Contract, load: Load) {
   claim worst_case(load).pays(contract, payable_range(contract, load).least)
   claim best_case(load).pays(contract, payable_range(contract, load).most)
 
-  the_ends_have_the_best_and_worst_ranks(contract.contaminants, load.contaminants)
-  the_ends_have_the_best_and_worst_ranks(contract.moisture, load.moisture)
+  payable_is_paid(contract, worst_case(load), load.contaminants.highest(), load.moisture.highest())
+  payable_is_paid(contract, best_case(load), load.contaminants.lowest(), load.moisture.lowest())
 }

@@ -1,5 +1,5 @@
-// The algebra behind the claims in resample. A range runs from a / b to c / d, and widths and
-// limits are in parts per million.
+// The algebra behind the claims in contract and resample. A range runs from a / b to c / d, and
+// widths and limits are in parts per million.
 import ./units { million }
 
 // The part is known to within p and the whole to within w, and a / b is at most r / s.
@@ -49,4 +49,16 @@ pub proof fn a_fifth_more_is_enough(w: Int, s: Int, e: Int, wide: Int, narrow: I
 
   claim 6 * w <= 5 * e
   claim wide * (2 * w + s) <= 2 * narrow * (10 * e / 11 - s)
+}
+
+// A line that rises by `rise` over `run`, from `start`, never falls, even when it's rounded down.
+pub proof fn a_line_never_falls(a: Int, b: Int, c: Int, d: Int, start: Int, run: Int, rise: Int) {
+  require b > 0, d > 0, a * d <= c * b, start * b <= a * million, run > 0, rise >= 0
+
+  spec (low, high) = (rise * (a * million - start * b), rise * (c * million - start * d))
+  claim low / (run * b) <= high / (run * d)
+
+  prove low * d <= high * b
+  prove low / (run * b) * run * b <= low
+  prove low / (run * b) * run * d <= high
 }

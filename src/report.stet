@@ -138,6 +138,7 @@ fn net_and_bounds(contract: Contract, load: Load) -> Text {
 fn weight_in_doubt(contract: Contract, load: Load, target: Target) -> Text {
   made = Doubts(contract, load)
   net = load.truck.net_reading()
+  proof doubts.a_doubt_has_some_width(contract, load)
   paragraph = match made.largest() {
     :truck => truck_in_doubt(load.truck)
     :contaminants => rate_in_doubt(contract.contaminants, load.contaminants, net)

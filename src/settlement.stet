@@ -48,7 +48,16 @@ pub fn settle(contract: Contract, load: Load) -> Verdict {
     return :grade_in_doubt
   }
 
-  ticket = ticket_as_read(contract, load) else panic("a load that can't fail passes as read")
+  // Neither share reads above its range, so both meet the contract.
+  proof {
+    contract.contaminants.more_never_ranks_better(
+      load.contaminants.as_read(),
+      load.contaminants.highest(),
+    )
+    contract.moisture.more_never_ranks_better(load.moisture.as_read(), load.moisture.highest())
+  }
+
+  ticket = ticket_as_read(contract, load) else never
   if tolerance(contract, load) is some(allowed) {
     target = Target { payable: ticket.payout.payable, tolerance: allowed }
     if not payable_range(contract, load).is_within(target) { return :weight_in_doubt(target) }
@@ -78,6 +87,31 @@ fn ticket_as_read(contract: Contract, load: Load) -> Ticket? {
 // Nothing is paid for a load that fails the contract.
 pub fn payable(contract: Contract, net: Kilograms, dirt: Share, water: Share) -> Kilograms {
   ticket_for(contract, net, dirt, water)?.payout.payable else 0
+}
+
+// So a wetter or dirtier load of the same weight never pays more.
+pub proof fn a_worse_load_never_pays_more(
+  contract: Contract,
+  light: Kilograms,
+  heavy: Kilograms,
+  dirtier: Share,
+  cleaner: Share,
+  wetter: Share,
+  drier: Share,
+) {
+  require light <= heavy, cleaner.is_at_most(dirtier), drier.is_at_most(wetter)
+
+  claim payable(contract, light, dirtier, wetter) <= payable(contract, heavy, cleaner, drier)
+
+  contract.contaminants.more_never_deducts_less(cleaner, dirtier)
+  contract.moisture.more_never_deducts_less(drier, wetter)
+  if ticket_for(contract, light, dirtier, wetter) is some(worse)
+      and ticket_for(contract, heavy, cleaner, drier) is some(better) {
+    payout.a_better_load_never_pays_less(
+      light, heavy, worse.contaminants.rate, better.contaminants.rate, worse.moisture.rate,
+      better.moisture.rate,
+    )
+  }
 }
 
 pub data PayableRange { least: Kilograms, most: Kilograms }

@@ -1,13 +1,13 @@
 // What a settlement promises about the load's true weights, which nobody knows. Each promise holds
 // for all the weights that could have given the readings. Nothing here runs.
-part extremes
+part extremes, true_rates
 
-import ./assay { Assay }
-import ./contract { Band, Bands, Contract }
+import ./assay { Assay, Share }
+import ./contract { Band, Bands, Contract, Grade }
 import ./load { Load, nearest_kilogram }
 import ./payout { Payout }
-import ./settlement { Grading, payable_range, settle }
-import ./units { Mass, million }
+import ./settlement { Grading, payable, payable_range, settle }
+import ./units { Kilograms, Mass, million }
 
 // The samples' weights are totals. `Assay.allows_the_true_weights` ties them to single weighings.
 pub data Truth { loaded: Mass, empty: Mass, wet: Mass, dry: Mass, sorted: Mass, contaminants: Mass }
@@ -59,6 +59,14 @@ proof fn true_rank_is_in_range(bands: Bands, assay: Assay, part: Mass, whole: Ma
   bands.more_never_ranks_better(share, assay.highest())  // The same goes for the other end.
 }
 
+proof fn read_rank_is_in_range(bands: Bands, assay: Assay) {
+  spec grading = Grading(bands, assay)
+  claim grading.best <= bands.rank(assay.as_read()) <= grading.worst
+
+  bands.more_never_ranks_better(assay.lowest(), assay.as_read())
+  bands.more_never_ranks_better(assay.as_read(), assay.highest())
+}
+
 pub proof fn a_rejected_load_truly_fails(contract: Contract, load: Load, truth: Truth) {
   require truth.could_read_as(load)
 
@@ -69,57 +77,46 @@ pub proof fn a_rejected_load_truly_fails(contract: Contract, load: Load, truth: 
   true_rank_is_in_range(contract.moisture, load.moisture, truth.dry, truth.wet)  // And moisture's.
 }
 
-pub proof fn a_ticket_has_the_true_grades(contract: Contract, load: Load, truth: Truth) {
-  require truth.could_read_as(load)
-
+pub proof fn a_ticket_is_graded_and_paid_as_read(contract: Contract, load: Load) {
+  spec (dirt, water) = (load.contaminants.as_read(), load.moisture.as_read())
   claim if settle(contract, load) is :settled(ticket) {
-    truth.has_bands(contract, ticket.contaminants.band, ticket.moisture.band)
+    is_grade_of(ticket.contaminants, contract.contaminants, dirt.part, dirt.whole)
+      and is_grade_of(ticket.moisture, contract.moisture, water.part, water.whole)
       and ticket.payout == Payout(load.truck.net(), ticket.contaminants.rate, ticket.moisture.rate)
   }
 
-  // Each measure's true grade lies between its best and its worst.
-  true_rank_is_in_range(contract.contaminants, load.contaminants, truth.contaminants, truth.sorted)
-  true_rank_is_in_range(contract.moisture, load.moisture, truth.dry, truth.wet)
+  the_grade_is_right(contract.contaminants, dirt)
+  the_grade_is_right(contract.moisture, water)
 }
 
-pub proof fn the_true_payout_is_in_range(
-  contract: Contract,
-  load: Load,
-  truth: Truth,
-  contaminants: Band,
-  moisture: Band,
-) {
-  require truth.could_read_as(load), truth.has_bands(contract, contaminants, moisture)
+pub proof fn a_ticket_has_the_true_grades(contract: Contract, load: Load, truth: Truth) {
+  require truth.could_read_as(load), contract.tolerance is none
 
-  spec net = nearest_kilogram(truth.loaded - truth.empty)
-  spec range = payable_range(contract, load)
-  claim range.least <= Payout(net, contaminants.deduct, moisture.deduct).payable <= range.most
+  claim if settle(contract, load) is :settled(ticket) {
+    truth.has_bands(contract, ticket.contaminants.band, ticket.moisture.band)
+  }
 
   // Each measure's true grade lies between its best and its worst.
   true_rank_is_in_range(contract.contaminants, load.contaminants, truth.contaminants, truth.sorted)
   true_rank_is_in_range(contract.moisture, load.moisture, truth.dry, truth.wet)
-  dirt = Grading(contract.contaminants, load.contaminants)
-  water = Grading(contract.moisture, load.moisture)
-  payout.a_better_load_never_pays_less(
-    net,
-    load.truck.most_net(),
-    contaminants.deduct,
-    contract.contaminants.list[dirt.best].deduct,
-    moisture.deduct,
-    contract.moisture.list[water.best].deduct,
-  )
 
-  if contract.contaminants.list.get(dirt.worst) is some(dirtiest)
-      and contract.moisture.list.get(water.worst) is some(wettest) {
-    payout.a_better_load_never_pays_less(
-      load.truck.least_net(),
-      net,
-      dirtiest.deduct,
-      contaminants.deduct,
-      wettest.deduct,
-      moisture.deduct,
-    )
-  }
+  // So does its grade as read.
+  read_rank_is_in_range(contract.contaminants, load.contaminants)
+  read_rank_is_in_range(contract.moisture, load.moisture)
+}
+
+pub proof fn the_true_payout_is_in_range(contract: Contract, load: Load, truth: Truth, paid: Int) {
+  require truth.could_read_as(load), truth.pays(contract, paid)
+
+  spec range = payable_range(contract, load)
+  claim range.least <= paid <= range.most
+
+  load.contaminants.bounds_the_true_share(truth.contaminants, truth.sorted)
+  load.moisture.bounds_the_true_share(truth.dry, truth.wet)
+  dirt = load.contaminants.measure.unwanted(truth.contaminants, truth.sorted)
+  water = load.moisture.measure.unwanted(truth.dry, truth.wet)
+  only_payable_is_paid(contract, truth, dirt, water, paid)
+  whatever_is_between_the_ends_pays_in_range(contract, load, truth.net(), dirt, water)
 }
 
 pub proof fn a_load_that_may_fail_may_pay_nothing(contract: Contract, load: Load, truth: Truth) {
@@ -127,9 +124,7 @@ pub proof fn a_load_that_may_fail_may_pay_nothing(contract: Contract, load: Load
 
   claim payable_range(contract, load).least == 0
 
-  // Each measure's true grade lies between its best and its worst.
-  true_rank_is_in_range(contract.contaminants, load.contaminants, truth.contaminants, truth.sorted)
-  true_rank_is_in_range(contract.moisture, load.moisture, truth.dry, truth.wet)  // And moisture's.
+  the_true_payout_is_in_range(contract, load, truth, 0)
 }
 
 pub proof fn a_ticket_pays_within_its_range(contract: Contract, load: Load) {
@@ -138,10 +133,41 @@ pub proof fn a_ticket_pays_within_its_range(contract: Contract, load: Load) {
     range.least <= ticket.payout.payable <= range.most
   }
 
-  if settle(contract, load) is :settled(ticket) {
-    (dirt, water) = (ticket.contaminants.rate, ticket.moisture.rate)
-    truck = load.truck
-    payout.a_better_load_never_pays_less(truck.least_net(), truck.net(), dirt, dirt, water, water)
-    payout.a_better_load_never_pays_less(truck.net(), truck.most_net(), dirt, dirt, water, water)
-  }
+  (dirt, water) = (load.contaminants.as_read(), load.moisture.as_read())
+  whatever_is_between_the_ends_pays_in_range(contract, load, load.truck.net(), dirt, water)
+}
+
+proof fn whatever_is_between_the_ends_pays_in_range(
+  contract: Contract,
+  load: Load,
+  net: Kilograms,
+  dirt: Share,
+  water: Share,
+) {
+  require load.truck.least_net() <= net <= load.truck.most_net()
+  require load.contaminants.lowest().is_at_most(dirt), dirt.is_at_most(load.contaminants.highest())
+  require load.moisture.lowest().is_at_most(water), water.is_at_most(load.moisture.highest())
+
+  spec range = payable_range(contract, load)
+  claim range.least <= payable(contract, net, dirt, water) <= range.most
+
+  (truck, found, dried) = (load.truck, load.contaminants, load.moisture)
+  settlement.a_worse_load_never_pays_more(
+    contract,
+    truck.least_net(),
+    net,
+    found.highest(),
+    dirt,
+    dried.highest(),
+    water,
+  )
+  settlement.a_worse_load_never_pays_more(
+    contract,
+    net,
+    truck.most_net(),
+    dirt,
+    found.lowest(),
+    water,
+    dried.lowest(),
+  )
 }

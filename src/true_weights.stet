@@ -1,13 +1,13 @@
 // What a settlement promises about the load's true weights, which nobody knows. Each promise holds
 // for all the weights that could have given the readings. Nothing here runs.
-part extremes, true_rates
+part extremes, tolerance_promises, true_rates
 
 import ./assay { Assay, Share }
 import ./contract { Band, Bands, Contract, Grade }
 import ./load { Load, nearest_kilogram }
 import ./payout { Payout }
 import ./settlement { Grading, payable, payable_range, settle }
-import ./units { Kilograms, Mass, million }
+import ./units { Kilograms, Mass, Percentage, million }
 
 // The samples' weights are totals. `Assay.allows_the_true_weights` ties them to single weighings.
 pub data Truth { loaded: Mass, empty: Mass, wet: Mass, dry: Mass, sorted: Mass, contaminants: Mass }

@@ -66,6 +66,13 @@ pub type Source = truck | contaminants | moisture
 
 // On a tie, this is the first in Source's order.
 pub fn Doubts.largest(self) -> Source {
+  spec most = max(@truck, max(@contaminants, @moisture))
+  claim match result {
+    :truck => @truck == most
+    :contaminants => @contaminants == most and @truck < most
+    :moisture => @moisture == most and @truck < most and @contaminants < most
+  }
+
   if @truck >= max(@contaminants, @moisture) { return :truck }
   if @contaminants >= @moisture { :contaminants } else { :moisture }
 }

@@ -42,10 +42,19 @@ pub fn Truck.most_net(self) -> Kilograms { nearest_kilogram(@loaded.high() - @em
 // The weighing that adds more to the net load's range, or the first in the file if they add the
 // same. That isn't always the one with the larger step, as a reading of zero can only be too low.
 pub fn Truck.coarser(self) -> Weighing {
+  claim result == @loaded or result == @empty
+  claim adds_no_less(result, @loaded), adds_no_less(result, @empty)
+
   (of_loaded, of_empty) = (@loaded.high() - @loaded.low(), @empty.high() - @empty.low())
   if of_loaded == of_empty {
     return if @loaded.line <= @empty.line { @loaded } else { @empty }
   }
 
   if of_loaded > of_empty { @loaded } else { @empty }
+}
+
+// Whether `blamed` could hide more weight than `other`, or as much and on no later line.
+spec fn adds_no_less(blamed: Weighing, other: Weighing) -> Bool {
+  (hidden, rival) = (blamed.high() - blamed.low(), other.high() - other.low())
+  hidden > rival or (hidden == rival and blamed.line <= other.line)
 }

@@ -134,6 +134,7 @@ pub proof fn Bands.more_never_deducts_less(self, less: Share, more: Share) {
     @grade(less) is some(better) and better.rate <= worse.rate
   }
 
+  // A later band starts no lower than an earlier one ends, and no band's own rate falls.
   @more_never_ranks_better(less, more)
   rank = @rank(more)
   if @rank(less) == rank and @list.get(rank) is some(band) {

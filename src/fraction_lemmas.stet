@@ -58,7 +58,5 @@ pub proof fn a_line_never_falls(a: Int, b: Int, c: Int, d: Int, start: Int, run:
   spec (low, high) = (rise * (a * million - start * b), rise * (c * million - start * d))
   claim low / (run * b) <= high / (run * d)
 
-  prove low * d <= high * b
   prove low / (run * b) * run * b <= low
-  prove low / (run * b) * run * d <= high
 }

@@ -104,7 +104,7 @@ pub proof fn a_worse_load_never_pays_more(
   claim payable(contract, light, dirtier, wetter) <= payable(contract, heavy, cleaner, drier)
 
   contract.contaminants.more_never_deducts_less(cleaner, dirtier)
-  contract.moisture.more_never_deducts_less(drier, wetter)
+  contract.moisture.more_never_deducts_less(drier, wetter)  // And moisture's rate.
   if ticket_for(contract, light, dirtier, wetter) is some(worse)
       and ticket_for(contract, heavy, cleaner, drier) is some(better) {
     payout.a_better_load_never_pays_less(

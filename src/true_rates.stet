@@ -84,11 +84,7 @@ proof fn payable_is_paid(contract: Contract, truth: Truth, dirt: Share, water: S
   claim truth.pays(contract, paid)
 
   the_grade_is_right(contract.contaminants, dirt)
-  the_grade_is_right(contract.moisture, water)
-  if contract.contaminants.grade(dirt) is some(of_dirt)
-      and contract.moisture.grade(water) is some(of_water) {
-    prove truth.pays_at(contract, of_dirt, of_water, paid)
-  }
+  the_grade_is_right(contract.moisture, water)  // And moisture's.
 }
 
 proof fn only_payable_is_paid(
@@ -102,8 +98,6 @@ proof fn only_payable_is_paid(
 
   claim paid == payable(contract, truth.net(), dirt, water)
 
-  the_grade_is_right(contract.contaminants, dirt)
-  the_grade_is_right(contract.moisture, water)
   prove every grade: Grade {
     if is_grade_of(grade, contract.contaminants, dirt.part, dirt.whole) {
       contract.contaminants.grade(dirt) == grade
@@ -117,6 +111,6 @@ proof fn only_payable_is_paid(
       contract.moisture.grade(water) == grade
     }
   } by {
-    no_other_grade_is_right(contract.moisture, water, grade)
+    no_other_grade_is_right(contract.moisture, water, grade)  // The same goes for moisture.
   }
 }

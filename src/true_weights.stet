@@ -64,7 +64,7 @@ proof fn read_rank_is_in_range(bands: Bands, assay: Assay) {
   claim grading.best <= bands.rank(assay.as_read()) <= grading.worst
 
   bands.more_never_ranks_better(assay.lowest(), assay.as_read())
-  bands.more_never_ranks_better(assay.as_read(), assay.highest())
+  bands.more_never_ranks_better(assay.as_read(), assay.highest())  // And the other end.
 }
 
 pub proof fn a_rejected_load_truly_fails(contract: Contract, load: Load, truth: Truth) {
@@ -86,7 +86,7 @@ pub proof fn a_ticket_is_graded_and_paid_as_read(contract: Contract, load: Load)
   }
 
   the_grade_is_right(contract.contaminants, dirt)
-  the_grade_is_right(contract.moisture, water)
+  the_grade_is_right(contract.moisture, water)  // And moisture's.
 }
 
 pub proof fn a_ticket_has_the_true_grades(contract: Contract, load: Load, truth: Truth) {

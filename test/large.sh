@@ -24,3 +24,13 @@ timeout 30 "$PROGRAM" contract load > out || code=$?
 [ "$code" = 3 ]
 grep -q '^moisture  *12.0000%  11.6232%  12.3753%  m1163 or ' out
 grep -q '24999 other weighings each add as much' out
+
+# The same bands, each sliding up from the one before it, under a tolerance.
+awk '/deduct/ { $6 = sprintf("%.2f%% to %s", $6 - 0.01, $6) } { print }' contract > sliding
+echo 'tolerance 0.1%' >> sliding
+
+code=0
+timeout 30 "$PROGRAM" sliding load > out || code=$?
+[ "$code" = 3 ]
+grep -q '^As read it is 871,199,129 kg, and the tolerance is 999,999 kg' out
+grep -q '^The grade for moisture is in doubt' out

@@ -17,6 +17,11 @@ expect_exit() {
 expect_exit 0 "$examples/settled.txt" > out
 diff "$examples/settled.out" out
 
+# README.md quotes this ticket.
+"$PROGRAM" "$examples/sliding-contract.txt" "$examples/settled.txt" > out
+grep -q '^Less moisture  *196 kg  1.0909% of 18,004 kg$' out
+grep -q '^Both are within the tolerance of 181 kg.$' out
+
 # A load can come through a pipe.
 sed 's/221 g/190 g/' "$examples/in-doubt.txt" | expect_exit 1 /dev/stdin > out
 grep -q '^LOAD REJECTED' out

@@ -12,7 +12,7 @@
 6. A new sample of the size that I'm told narrows the range as far as I'm promised.
 7. Without a tolerance, my load is left in doubt only when the scales' steps could have changed its grade. With one, it's left in doubt only when they could put my ticket further out than that, or my load might fail the contract. My payable range is no wider than they make it.
 8. The weighing that I'm told to blame is the one whose step adds most to its range, which is a measure's or the net load's. If my weight is in doubt, that's the range that moves my payable weight most.
-9. A wetter or dirtier load of the same weight never pays more.
+9. A wetter or dirtier load of the same weight never pays more. Between two tickets, that goes by their shares as read.
 
 ## Other rules
 The owner has decided these, which were questions 2, 4, 5, 6 and 7:

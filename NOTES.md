@@ -1,7 +1,7 @@
 # Notes
 
 ## Open questions about the spec
-1. **Should the samples' own weight raise the least payable weight?** It doesn't now, since the ticket keeps the payable range as it was. Under a tolerance, that can refuse a ticket that no true weights could put further out, but only if the samples are nearly the whole load. Take a net load of 60 kg on a 20 kg scale, all of it sorted: its range starts from a net load of 40 kg, which it can't have had.
+1. **Should a load that's within the truck scales' steps of the minimum be decided as read?** The ticket on minimums says so, but it doesn't name rules 3, 4 and 5, so they're kept and the load is left in doubt, with exit 3. Take a minimum of 5 t and a 20 kg scale. A net load of 4,980 kg could truly be 5,000 kg, so rejecting it would break rule 3. One of 5,000 kg could truly be 4,980 kg, which perfect scales would reject, so today's ticket would break rules 4 and 5. 4,960 kg is rejected, and 5,020 kg is settled. To decide as read, those three rules need an exception for the minimum.
 
 ## What must always hold
 1. My payable weight plus all deductions equals my net load, to the kilogram.
@@ -10,12 +10,15 @@
 4. Without a tolerance, a ticket is issued only when no scale's step could have changed my load's grade. With one, my ticket is never further than that from what perfect scales would have paid me. A load that might fail the contract never gets a ticket.
 5. What perfect scales would have paid me is within the payable range that I'm shown, with sliding bands too.
 6. A new sample of the size that I'm told narrows the range as far as I'm promised.
-7. Without a tolerance, my load is left in doubt only when the scales' steps could have changed its grade. With one, it's left in doubt only when they could put my ticket further out than that, or my load might fail the contract. My payable range is no wider than they make it.
+7. Without a tolerance, my load is left in doubt only when the scales' steps could have changed its grade, or whether it fails the contract. With one, it's left in doubt only when they could put my ticket further out than that, or my load might fail the contract. My payable range is no wider than they make it.
 8. The weighing that I'm told to blame is the one whose step adds most to its range, which is a measure's or the net load's. If my weight is in doubt, that's the range that moves my payable weight most.
 9. A wetter or dirtier load of the same weight never pays more. Between two tickets, that goes by their shares as read.
+10. I never get a ticket for a load that's under the minimum. Such a load fails the contract.
+11. A minimum never changes the deductions or the payable weight on a ticket that I get.
 
 ## Other rules
-The owner has decided these, which were questions 2, 4, 5, 6 and 7:
+The owner has decided these:
+- The samples' own weight doesn't raise the least payable weight, which comes from the truck's two weighings. That's the one exception to rule 7, and takes a load that's within the truck scales' steps of its samples' weight.
 - Contaminants are picked out of the moisture samples, and are weighed wet, as found. No reading shows whether that was done.
 - Fractions of a kilogram go to the supplier: each deduction is rounded down.
 - A measure's blame goes to the weighing that adds most to its range's width, wherever the band's limit lies. With a reading of zero, or a range that's cut off at 0% or 100%, a finer scale for another weighing may do more to decide the grade.
@@ -27,7 +30,8 @@ And these are mine:
 - A line with a control character other than a tab inside it is refused, even a comment. Names are printed on the ticket, and a lone CR could hide the entry after it.
 - In the table of weighings, a weighing's or a scale's name is shortened after 200 bytes.
 - Readings that can't be true are refused: a truck that isn't heavier loaded than empty, a sample of zero, a sample that surely gained weight in drying, contaminants that surely outweigh what was sorted, or `sorted` or `wet` samples that surely outweigh the net load. "Surely" means by more than the scales' steps can explain.
-- The least payable weight comes from the truck's two weighings, even if the samples show that the load weighed more. That's the one exception to rule 7 (see the open question), and takes a load that's within the truck scales' steps of its samples' weight.
+- Whether a load might be under the minimum also goes by the truck's two weighings alone. Each end of the net load's range is taken to the nearest kilogram.
+- A load that's rejected for a measure has the minimum as a reason too if its net load reads under it, even by less than the scales' steps.
 - "As read" is the share that the totals read. If a sample reads more dry than wet, that can be below the range, and the range's lowest is shown and advised on instead.
 - Weights go down to 0.01 mg and percentages to four decimals. No weight, or total of one kind of weighing, may pass a million tonnes, which keeps the arithmetic exact.
 - Of several weighings that add most to a range, the first in the file is blamed, and the others are counted. What each adds is measured before the range is cut off at 0% or 100%, but leaves out any weight that a moisture sample's other weighing rules out.

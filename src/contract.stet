@@ -1,7 +1,7 @@
 // A contract's deduction bands, which of them a share falls in, and at what rate.
 import ./assay { Share }
 import ./fraction_lemmas
-import ./units { Percent, Percentage, million }
+import ./units { Kilograms, Percent, Percentage, million }
 
 // A band takes the shares above the limit of the band before it, up to and including its own.
 // A flat band has one rate. A sliding band's starts at `deduct`, and rises in a straight line.
@@ -147,4 +147,5 @@ pub data Contract {
   contaminants: Bands,
   moisture: Bands,
   tolerance: Percentage? = none,  // a share of the net load
+  minimum: Kilograms? = none,     // the least net load
 } where contaminants.list.size > 0, moisture.list.size > 0

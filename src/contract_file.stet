@@ -1,10 +1,10 @@
 // Reads a contract's file, which README.md describes.
 import ./contract { Band, Bands, Contract }
 import ./lines { Line, missing }
-import ./units { Percentage }
+import ./units { Kilograms, Percentage, kilogram }
 
 pub fn parse(text: Str) -> Contract {
-  var name: Text? = none, tolerance: Percentage? = none
+  var name: Text? = none, tolerance: Percentage? = none, minimum: Kilograms? = none
   var contaminants = Bands(), moisture = Bands()
   for line in lines.split(text) {
     match line.words {
@@ -13,15 +13,17 @@ pub fn parse(text: Str) -> Contract {
       ["moisture", ..] => add_band(edit moisture, line)
       ["tolerance", share] => line.set_once(edit tolerance, percentage(line, share))
       ["tolerance", ..] => fail line.mistake("expected a tolerance, as in 'tolerance 1%'")
-      else =>
-        fail line.mistake("expected 'contract NAME', 'contaminants', 'moisture' or 'tolerance'")
+      ["minimum", ..] => line.set_once(edit minimum, minimum_weight(line))
+      else => fail line.mistake(
+        "expected 'contract NAME', 'contaminants', 'moisture', 'tolerance' or 'minimum'"
+      )
     }
   }
 
   contract_name = name else fail missing("contract")
   if contaminants.list.is_empty() { fail missing("contaminants") }
   if moisture.list.is_empty() { fail missing("moisture") }
-  Contract { name: contract_name, contaminants, moisture, tolerance }
+  Contract { name: contract_name, contaminants, moisture, tolerance, minimum }
 }
 
 fn add_band(edit bands: Bands, line: Line) {
@@ -55,4 +57,15 @@ fn add_band(edit bands: Bands, line: Line) {
 fn percentage(line: Line, word: Str) -> Percentage {
   units.parse_percentage(word)
     else fail line.mistake("'{word}' isn't a percentage from 0% to 100%, with up to 4 decimals")
+}
+
+fn minimum_weight(line: Line) -> Kilograms {
+  [_, number, unit] = line.words else fail line.mistake("expected a minimum, as in 'minimum 5 t'")
+  if units.parse_mass(number, unit) is some(mass) and mass > 0 and mass % kilogram == 0 {
+    return mass / kilogram
+  }
+
+  fail line.mistake(
+    "'{number} {unit}' isn't a minimum in mg, g, kg or t, from 1 kg to 1000000 t by 1 kg"
+  )
 }

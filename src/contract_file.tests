@@ -24,7 +24,7 @@ test "a contract needs one name, and bands for both measures" {
 
 test "a line that can't be read is named" {
   expect mistake_in("ash up to 1%")
-    == "1: expected 'contract NAME', 'contaminants', 'moisture' or 'tolerance'"
+    == "1: expected 'contract NAME', 'contaminants', 'moisture', 'tolerance' or 'minimum'"
   expect mistake_in("moisture up to 1% deduct 0% grade")
     == "1: expected a band, as in 'moisture up to 12% deduct 2% grade B'"
   expect mistake_in("moisture up to 0.12 deduct 0% grade A")
@@ -69,4 +69,33 @@ test "a contract has at most one tolerance, which is one percentage" {
   share = each("100.0001%", "-1%", "1", "0.00001%")
   expect mistake_in("tolerance {share}")
     == "1: '{share}' isn't a percentage from 0% to 100%, with up to 4 decimals"
+}
+
+test "a minimum may come anywhere, in any unit, and be from 1 kg to a million tonnes" {
+  weight = each("5 t", "5000.0 kg", "5000000 g", "5000000000 mg")
+  expect parse("minimum {weight}\n" + example) == Contract { ..mixed_paper(), minimum: 5000 }
+  expect parse(example + "minimum 0.001 t").minimum == 1
+  expect parse(example + "minimum 1000000 t").minimum == 1_000_000_000
+}
+
+test "a contract has at most one minimum, which is one weight" {
+  expect mistake_in("minimum 5 t\nminimum 5 t") == "2: there's already a 'minimum' line"
+  expect mistake_in(each("minimum", "minimum 5", "minimum 5t", "minimum 5 t net"))
+    == "1: expected a minimum, as in 'minimum 5 t'"
+}
+
+test "a minimum has to be whole kilograms, above zero and within the limit on a weight" {
+  weight = each(
+    "5.0005 t",
+    "1000000.01 mg",
+    "999 g",
+    "0 kg",
+    "-5 t",
+    "1000000.001 t",
+    "99999999999999999999 t",
+    "5,000 kg",
+    "5 lb",
+  )
+  expect mistake_in("minimum {weight}")
+    == "1: '{weight}' isn't a minimum in mg, g, kg or t, from 1 kg to 1000000 t by 1 kg"
 }

@@ -149,3 +149,8 @@ pub data Contract {
   tolerance: Percentage? = none,  // a share of the net load
   minimum: Kilograms? = none,     // the least net load
 } where contaminants.list.size > 0, moisture.list.size > 0
+
+// Exactly the minimum is enough.
+pub fn Contract.is_too_light(self, net: Kilograms) -> Bool {
+  @minimum is some(least) and net < least
+}

@@ -16,7 +16,7 @@ import ./settlement { Verdict }
 // Exits with 0 for a ticket, 1 for a rejection, 2 for bad input, and 3 for a grade or weight in
 // doubt.
 data Options {
-  contract: cli.File,  // the contract's deduction bands, and any tolerance
+  contract: cli.File,  // the contract's deduction bands, and any tolerance or minimum
   load: cli.File,      // the load's scales and weighings
 }
 
@@ -26,10 +26,11 @@ const bad_input: u8 = 2
 const lost_output: u8 = 4
 
 table exit_code(verdict: Verdict) -> u8 {
-  :settled(_)         => 0
-  :rejected           => 1
-  :grade_in_doubt     => 3
-  :weight_in_doubt(_) => 3
+  :settled(_)           => 0
+  :rejected             => 1
+  :grade_in_doubt       => 3
+  :weight_in_doubt(_)   => 3
+  :net_load_in_doubt(_) => 3
 }
 
 type Stop { code: u8, message: Text }

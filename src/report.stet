@@ -20,6 +20,8 @@ pub fn text(contract: Contract, load: Load, verdict: Verdict) -> Text {
     :grade_in_doubt => ("GRADE IN DOUBT: NO TICKET", grade_in_doubt(contract, load))
     :weight_in_doubt(target) =>
       ("WEIGHT IN DOUBT: NO TICKET", weight_in_doubt(contract, load, target))
+    :net_load_in_doubt(minimum) =>
+      ("NET LOAD IN DOUBT: NO TICKET", net_load_in_doubt(contract, load, minimum))
   }
 
   heading = "{title}\nLoad      {load.name}\nContract  {contract.name}\n"
@@ -119,8 +121,16 @@ fn rejection(contract: Contract, load: Load) -> Text {
   rows: List<List<Text>> = [["Net load", net], ["Less rejected", net], ["Payable", kilograms(0)]]
   format_table(rows, [:left, :right])
     + "\n"
+    + shortfall(contract, load.truck.net())
     + failure(contract.contaminants, load.contaminants)
     + failure(contract.moisture, load.moisture)
+}
+
+// Returns nothing unless the net load is under the minimum.
+fn shortfall(contract: Contract, net: Kilograms) -> Text {
+  minimum = contract.minimum else return ""
+  if not contract.is_too_light(net) { return "" }
+  "The net load is under the contract's minimum of {kilograms(minimum)}.\n"
 }
 
 // Returns nothing unless this measure is a reason for the rejection.
@@ -153,6 +163,15 @@ fn weight_in_doubt(contract: Contract, load: Load, target: Target) -> Text {
     + paragraph
 }
 
+fn net_load_in_doubt(contract: Contract, load: Load, minimum: Kilograms) -> Text {
+  truck = load.truck
+  net_and_bounds(contract, load)
+    + "They put the net load between {kilograms(truck.least_net())} "
+    + "and {kilograms(truck.most_net())}, and the contract's minimum is {kilograms(minimum)}.\n"
+    + truck_in_doubt(truck)
+    + measures_in_doubt(contract, load)
+}
+
 fn truck_in_doubt(truck: Truck) -> Text {
   "\nThe net load is in doubt.\n"
     + most_to_blame(truck.coarser())
@@ -168,8 +187,11 @@ fn rate_in_doubt(bands: Bands, samples: Assay, net: Mass) -> Text {
 }
 
 fn grade_in_doubt(contract: Contract, load: Load) -> Text {
-  net_and_bounds(contract, load)
-    + measure_in_doubt(contract.contaminants, load.contaminants, load.truck.net_reading())
+  net_and_bounds(contract, load) + measures_in_doubt(contract, load)
+}
+
+fn measures_in_doubt(contract: Contract, load: Load) -> Text {
+  measure_in_doubt(contract.contaminants, load.contaminants, load.truck.net_reading())
     + measure_in_doubt(contract.moisture, load.moisture, load.truck.net_reading())
 }
 

@@ -1,4 +1,4 @@
-// Decides a load: a ticket, a rejection, or a grade or a weight that's still in doubt.
+// Decides a load: a ticket, a rejection, or a grade, a weight or a net load that's still in doubt.
 import ./assay { Assay, Share }
 import ./contract { Bands, Contract, Grade }
 import ./load { Load }
@@ -34,7 +34,12 @@ pub data Ticket { contaminants: Grade, moisture: Grade, payout: Payout }
 // The payable weight as read, and how far from it an end of the payable range may be.
 pub data Target { payable: Kilograms, tolerance: Kilograms }
 
-pub type Verdict = settled(Ticket) | rejected | grade_in_doubt | weight_in_doubt(Target)
+pub type Verdict =
+  | settled(Ticket)
+  | rejected
+  | grade_in_doubt
+  | weight_in_doubt(Target)
+  | net_load_in_doubt(minimum: Kilograms)
 
 // One measure that surely fails rejects the load, since no new sample of the other could save it.
 pub fn settle(contract: Contract, load: Load) -> Verdict {
@@ -42,6 +47,12 @@ pub fn settle(contract: Contract, load: Load) -> Verdict {
   moisture = Grading(contract.moisture, load.moisture)
   if contaminants.surely_fails(contract.contaminants) or moisture.surely_fails(contract.moisture) {
     return :rejected
+  }
+
+  // Like a band's limit, the minimum decides a load only if its whole range is on one side.
+  if contract.minimum is some(minimum) and contract.is_too_light(load.truck.least_net()) {
+    if contract.is_too_light(load.truck.most_net()) { return :rejected }
+    return :net_load_in_doubt(minimum)
   }
 
   if contaminants.might_fail(contract.contaminants) or moisture.might_fail(contract.moisture) {
@@ -73,8 +84,9 @@ pub fn tolerance(contract: Contract, load: Load) -> Kilograms? {
   load.truck.net() * (try contract.tolerance).units / million
 }
 
-// What the contract gives a load of this weight and these shares, or none if either fails it.
+// What the contract gives a load of this weight and these shares, or none if any of them fails it.
 fn ticket_for(contract: Contract, net: Kilograms, dirt: Share, water: Share) -> Ticket? {
+  if contract.is_too_light(net) { return none }
   contaminants = try contract.contaminants.grade(dirt)
   moisture = try contract.moisture.grade(water)
   Ticket { contaminants, moisture, payout: Payout(net, contaminants.rate, moisture.rate) }

@@ -76,3 +76,21 @@ test "no tolerance saves a load that fails the contract, or settles one that mig
   expect with_tolerance(share, sampled("5 g", dry: "820 g")) == :grade_in_doubt
   expect with_tolerance(share, sampled("50 g", dry: "950 g")) == :grade_in_doubt
 }
+
+fn with_minimum(minimum: Kilograms, tolerance: units.Percentage?, load: Load) -> Verdict {
+  settle(Contract { ..mixed_paper(), minimum, tolerance }, load)
+}
+
+test "a minimum decides a load only if its whole range is on one side, whatever the tolerance" {
+  // This reads 20,000 kg, and could be from 19,980 kg to 20,020 kg.
+  load = sampled("5 g", dry: "950 g")
+  tolerance: units.Percentage? = each(none, 1, 100)
+  expect with_minimum(19_980, tolerance, load) == settle(mixed_paper(), load)
+  expect with_minimum(20_021, tolerance, load) == :rejected
+  minimum: Kilograms = each(19_981, 20_000, 20_001, 20_020)
+  expect with_minimum(minimum, tolerance, load) == :net_load_in_doubt(minimum)
+}
+
+test "a doubt about the minimum doesn't save a load that surely fails a measure" {
+  expect with_minimum(20_000, none, sampled("5 g", dry: "819 g")) == :rejected
+}

@@ -55,7 +55,7 @@ const wp_2001_ticket = """
 
   """
 
-fn expect_result(contract: Str, load: Str, expected: CommandResult) {
+pub fn expect_result(contract: Str, load: Str, expected: CommandResult) {
   scenarios.run(
     main.main,
     autostart: false,

@@ -29,7 +29,7 @@ pub proof fn a_load_that_might_fail_is_judged_as_without_a_tolerance(
 ) {
   require truth.could_read_as(load), truth.fails_contract(contract)
 
-  claim settle(contract, load) is :rejected | :grade_in_doubt
+  claim settle(contract, load) is :rejected | :grade_in_doubt | :net_load_in_doubt(_)
   claim settle(contract, load) == settle(Contract { ..contract, tolerance: none }, load)
 
   // Each measure's true grade lies between its best and its worst.
@@ -45,7 +45,8 @@ pub proof fn no_ticket_is_needlessly_refused(contract: Contract, load: Load) {
   claim if contract.tolerance is some(tolerance) {
     match settle(contract, load) {
       :settled(ticket) => ticket.payout.payable == as_read
-      :rejected | :grade_in_doubt => worst_case(load).fails_contract(contract)
+      :rejected | :grade_in_doubt | :net_load_in_doubt(_) =>
+        worst_case(load).fails_contract(contract)
       :weight_in_doubt(target) => target.payable == as_read
         and target.tolerance == tolerance.units * load.truck.net() / million
         and ((worst_case(load).pays(contract, range.least)

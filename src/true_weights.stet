@@ -37,8 +37,13 @@ spec fn fails_every_band(bands: Bands, unwanted: Int, whole: Int) -> Bool {
   every band in bands.list { not is_within(band, unwanted, whole) }
 }
 
+spec fn Truth.is_under_minimum(self, contract: Contract) -> Bool {
+  contract.minimum is some(minimum) and @net() < minimum
+}
+
 spec fn Truth.fails_contract(self, contract: Contract) -> Bool {
-  fails_every_band(contract.contaminants, @contaminants, @sorted)
+  @is_under_minimum(contract)
+    or fails_every_band(contract.contaminants, @contaminants, @sorted)
     or fails_every_band(contract.moisture, @wet - @dry, @wet)
 }
 

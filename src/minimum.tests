@@ -1,0 +1,336 @@
+// The owner's cases for a minimum, and loads that are near one, run through the real main.
+import server/scenarios { CommandResult }
+import ./terms { expect_result }
+
+const flat = """
+  contaminants up to 1% deduct 0% grade clean
+  contaminants up to 3% deduct 2% grade fair
+  moisture up to 10% deduct 0% grade dry
+  moisture up to 12% deduct 2% grade damp
+  moisture up to 18% deduct 8% grade wet
+
+  """
+
+const sliding = """
+  contaminants up to 1% deduct 0% grade clean
+  contaminants up to 5% deduct 0% to 4% grade fair
+  moisture up to 10% deduct 0% grade dry
+  moisture up to 12% deduct 0% to 2% grade damp
+  moisture up to 18% deduct 2% to 8% grade wet
+
+  """
+
+test "a load under the minimum is rejected" with scenarios {
+  load = """
+    load WP-2001
+    scale bridge step 20 kg
+    scale floor step 100 g
+    scale bench step 1 g
+    loaded 11300 kg on bridge
+    empty 7000 kg on bridge
+    sorted 50 kg on floor
+    contaminant 930 g on bench
+    wet 500 g on bench
+    dry 445 g on bench
+
+    """
+  stdout = """
+    LOAD REJECTED
+    Load      WP-2001
+    Contract  Mixed paper
+
+    Weighing      Reading  Scale    Step
+    loaded       11300 kg  bridge  20 kg
+    empty         7000 kg  bridge  20 kg
+    sorted          50 kg  floor   100 g
+    contaminant     930 g  bench     1 g
+    wet             500 g  bench     1 g
+    dry             445 g  bench     1 g
+
+    Measure        As read    Lowest   Highest  Grade
+    contaminants   1.8600%   1.8571%   1.8629%  fair
+    moisture      11.0000%  10.8108%  11.1889%  damp
+
+    Net load       4,300 kg
+    Less rejected  4,300 kg
+    Payable            0 kg
+
+    The net load is under the contract's minimum of 5,000 kg.
+
+    """
+  contract = "contract Mixed paper\nminimum 5 t\n{flat}"
+  expect_result(contract, load, CommandResult { exit_code: 1, stdout })
+}
+
+test "the minimum is on the net load, before any deduction" with scenarios {
+  load = """
+    load WP-2002
+    scale bridge step 20 kg
+    scale floor step 100 g
+    scale bench step 1 g
+    loaded 31240 kg on bridge
+    empty 13080 kg on bridge
+    sorted 50 kg on floor
+    contaminant 930 g on bench
+    wet 500 g on bench
+    dry 420 g on bench
+
+    """
+  stdout = """
+    SETTLEMENT TICKET
+    Load      WP-2002
+    Contract  Mixed paper
+
+    Weighing      Reading  Scale    Step
+    loaded       31240 kg  bridge  20 kg
+    empty        13080 kg  bridge  20 kg
+    sorted          50 kg  floor   100 g
+    contaminant     930 g  bench     1 g
+    wet             500 g  bench     1 g
+    dry             420 g  bench     1 g
+
+    Measure        As read    Lowest   Highest  Grade
+    contaminants   1.8600%   1.8571%   1.8629%  fair
+    moisture      16.0000%  15.8158%  16.1839%  wet
+
+    Net load           18,160 kg
+    Less contaminants     156 kg  0.86% of 18,160 kg
+    Less moisture       1,080 kg  6% of 18,004 kg
+    Payable            16,924 kg  16.924 t
+
+    The scales' steps put the payable weight between 16,872 kg and 16,977 kg.
+    Both are within the tolerance of 181 kg.
+
+    """
+  contract = "contract Mixed paper\ntolerance 1%\n{sliding}minimum 17.5 t\n"
+  expect_result(contract, load, CommandResult { stdout })
+}
+
+test "the minimum comes ahead of the other reasons, in kilograms" with scenarios {
+  load = """
+    load WP-2003
+    scale bridge step 20 kg
+    scale floor step 100 g
+    scale bench step 1 g
+    loaded 20860 kg on bridge
+    empty 12940 kg on bridge
+    sorted 50 kg on floor
+    contaminant 2100 g on bench
+    wet 500 g on bench
+    dry 390 g on bench
+
+    """
+  stdout = """
+    LOAD REJECTED
+    Load      WP-2003
+    Contract  Mixed paper
+
+    Weighing      Reading  Scale    Step
+    loaded       20860 kg  bridge  20 kg
+    empty        12940 kg  bridge  20 kg
+    sorted          50 kg  floor   100 g
+    contaminant    2.1 kg  bench     1 g
+    wet             500 g  bench     1 g
+    dry             390 g  bench     1 g
+
+    Measure        As read    Lowest   Highest  Grade
+    contaminants   4.2000%   4.1948%   4.2053%  rejected
+    moisture      22.0000%  21.8218%  22.1779%  rejected
+
+    Net load       7,920 kg
+    Less rejected  7,920 kg
+    Payable            0 kg
+
+    The net load is under the contract's minimum of 12,500 kg.
+    The whole range of contaminants is above the contract's limit of 3%.
+    The whole range of moisture is above the contract's limit of 18%.
+
+    """
+  contract = "minimum 12500 kg\ncontract Mixed paper\n{flat}"
+  expect_result(contract, load, CommandResult { exit_code: 1, stdout })
+}
+
+test "neither a tolerance nor a grade in doubt saves a light load" with scenarios {
+  load = """
+    load WP-2004
+    scale bridge step 20 kg
+    scale floor step 100 g
+    scale bench step 1 g
+    loaded 7900 kg on bridge
+    empty 7000 kg on bridge
+    sorted 50 kg on floor
+    contaminant 340 g on bench
+    wet 250 g on bench
+    dry 205 g on bench
+
+    """
+  stdout = """
+    LOAD REJECTED
+    Load      WP-2004
+    Contract  Mixed paper
+
+    Weighing     Reading  Scale    Step
+    loaded       7900 kg  bridge  20 kg
+    empty        7000 kg  bridge  20 kg
+    sorted         50 kg  floor   100 g
+    contaminant    340 g  bench     1 g
+    wet            250 g  bench     1 g
+    dry            205 g  bench     1 g
+
+    Measure        As read    Lowest   Highest  Grade
+    contaminants   0.6800%   0.6783%   0.6817%  clean
+    moisture      18.0000%  17.6352%  18.3633%  wet or rejected
+
+    Net load       900 kg
+    Less rejected  900 kg
+    Payable          0 kg
+
+    The net load is under the contract's minimum of 5,000 kg.
+
+    """
+  contract = "contract Mixed paper\ntolerance 100%\nminimum 5000000 g\n{sliding}"
+  expect_result(contract, load, CommandResult { exit_code: 1, stdout })
+}
+
+test "a net load that rounds to exactly the minimum is enough" with scenarios {
+  load = """
+    load WP-2005
+    scale floor step 100 g
+    scale bench step 1 g
+    loaded 540.2 kg on floor
+    empty 40.4 kg on floor
+    sorted 50 kg on floor
+    contaminant 930 g on bench
+    wet 500 g on bench
+    dry 445 g on bench
+
+    """
+  stdout = """
+    SETTLEMENT TICKET
+    Load      WP-2005
+    Contract  Mixed paper
+
+    Weighing      Reading  Scale   Step
+    loaded       540.2 kg  floor  100 g
+    empty         40.4 kg  floor  100 g
+    sorted          50 kg  floor  100 g
+    contaminant     930 g  bench    1 g
+    wet             500 g  bench    1 g
+    dry             445 g  bench    1 g
+
+    Measure        As read    Lowest   Highest  Grade
+    contaminants   1.8600%   1.8571%   1.8629%  fair
+    moisture      11.0000%  10.8108%  11.1889%  damp
+
+    Net load           500 kg
+    Less contaminants   10 kg  2% of 500 kg
+    Less moisture        9 kg  2% of 490 kg
+    Payable            481 kg  0.481 t
+
+    The scales' steps put the payable weight between 481 kg and 481 kg.
+
+    """
+  contract = "contract Mixed paper\nminimum 500 kg\n{flat}"
+  expect_result(contract, load, CommandResult { stdout })
+}
+
+test "a rejection doesn't mention a minimum that was met" with scenarios {
+  load = """
+    load WP-2006
+    scale bridge step 20 kg
+    scale floor step 100 g
+    scale bench step 1 g
+    loaded 31240 kg on bridge
+    empty 13080 kg on bridge
+    sorted 50 kg on floor
+    contaminant 340 g on bench
+    wet 500 g on bench
+    dry 390 g on bench
+
+    """
+  stdout = """
+    LOAD REJECTED
+    Load      WP-2006
+    Contract  Mixed paper
+
+    Weighing      Reading  Scale    Step
+    loaded       31240 kg  bridge  20 kg
+    empty        13080 kg  bridge  20 kg
+    sorted          50 kg  floor   100 g
+    contaminant     340 g  bench     1 g
+    wet             500 g  bench     1 g
+    dry             390 g  bench     1 g
+
+    Measure        As read    Lowest   Highest  Grade
+    contaminants   0.6800%   0.6783%   0.6817%  clean
+    moisture      22.0000%  21.8218%  22.1779%  rejected
+
+    Net load       18,160 kg
+    Less rejected  18,160 kg
+    Payable             0 kg
+
+    The whole range of moisture is above the contract's limit of 18%.
+
+    """
+  contract = "contract Mixed paper\nminimum 5 t\n{flat}"
+  expect_result(contract, load, CommandResult { exit_code: 1, stdout })
+}
+
+const wp_2007 = """
+  load WP-2007
+  scale bridge step 20 kg
+  scale floor step 100 g
+  scale bench step 1 g
+  loaded 31240 kg on bridge
+  empty 13080 kg on bridge
+  sorted 50 kg on floor
+  contaminant 930 g on bench
+  wet 500 g on bench
+  dry 445 g on bench
+
+  """
+
+test "a minimum that isn't whole kilograms is refused" with scenarios {
+  stderr = "settle: contract:2: "
+    + "'5.0005 t' isn't a minimum in mg, g, kg or t, from 1 kg to 1000000 t by 1 kg\n"
+  contract = "contract Mixed paper\nminimum 5.0005 t\n{flat}"
+  expect_result(contract, wp_2007, CommandResult { exit_code: 2, stderr })
+}
+
+test "a second minimum is refused" with scenarios {
+  stderr = "settle: contract:8: there's already a 'minimum' line\n"
+  contract = "contract Mixed paper\nminimum 5 t\n{flat}minimum 5 t\n"
+  expect_result(contract, wp_2007, CommandResult { exit_code: 2, stderr })
+}
+
+test "a load that could be on either side of the minimum is left in doubt" with scenarios {
+  stdout = """
+    NET LOAD IN DOUBT: NO TICKET
+    Load      WP-2007
+    Contract  Mixed paper
+
+    Weighing      Reading  Scale    Step
+    loaded       31240 kg  bridge  20 kg
+    empty        13080 kg  bridge  20 kg
+    sorted          50 kg  floor   100 g
+    contaminant     930 g  bench     1 g
+    wet             500 g  bench     1 g
+    dry             445 g  bench     1 g
+
+    Measure        As read    Lowest   Highest  Grade
+    contaminants   1.8600%   1.8571%   1.8629%  fair
+    moisture      11.0000%  10.8108%  11.1889%  damp
+
+    Net load  18,160 kg
+
+    The scales' steps put the payable weight between 0 kg and 17,461 kg.
+    They put the net load between 18,140 kg and 18,180 kg, and the contract's minimum is 18,170 kg.
+
+    The net load is in doubt.
+    The weighing most to blame is loaded, on line 5.
+    Weigh the truck on a finer scale.
+
+    """
+  contract = "contract Mixed paper\nminimum 18.17 t\n{flat}"
+  expect_result(contract, wp_2007, CommandResult { exit_code: 3, stdout })
+}

@@ -19,6 +19,7 @@ pub fn percent(parts_per_million: Int) -> Text {
 pub fn contract_text(case: Case) -> Text {
   var text = "contract generated\n"
   if case.tolerance is some(share) { text.add("tolerance {percent(share)}\n") }
+  if case.minimum is some(weight) { text.add("minimum {weight} kg\n") }
   for measure in case.measures() {
     for band in measure.bands {
       var terms = "up to {percent(band.up_to)} deduct {percent(band.deduct)}"

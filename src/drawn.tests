@@ -145,3 +145,13 @@ pub fn tolerant_case(seed: Int) -> Case {
   share = one_of(edit rng, [enough, enough, enough - 1, enough - 1, enough / 2, 0, 1_000_000])
   Case { ..drawn, tolerance: share.clamp(0, 1_000_000) }
 }
+
+// The minimum is often at or beside an end of the net load's range, or its reading.
+pub fn case_with_minimum(seed: Int) -> Case {
+  var rng = random.stream(seed, 4)
+  drawn = if rng.chance(0.5) { tolerant_case(seed) } else { sliding_case(seed) }
+  nets = drawn.nets()
+  as_read = slow_model.net(drawn.loaded.mg, drawn.empty.mg)
+  mark = one_of(edit rng, [nets[0], as_read, nets[3], rng.between(0, 2 * as_read)])
+  Case { ..drawn, minimum: max(mark + rng.between(-1, 1), 1) }
+}

@@ -19,6 +19,13 @@ fn check_rejection(case: Case, output: Str) {
   expect figure(output, "Net load") == slow_model.net(case.loaded.mg, case.empty.mg)
   expect figure(output, "Less rejected") == figure(output, "Net load")
   expect figure(output, "Payable") == 0
+  is_light = case.is_under_minimum(slow_model.net(case.loaded.mg, case.empty.mg))
+  expect output.contains("minimum") == is_light
+  if case.minimum is some(minimum) and is_light {
+    first_reason = "The net load is under the contract's minimum of {kilograms(minimum)}."
+    expect output.contains(" 0 kg\n\n{first_reason}\n")
+  }
+
   for measure in case.measures() {
     limit = plain_percent(measure.bands[measure.bands.size - 1].up_to)
     reason = "The whole range of {measure.name} is above the contract's limit of {limit}."
@@ -110,6 +117,17 @@ fn check_truck_in_doubt(case: Case, paragraph: [Text]) {
     == "The net load is in doubt.\n{blame}\nWeigh the truck on a finer scale."
 }
 
+fn check_net_load_in_doubt(case: Case, minimum: Int, output: Str) {
+  expect (output.lines()[0], figure(output, "Payable")) == ("NET LOAD IN DOUBT: NO TICKET", none)
+  expect figure(output, "Net load") == slow_model.net(case.loaded.mg, case.empty.mg)
+  nets = case.nets()
+  ending = lines_after_the_range(output)
+  expect ending[0]
+    == "They put the net load between {kilograms(nets[0])} and {kilograms(nets[3])}, "
+      + "and the contract's minimum is {kilograms(minimum)}."
+  check_truck_in_doubt(case, ending[2..5])
+}
+
 // Returns the verdict's title.
 fn check_against_model(case: Case, output: Str) -> Text {
   for measure in case.measures() { check_grade_row(measure, output) }
@@ -135,7 +153,9 @@ fn check_against_model(case: Case, output: Str) -> Text {
     expect output.contains("The grade for {measure.name} is in doubt.") == measure.is_in_doubt()
   }
 
-  if case.measures().any(measure => measure.is_in_doubt()) {
+  if case.minimum is some(minimum) and case.nets().any(net => case.is_under_minimum(net)) {
+    check_net_load_in_doubt(case, minimum, output)
+  } else if case.measures().any(measure => measure.is_in_doubt()) {
     expect (title, figure(output, "Payable")) == ("GRADE IN DOUBT: NO TICKET", none)
     expect figure(output, "Net load") == slow_model.net(case.loaded.mg, case.empty.mg)
   } else {
@@ -205,6 +225,38 @@ test "drawn loads under a tolerance often get each kind of report, and they matc
     "The rate for moisture",
     "The net load is in doubt.\nThe weighing most to blame is loaded",
     "The net load is in doubt.\nThe weighing most to blame is empty",
+  ] {
+    expect outputs.count(output => output.contains(words)) >= 10
+  }
+}
+
+// Returns the output.
+fn check_case_with_minimum(seed: Int) -> Text {
+  case = drawn.case_with_minimum(seed)
+  output = output_for(case)
+  _ = check_against_model(case, output)
+  if not case.nets().any(net => case.is_under_minimum(net)) {
+    expect output == output_for(Case { ..case, minimum: none })
+  }
+
+  output
+}
+
+test "a drawn load matches the model under a minimum" (seed: Int) {
+  _ = check_case_with_minimum(seed)
+}
+
+test "drawn loads under a minimum often get each kind of report, and they match" {
+  outputs = List.filled_by(1000, seed => check_case_with_minimum(seed))
+  for words in [
+    "SETTLEMENT TICKET",
+    "GRADE IN DOUBT",
+    "WEIGHT IN DOUBT",
+    "NET LOAD IN DOUBT",
+    "finer scale.\n\nThe grade for",
+    "0 kg\n\nThe net load is under",
+    "kg.\nThe whole range of",
+    "0 kg\n\nThe whole range of",
   ] {
     expect outputs.count(output => output.contains(words)) >= 10
   }

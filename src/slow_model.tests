@@ -141,6 +141,16 @@ pub data Case {
   contaminants: Measure,
   moisture: Measure,
   tolerance: Int? = none,
+  minimum: Int? = none,  // in kilograms
+}
+
+pub fn Case.is_under_minimum(self, kilograms: Int) -> Bool { kilograms < (@minimum else 0) }
+
+// The net load at each extreme of the truck's weights, from least to most.
+pub fn Case.nets(self) -> List<Int> {
+  @loaded.weights(true)
+    .flat_map(loaded => @empty.weights(true).map(empty => net(loaded, empty)))
+    .sorted()
 }
 
 pub fn Case.measures(self) -> List<Measure> { [@contaminants, @moisture] }
@@ -176,8 +186,11 @@ pub fn Case.outcomes_of(self, varied: Varied) -> List<Paid?> {
     for water in moisture_rates {
       for loaded in @loaded.weights(varied.truck) {
         for empty in @empty.weights(varied.truck) {
-          both = (dirt, water)
-          outcomes.push(if both is (some(d), some(w)) { pay(loaded, empty, d, w) } else { none })
+          outcomes.push(match (dirt, water) {
+            (some(d), some(w)) if not @is_under_minimum(net(loaded, empty)) =>
+              pay(loaded, empty, d, w)
+            else => none
+          })
         }
       }
     }

@@ -51,7 +51,8 @@ pub proof fn a_load_that_is_not_rejected_could_pass(contract: Contract, load: Lo
   claim (settle(contract, load) is :rejected) == best_case(load).fails_contract(contract)
 }
 
-// So without a tolerance, a load that has the same grades whatever it truly weighs gets its ticket.
+// So without a tolerance, a load gets its ticket if it has the same grades, and meets any minimum,
+// whatever it truly weighs.
 pub proof fn a_load_in_doubt_could_have_other_grades(
   contract: Contract,
   load: Load,
@@ -61,7 +62,8 @@ pub proof fn a_load_in_doubt_could_have_other_grades(
   require best_case(load).has_bands(contract, contaminants, moisture), contract.tolerance is none
 
   claim (settle(contract, load) is :settled(_))
-    == worst_case(load).has_bands(contract, contaminants, moisture)
+    == (worst_case(load).has_bands(contract, contaminants, moisture)
+      and not worst_case(load).is_under_minimum(contract))
 
   the_ends_have_the_best_and_worst_ranks(contract.contaminants, load.contaminants)
   the_ends_have_the_best_and_worst_ranks(contract.moisture, load.moisture)

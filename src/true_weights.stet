@@ -1,6 +1,6 @@
 // What a settlement promises about the load's true weights, which nobody knows. Each promise holds
 // for all the weights that could have given the readings. Nothing here runs.
-part extremes, tolerance_promises, true_rates
+part extremes, minimum_promises, tolerance_promises, true_rates
 
 import ./assay { Assay, Share }
 import ./contract { Band, Bands, Contract, Grade }

@@ -34,3 +34,18 @@ timeout 30 "$PROGRAM" sliding load > out || code=$?
 [ "$code" = 3 ]
 grep -q '^As read it is 871,199,129 kg, and the tolerance is 999,999 kg' out
 grep -q '^The grade for moisture is in doubt' out
+
+# The largest minimum rejects the load, and one of just its net load leaves it in doubt.
+{ cat sliding; echo 'minimum 1000000 t'; } > heavy
+
+code=0
+timeout 30 "$PROGRAM" heavy load > out || code=$?
+[ "$code" = 1 ]
+grep -q "^The net load is under the contract's minimum of 1,000,000,000 kg" out
+
+{ cat sliding; echo 'minimum 999999 t'; } > near
+
+code=0
+timeout 30 "$PROGRAM" near load > out || code=$?
+[ "$code" = 3 ]
+grep -q '^They put the net load between 999,998,000 kg and 999,999,500 kg' out

@@ -21,3 +21,22 @@ Each of these was seen, and could hurt a user. The most likely comes first. The 
 6. **Should a contract with sliding bands need a tolerance?** Without one, a sure grade gets a ticket however unsure its rate is. With examples/sliding-contract.txt less its tolerance, 18,160 kg and 40 g dried to 34 g get a ticket for 17,104 kg. Its range, which is printed, is 16,675 kg to 17,546 kg.
 7. **Should the truck be blamed when it makes no doubt?** If all three doubts in a weight are 0 kg, the tie goes to the truck, as you specified. Take a tolerance of 1%, and bands that deduct 100% above 5% contaminants and above 18% moisture. A load that reads 5.004% and 18.04% has a range of 0 kg to 18,180 kg, because of its samples, but is told only to use a finer truck scale. On a 1 g truck scale it's still in doubt. Rounding gave the same tie once in the random loads, with a tolerance of 0 kg.
 8. **Should a `dry` weighing be compared with the net load?** Only `wet` and `sorted` are. A net load of 600 kg and `wet 620 kg`, all on a 20 kg scale, with `dry 625 kg` on a 100 g scale, gets a ticket for 588 kg. Each pair of readings could be true, but not all of them, as the load is at most 620 kg. It takes a sample about as heavy as the load, or a scale that's far too coarse for it.
+
+## 2027-01-07, a second look at the same program (7fccf3d)
+**No bug found.**
+
+### What was tried
+- 20,000 random loads, with every line of the report but the advised weights compared with a new model in exact fractions. That took in 14,000 paragraphs of blame with their ties and percentages, the three doubts in a weight, and the grades taken as read. The loads had shuffled lines, mixed units, zero readings, steps down to 0.01 mg and weights of up to 900,000 t. All agreed, and `stet release` printed the same as `stet build`.
+- Advice on and beside a limit, for a reading of zero, for a band up to 0%, and when two doubts meet.
+- Names in Japanese, Persian and Hebrew, accents written in two ways, no-break spaces, seven odd line separators at each place in a line, comments after an entry, and a grade named `rejected`. Names of a million flags, accents or words took 0.2 s at most, and 100,000 samples with nearly the same long name took 1.6 s.
+- Wrong arguments, a folder, and odd file names. A load that was replaced over and over during 1,000 runs, or came slowly through a pipe. Output to a pipe that doesn't block, and to a file that reached its size limit (exit 4).
+
+### For the owner to decide
+Each of these was seen, and is in addition to the eight above. The most likely comes first. The contract is examples/contract.txt unless another is named.
+
+9. **Should the truck be blamed when only a new sample can get the ticket?** Add `tolerance 1.5%`, and take a net load of 1,800 kg on a 20 kg scale, 1.86% contaminants, and 125 g dried to 112 g on a 1 g scale. The truck makes 38 kg of doubt and moisture 35 kg, so the only advice is a finer truck scale. But the truck's doubt is split between the two sides, and moisture's is all on one, past the tolerance of 27 kg. A 1 g truck scale still gets no ticket, while 500 g dried to 448 g gets one on the old truck scale. This follows rule 8 in NOTES.md. Unlike question 7, it takes no tie or odd contract, only a light load.
+10. **Should a load that might fail be told which doubt matters?** With examples/sliding-contract.txt, take 18,160 kg, 500 g of contaminants in 50 kg, and 225 g dried to 185 g. The first advice is to sort 110 kg, and that no sample is sure to decide that grade. Sorting isn't needed: 1,000 g dried to 822 g gets the ticket by itself.
+11. **Should a load that surely fails need all its samples?** With `minimum 5 t`, a 4,300 kg load with no samples gets "there's no 'sorted' line" and exit 2. One with 10% contaminants and no moisture sample gets "there's no 'wet' line". So the buyer has to sort and dry, or make up readings, to print a rejection that those samples can't change.
+12. **Should a band up to 0% be refused?** No reading is surely within it. With `contaminants up to 0% deduct 0% grade spotless` as the first band, a load with 0 g of contaminants gets no ticket, and one with 1 g does. If it's the only band for contaminants, a load with 0 g gets none even with `tolerance 100%`, and nothing says that the contract is the cause.
+13. **Should a point between thousands be caught?** `minimum 5.000 kg`, as much of Europe writes five tonnes, is read as 5 kg. A 4,300 kg load then gets a ticket for 4,130 kg, which doesn't show the minimum. The same slip in `loaded 31.240 kg` is caught by the scale's step.
+14. **Should a name be allowed a mark of direction?** A Hebrew supplier's name with the invisible mark U+200F, which pasted text often has, gets "the line has a control character" and exit 2. The message gives the line, but not the character or where it is.

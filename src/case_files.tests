@@ -1,6 +1,7 @@
 // Gives one of the slow model's cases to the program as text, and reads what it prints.
 import random { Rng }
 import ./contract_file
+import ./lines { Mistake }
 import ./load_file
 import ./report
 import ./settlement
@@ -10,6 +11,12 @@ pub fn printed(contract: Str, load: Str) -> Text {
   terms = contract_file.parse(contract)
   weighed = load_file.parse(load)
   report.text(terms, weighed, settlement.settle(terms, weighed))
+}
+
+// Returns none if the files get a verdict.
+pub fn mistake_in(contract: Str, load: Str) -> Mistake? {
+  _ = printed(contract, load) catch mistake { return mistake }
+  none
 }
 
 pub fn percent(parts_per_million: Int) -> Text {

@@ -8,7 +8,7 @@ pub fn parse(text: Str) -> Contract {
   var contaminants = Bands(), moisture = Bands()
   for line in lines.split(text) {
     match line.words {
-      ["contract", _, ..] => line.set_once(edit name, line.rest(1))
+      ["contract", _, ..] => line.set_once(edit name, line.name(1, sign_of_term))
       ["contaminants", ..] => add_band(edit contaminants, line)
       ["moisture", ..] => add_band(edit moisture, line)
       ["tolerance", share] => line.set_once(edit tolerance, percentage(line, share))
@@ -26,10 +26,19 @@ pub fn parse(text: Str) -> Contract {
   Contract { name: contract_name, contaminants, moisture, tolerance, minimum }
 }
 
+// Finds a keyword and its figure at the start of the words. The keyword may have joined the word
+// before it.
+fn sign_of_term(words: [Text]) -> Text? {
+  [word, figure, ..] = words else return none
+  if not (try figure.get(0)).is_digit() { return none }
+  keyword = try ["minimum", "tolerance", "deduct"].first_where(ending => word.ends_with(ending))
+  "{keyword} {figure}"
+}
+
 fn add_band(edit bands: Bands, line: Line) {
   band = match line.words {
     [_, "up", "to", limit, "deduct", rate, "grade", _, ..] => Band {
-      grade: line.rest(7),
+      grade: line.name(7, sign_of_term),
       up_to: percentage(line, limit),
       deduct: percentage(line, rate),
     }
@@ -44,7 +53,7 @@ fn add_band(edit bands: Bands, line: Line) {
         fail line.mistake("a sliding band's limit has to be above 0%")
       }
 
-      Band { grade: line.rest(9), up_to, deduct, slides_to: top }
+      Band { grade: line.name(9, sign_of_term), up_to, deduct, slides_to: top }
     }
     else => {
       fail line.mistake("expected a band, as in '{line.words[0]} up to 12% deduct 2% grade B'")

@@ -7,9 +7,16 @@ pub data Line { number: Int, words: List<Text> } where words.size > 0
 
 pub fn Line.mistake(self, message: Str) -> Mistake { Mistake { line: @number, message } }
 
-// The words from `start` on, which make up a name.
-pub fn Line.rest(self, start: Size) -> Text {
+// The words from `start` on, which make up a name. If the line's ending is missing, they take in
+// the next entry too, so a name is refused if `sign_of_entry` finds one at any of its words.
+pub fn Line.name(self, start: Size, sign_of_entry: fn([Text]) -> Text?) -> Text {
   require start <= @words.size
+
+  for at in start..@words.size {
+    if sign_of_entry(@words[at..]) is some(sign) {
+      fail @mistake("the name has '{sign}' in it, like an entry that needs its own line")
+    }
+  }
 
   @words[start..].join(" ")
 }

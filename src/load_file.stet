@@ -36,7 +36,7 @@ fn heavier_than_the_load(keyword: Str) -> Mistake {
 
 fn Entries.add(edit self, line: Line) {
   match line.words {
-    ["load", _, ..] => line.set_once(edit @name, line.rest(1))
+    ["load", _, ..] => line.set_once(edit @name, line.name(1, sign_of_weighing))
     ["scale", ..] => @add_scale(line)
     ["loaded", ..] => line.set_once(edit @loaded, @weighing(line))
     ["empty", ..] => line.set_once(edit @empty, @weighing(line))
@@ -56,6 +56,14 @@ fn Entries.add_scale(edit self, line: Line) {
   if @scales.has(name) { fail line.mistake("there's already a scale named '{name}'") }
   step = Step.of(mass(line, number, unit)) else fail line.mistake("a step can't be zero")
   @scales[name] = Scale { name, step }
+}
+
+// Finds a number, a unit and "on" at the start of the words. The number needn't be one that a
+// weighing may have, since a mistyped weighing is lost just the same.
+fn sign_of_weighing(words: [Text]) -> Text? {
+  [number, unit, "on", ..] = words else return none
+  is_number = number.bytes.any(c => c.is_digit()) and number.replace(",", "").to_float() is not none
+  if is_number and units.is_unit(unit) { "{number} {unit} on" } else { none }
 }
 
 // A weighing's name, if it has one, starts at this word.
@@ -78,7 +86,7 @@ fn Entries.weighing(self, line: Line) -> Weighing {
     )
   }
 
-  name = line.rest(name_start)
+  name = line.name(name_start, sign_of_weighing)
   label = if name.is_empty() { keyword } else { "{keyword} ({name})" }
   Weighing { label, line: line.number, reading, scale }
 }
@@ -92,7 +100,7 @@ fn mass(line: Line, number: Str, unit: Str) -> Mass {
 fn add_sample(edit samples: Map<Text, Weighing>, line: Line, take sample: Weighing) {
   require line.words.size >= name_start
 
-  name = line.rest(name_start)
+  name = line.name(name_start, sign_of_weighing)
   if samples.has(name) {
     fail mistake_in(sample, "comes twice, so give each sample its own name")
   }

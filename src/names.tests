@@ -1,9 +1,11 @@
 // What a name may hold, and how it's printed.
 import random
 import server/scenarios
-import ./case_files { contract_text, load_text, printed }
+import ./case_files { contract_text, load_text, mistake_in }
+import ./contract_file
 import ./drawn
 import ./lines { Mistake }
+import ./load_file
 import ./owner { expect_refusal, light_load, mixed_paper }
 
 test "a minimum that has run into a grade's name is refused" with scenarios {
@@ -20,6 +22,35 @@ test "a weighing that has run into another's name is refused" with scenarios {
     light_load() + "contaminant 20 g on bench film" + "contaminant 2 kg on bench\n",
     "load:11: the name has '2 kg on' in it, like an entry that needs its own line",
   )
+}
+
+test "the contract's name and each kind of band's are searched for each keyword" {
+  sign = each("minimum 5", "tolerance 1%", "deduct 2nd")
+  start = each(
+    "contract",
+    "moisture up to 1% deduct 0% grade",
+    "contaminants up to 1% deduct 0% to 1% grade",
+  )
+  message = "the name has '{sign}' in it, like an entry that needs its own line"
+  expect mistake_in("{start} {each("", "A ", "A")}{sign}", "") == Mistake { line: 1, message }
+}
+
+test "a keyword with no figure after it is part of a name" {
+  name = each("minimum", "minimum of 5 t", "5 deduct", "deducts 2%", "tolerance B2")
+  expect contract_file.parse(mixed_paper.replace("Mixed paper", name)).name == name
+}
+
+test "the load's name and each weighing's are searched for any number and unit" {
+  sign = "{each("5", "0.5", ".5", "1e3", "13,080", "2000000")} {each("mg", "g", "kg", "t")} on"
+  start = each("load", "load A", "loaded 5 g on bench", "dry 5 g on bench A")
+  message = "the name has '{sign}' in it, like an entry that needs its own line"
+  expect mistake_in(mixed_paper, "scale bench step 1 g\n{start} {sign}")
+    == Mistake { line: 2, message }
+}
+
+test "less than a number, a unit and 'on' is part of a name" {
+  name = each("20 kg bale", "5 bales on top", "B2 kg on top", "inf kg on top", "5 kg", "kg on")
+  expect load_file.parse(light_load().replace("WP-3001", name)).name == name
 }
 
 // The file with its lines in a drawn order, once for each line ending that could go missing. Scales
@@ -44,13 +75,13 @@ fn with_each_ending_lost(file: Str, seed: Int) -> List<Text> {
 test "no two entries of a contract can share a line unnoticed" (seed: Int) {
   case = drawn.case_with_minimum(seed)
   for contract in with_each_ending_lost(contract_text(case), seed) {
-    expect printed(contract, load_text(case)) fails Mistake { .. }
+    expect mistake_in(contract, load_text(case)) is not none
   }
 }
 
 test "no two entries of a load can share a line unnoticed" (seed: Int) {
   case = drawn.case(seed)
   for load in with_each_ending_lost(load_text(case), seed) {
-    expect printed(contract_text(case), load) fails Mistake { .. }
+    expect mistake_in(contract_text(case), load) is not none
   }
 }

@@ -36,6 +36,8 @@ pub fn parse_mass(number: Str, unit: Str) -> Mass? {
   Mass.of(try hundredths_of_mg.checked_mul(10))
 }
 
+pub fn is_unit(word: Str) -> Bool { parse_mass("0", word) is not none }
+
 // The percent sign is required, so that nobody enters 0.12 and means 12%.
 pub fn parse_percentage(text: Str) -> Percentage? {
   Percentage.of(try Percent.read(try text.strip_suffix("%")))

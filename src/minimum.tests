@@ -1,5 +1,6 @@
 // The owner's cases for a minimum, and loads that are near one, run through the real main.
 import server/scenarios { CommandResult }
+import ./owner { expect_refusal, light_load, mixed_paper }
 import ./terms { expect_result }
 
 const flat = """
@@ -295,6 +296,14 @@ test "a minimum that isn't whole kilograms is refused" with scenarios {
     + "'5.0005 t' isn't a minimum in mg, g, kg or t, from 1 kg to 1000000 t by 1 kg\n"
   contract = "contract Mixed paper\nminimum 5.0005 t\n{flat}"
   expect_result(contract, wp_2007, CommandResult { exit_code: 2, stderr })
+}
+
+test "a minimum with a point between its thousands is refused" with scenarios {
+  expect_refusal(
+    mixed_paper + "minimum 5.000 kg\n",
+    light_load(),
+    "contract:8: '5.000 kg' could be misread, so a minimum may have a point only if it's in t",
+  )
 }
 
 test "a second minimum is refused" with scenarios {

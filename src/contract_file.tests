@@ -99,3 +99,18 @@ test "a minimum has to be whole kilograms, above zero and within the limit on a 
   expect mistake_in("minimum {weight}")
     == "1: '{weight}' isn't a minimum in mg, g, kg or t, from 1 kg to 1000000 t by 1 kg"
 }
+
+type Count = Int where 1 <= it <= 1_000_000
+
+// In tonnes, a point is a decimal point.
+test "a minimum with its thousands set apart is never read as another weight" (count: Count) {
+  (unit, in_a_kilogram) = each(("kg", 1), ("g", 1000), ("mg", 1_000_000))
+  meant = count * each(1, 1000)
+  number = (meant * in_a_kilogram).with_commas().replace(",", each(".", ",", " ", "'", ""))
+  contract = parse(example + "minimum {number} {unit}") catch _ {
+    expect number.bytes.any(c => not c.is_digit())
+    return
+  }
+
+  expect contract.minimum == meant
+}

@@ -71,6 +71,13 @@ fn percentage(line: Line, word: Str) -> Percentage {
 fn minimum_weight(line: Line) -> Kilograms {
   [_, number, unit] = line.words else fail line.mistake("expected a minimum, as in 'minimum 5 t'")
   if units.parse_mass(number, unit) is some(mass) and mass > 0 and mass % kilogram == 0 {
+    // Many people write five thousand as 5.000.
+    if unit != "t" and number.has('.') {
+      fail line.mistake(
+        "'{number} {unit}' could be misread, so a minimum may have a point only if it's in t"
+      )
+    }
+
     return mass / kilogram
   }
 

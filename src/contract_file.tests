@@ -72,7 +72,7 @@ test "a contract has at most one tolerance, which is one percentage" {
 }
 
 test "a minimum may come anywhere, in any unit, and be from 1 kg to a million tonnes" {
-  weight = each("5 t", "5000.0 kg", "5000000 g", "5000000000 mg")
+  weight = each("5 t", "5.000 t", "5000 kg", "5000000 g", "5000000000 mg")
   expect parse("minimum {weight}\n" + example) == Contract { ..mixed_paper(), minimum: 5000 }
   expect parse(example + "minimum 0.001 t").minimum == 1
   expect parse(example + "minimum 1000000 t").minimum == 1_000_000_000
@@ -98,6 +98,12 @@ test "a minimum has to be whole kilograms, above zero and within the limit on a 
   )
   expect mistake_in("minimum {weight}")
     == "1: '{weight}' isn't a minimum in mg, g, kg or t, from 1 kg to 1000000 t by 1 kg"
+}
+
+test "a minimum may have a point only in tonnes" {
+  weight = each("5000.0 kg", "5. kg", "5000.000 g", "5000000.0 mg")
+  expect mistake_in("minimum {weight}")
+    == "1: '{weight}' could be misread, so a minimum may have a point only if it's in t"
 }
 
 type Count = Int where 1 <= it <= 1_000_000

@@ -1,5 +1,6 @@
 // These tests run the real main on a simulated machine.
 import server/scenarios { CommandResult, run_command, start_command, write_file }
+import ./owner
 
 const contract_text: Str = embed "../examples/contract.txt"
 const settled: Str = embed "../examples/settled.txt"
@@ -152,6 +153,13 @@ test "bad input is refused with its file and line, and prints no verdict" with s
     expect run_command("contract absent") == refusal("absent: no such file or folder")
     write_file("blank", "")
     expect run_command("blank load") == refusal("blank: there's no 'contract' line")
+  })
+}
+
+test "a sample that reads nothing when dry is a slip, and doesn't reject the load" with scenarios {
+  load = owner.truck("WP-3002", "23920 kg") + owner.sorted("930 g") + owner.dried("250 g", "0 g")
+  with_load(load, () => {
+    expect run_command("contract load") == refusal("load:10: dry has to weigh more than zero")
   })
 }
 

@@ -2,7 +2,9 @@
 import ./units { Mass }
 import ./weighing { Weighing }
 
-pub data Drying { wet: Weighing, dry: Weighing } where wet.low() > 0, dry.low() <= wet.high()
+// Paper is never all water, so both weighings surely had something on the scale.
+pub data Drying { wet: Weighing, dry: Weighing }
+  where wet.low() > 0, dry.low() > 0, dry.low() <= wet.high()
 
 pub spec fn Drying.could_weigh(self, dry: Int, wet: Int) -> Bool {
   @dry.could_weigh(dry) and @wet.could_weigh(wet) and dry <= wet

@@ -30,7 +30,7 @@ And these are mine:
 - A line with a control character other than a tab inside it is refused, even a comment. Names are printed on the ticket, and a lone CR could hide the entry after it.
 - In looking for a weighing inside a name, any number counts, even one such as `13,080` that a weighing can't have.
 - In the table of weighings, a weighing's or a scale's name is shortened after 200 bytes.
-- Readings that can't be true are refused: a truck that isn't heavier loaded than empty, a sample of zero, a sample that surely gained weight in drying, contaminants that surely outweigh what was sorted, or `sorted` or `wet` samples that surely outweigh the net load. "Surely" means by more than the scales' steps can explain.
+- Readings that can't be true are refused: a truck that isn't heavier loaded than empty, a `sorted`, `wet` or `dry` reading of zero, a sample that surely gained weight in drying, contaminants that surely outweigh what was sorted, or `sorted` or `wet` samples that surely outweigh the net load. "Surely" means by more than the scales' steps can explain.
 - Whether a load might be under the minimum also goes by the truck's two weighings alone. Each end of the net load's range is taken to the nearest kilogram.
 - A load that's rejected for a measure has the minimum as a reason too if its net load reads under it, even by less than the scales' steps.
 - "As read" is the share that the totals read. If a sample reads more dry than wet, that can be below the range, and the range's lowest is shown and advised on instead.

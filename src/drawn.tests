@@ -53,7 +53,10 @@ fn moisture(edit rng: Rng) -> Measure {
     wet = rng.between(lightest, 5 * lightest)
     dry = wet - rng.between(0, wet * most_water / 1000)
     measure.wholes.push(weigh(edit rng, "wet", number, wet, wet_scales))
-    measure.parts.push(weigh(edit rng, "dry", number, dry, dry_scales))
+    left = weigh(edit rng, "dry", number, dry, dry_scales)
+
+    // A reading of zero is refused as a slip.
+    measure.parts.push(Reading { ..left, mg: max(left.mg, left.step) })
   }
 
   measure

@@ -140,6 +140,7 @@ fn Entries.moisture_assay(self) -> Assay {
   for name, wet in @wet {
     refuse_zero(wet)
     dry = @dry.get(name) else fail mistake_in(wet, "has no 'dry' line with the same name")
+    refuse_zero(dry)
     if dry.low() > wet.high() { fail mistake_in(dry, "weighs more than it did wet") }
     dryings.push(Drying { wet, dry })
   }

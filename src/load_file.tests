@@ -63,6 +63,7 @@ test "readings that can't be true are refused" {
   expect mistake_after("31240", "13080") == "7: loaded has to weigh more than empty"
   expect mistake_after("50 kg", "0 kg") == "10: sorted has to weigh more than zero"
   expect mistake_after("250 g", "0 g") == "14: wet (front bale) has to weigh more than zero"
+  expect mistake_after("223 g", "0 g") == "15: dry (front bale) has to weigh more than zero"
   expect mistake_after("620 g", "620 kg")
     == "0: the contaminants weigh more than all that was sorted"
 
@@ -100,6 +101,12 @@ test "a sample of zero is refused even beside a good one" {
   expect mistake_after("on floor\n", "on floor\nsorted 0 kg on floor\n")
     == "11: sorted has to weigh more than zero"
   expect mistake_after("300 g", "0 g") == "16: wet (rear bale) has to weigh more than zero"
+  expect mistake_after("266 g", "0 g") == "17: dry (rear bale) has to weigh more than zero"
+}
+
+test "a contaminant may read zero, and a dry sample as little as one step" {
+  expect mistake_after("620 g", "0 g") == "no mistake"
+  expect mistake_after("223 g", "1 g") == "no mistake"
 }
 
 test "a sample that outweighs the whole load is refused" {

@@ -17,7 +17,8 @@ test "no sample is larger than the load" {
   samples = sorted("50 kg", "500 g", step: "100 g")
   expect weight_for(samples, 0.1, mass("110 kg")) == mass("110 kg")
   expect weight_for(samples, 0.1, mass("109 kg")) is none
-  expect weight_for(dried("600000 t", "0 t", step: "600000 t"), 0.0001, units.max_mass) is none
+  huge = dried("600000 t", "600000 t", step: "600000 t")
+  expect weight_for(huge, 0.0001, units.max_mass) is none
 }
 
 test "a range can be too narrow to halve" {

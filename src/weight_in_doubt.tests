@@ -1,0 +1,80 @@
+// The owner's cases for which doubts in a weight get a paragraph, run through the real main.
+import server/scenarios { CommandResult }
+import ./owner { dried, mixed_paper, sorted, truck }
+import ./terms { expect_result }
+
+test "a doubt that withholds the ticket is advised on, and not a larger one" with scenarios {
+  load = truck("WP-3003", "8800 kg") + sorted("930 g") + dried("125 g", "112 g")
+  stdout = """
+    WEIGHT IN DOUBT: NO TICKET
+    Load      WP-3003
+    Contract  Mixed paper
+
+    Weighing     Reading  Scale    Step
+    loaded       8800 kg  bridge  20 kg
+    empty        7000 kg  bridge  20 kg
+    sorted         50 kg  floor   100 g
+    contaminant    930 g  bench     1 g
+    wet            125 g  bench     1 g
+    dry            112 g  bench     1 g
+
+    Measure        As read   Lowest   Highest  Grade
+    contaminants   1.8600%  1.8571%   1.8629%  fair
+    moisture      10.4000%  9.6385%  11.1554%  dry or damp
+
+    Net load  1,800 kg
+
+    The scales' steps put the payable weight between 1,711 kg and 1,784 kg.
+    As read it is 1,729 kg, and the tolerance is 27 kg.
+    The truck makes 38 kg of doubt, contaminants 0 kg and moisture 35 kg.
+
+    The grade for moisture is in doubt.
+    The weighing most to blame is dry, on line 10.
+    Its step of 1 g, on bench, makes 53% of the range.
+    Replace the old sample with a new one, in the same weighings on the same scales.
+      To halve the range: dry at least 260 g of wet paper in all.
+      To decide the grade, if the load is truly as read: dry at least 480 g of wet paper in all.
+
+    """
+  expect_result(mixed_paper + "tolerance 1.5%\n", load, CommandResult { exit_code: 3, stdout })
+}
+
+test "two doubts that would each withhold the ticket are both advised on" with scenarios {
+  load = truck("WP-3004", "8200 kg") + sorted("930 g") + dried("125 g", "112 g")
+  stdout = """
+    WEIGHT IN DOUBT: NO TICKET
+    Load      WP-3004
+    Contract  Mixed paper
+
+    Weighing     Reading  Scale    Step
+    loaded       8200 kg  bridge  20 kg
+    empty        7000 kg  bridge  20 kg
+    sorted         50 kg  floor   100 g
+    contaminant    930 g  bench     1 g
+    wet            125 g  bench     1 g
+    dry            112 g  bench     1 g
+
+    Measure        As read   Lowest   Highest  Grade
+    contaminants   1.8600%  1.8571%   1.8629%  fair
+    moisture      10.4000%  9.6385%  11.1554%  dry or damp
+
+    Net load  1,200 kg
+
+    The scales' steps put the payable weight between 1,134 kg and 1,196 kg.
+    As read it is 1,153 kg, and the tolerance is 12 kg.
+    The truck makes 39 kg of doubt, contaminants 0 kg and moisture 23 kg.
+
+    The net load is in doubt.
+    The weighing most to blame is loaded, on line 5.
+    Weigh the truck on a finer scale.
+
+    The grade for moisture is in doubt.
+    The weighing most to blame is dry, on line 10.
+    Its step of 1 g, on bench, makes 53% of the range.
+    Replace the old sample with a new one, in the same weighings on the same scales.
+      To halve the range: dry at least 260 g of wet paper in all.
+      To decide the grade, if the load is truly as read: dry at least 480 g of wet paper in all.
+
+    """
+  expect_result(mixed_paper + "tolerance 1%\n", load, CommandResult { exit_code: 3, stdout })
+}

@@ -1,7 +1,7 @@
 // Splits the doubt in a payable weight among the truck and the two measures.
 import ./contract { Contract }
 import ./load { Load }
-import ./settlement { a_worse_load_never_pays_more, payable }
+import ./settlement { Target, a_worse_load_never_pays_more, payable }
 import ./units { Kilograms }
 
 // How far the payable weight moves between the ends of each one's range, with the other two as
@@ -75,4 +75,9 @@ pub fn Doubts.largest(self) -> Source {
 
   if @truck >= max(@contaminants, @moisture) { return :truck }
   if @contaminants >= @moisture { :contaminants } else { :moisture }
+}
+
+// The doubts that the buyer is told of.
+pub fn to_blame(contract: Contract, load: Load, _target: Target) -> List<Source> {
+  [Doubts(contract, load).largest()]
 }

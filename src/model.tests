@@ -81,9 +81,8 @@ fn check_tolerance(case: Case, share: Int, output: Str) {
 fn check_weight_in_doubt(case: Case, tolerance: Int, output: Str) {
   expect (output.lines()[0], figure(output, "Payable")) == ("WEIGHT IN DOUBT: NO TICKET", none)
   expect figure(output, "Net load") == slow_model.net(case.loaded.mg, case.empty.mg)
-  truck = case.doubt(Varied { truck: true })
-  dirt = case.doubt(Varied { contaminants: true })
-  water = case.doubt(Varied { moisture: true })
+  alone = [Varied { truck: true }, Varied { contaminants: true }, Varied { moisture: true }]
+  (truck, dirt, water) = (case.doubt(alone[0]), case.doubt(alone[1]), case.doubt(alone[2]))
   ending = lines_after_the_range(output)
   [as_read, split, "", ..] = ending else panic("two lines come before the paragraph")
   expect as_read
@@ -93,12 +92,22 @@ fn check_weight_in_doubt(case: Case, tolerance: Int, output: Str) {
     == "The truck makes {kilograms(truck)} of doubt, "
       + "contaminants {kilograms(dirt)} and moisture {kilograms(water)}."
 
-  paragraph = ending[3..]
-  largest = max(truck, max(dirt, water))
-  if truck == largest { return check_truck_in_doubt(case, paragraph) }
+  var blamed = alone.filter(varied => case.worst_error_of(varied) > tolerance)
+  if blamed.is_empty() {
+    largest = max(truck, max(dirt, water))
+    blamed = [alone.first_where(varied => case.doubt(varied) == largest) else panic("one is")]
+  }
+
+  paragraphs = ending[3..].split_where(line => line.is_empty())
+  expect paragraphs.size == blamed.size
+  for i, varied in blamed { check_paragraph(case, varied, paragraphs[i]) }
+}
+
+fn check_paragraph(case: Case, about: Varied, paragraph: [Text]) {
+  if about.truck { return check_truck_in_doubt(case, paragraph) }
 
   // The lines after the first are checked in blame_model.tests and advice_model.tests.
-  measure = if dirt == largest { case.contaminants } else { case.moisture }
+  measure = if about.contaminants { case.contaminants } else { case.moisture }
   (what, size) = if measure.is_in_doubt() { ("grade", 6) } else { ("rate", 5) }
   expect (paragraph[0], paragraph.size) == ("The {what} for {measure.name} is in doubt.", size)
 }
@@ -225,6 +234,8 @@ test "drawn loads under a tolerance often get each kind of report, and they matc
     "The rate for moisture",
     "The net load is in doubt.\nThe weighing most to blame is loaded",
     "The net load is in doubt.\nThe weighing most to blame is empty",
+    "finer scale.\n\nThe rate for",
+    "in all.\n\nThe rate for moisture",
   ] {
     expect outputs.count(output => output.contains(words)) >= 10
   }

@@ -149,10 +149,13 @@ fn weight_in_doubt(contract: Contract, load: Load, target: Target) -> Text {
   made = Doubts(contract, load)
   net = load.truck.net_reading()
   proof doubts.a_doubt_has_some_width(contract, load)
-  paragraph = match made.largest() {
-    :truck => truck_in_doubt(load.truck)
-    :contaminants => rate_in_doubt(contract.contaminants, load.contaminants, net)
-    :moisture => rate_in_doubt(contract.moisture, load.moisture, net)
+  var paragraphs = ""
+  for source in doubts.to_blame(contract, load, target) {
+    paragraphs.add(match source {
+      :truck => truck_in_doubt(load.truck)
+      :contaminants => rate_in_doubt(contract.contaminants, load.contaminants, net)
+      :moisture => rate_in_doubt(contract.moisture, load.moisture, net)
+    })
   }
 
   net_and_bounds(contract, load)
@@ -160,7 +163,7 @@ fn weight_in_doubt(contract: Contract, load: Load, target: Target) -> Text {
     + "and the tolerance is {kilograms(target.tolerance)}.\n"
     + "The truck makes {kilograms(made.truck)} of doubt, "
     + "contaminants {kilograms(made.contaminants)} and moisture {kilograms(made.moisture)}.\n"
-    + paragraph
+    + paragraphs
 }
 
 fn net_load_in_doubt(contract: Contract, load: Load, minimum: Kilograms) -> Text {

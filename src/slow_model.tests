@@ -206,10 +206,14 @@ pub fn Case.outcomes(self) -> List<Paid?> {
 pub fn Case.payable_as_read(self) -> Int { @outcomes_of(Varied {})[0]?.payable else 0 }
 
 // The most that a ticket as read could be out by, in kilograms.
-pub fn Case.worst_error(self) -> Int {
+pub fn Case.worst_error_of(self, varied: Varied) -> Int {
   as_read = @payable_as_read()
-  @outcomes().map(paid => ((paid?.payable else 0) - as_read).abs()).max()
+  @outcomes_of(varied).map(paid => ((paid?.payable else 0) - as_read).abs()).max()
     else panic("there are some")
+}
+
+pub fn Case.worst_error(self) -> Int {
+  @worst_error_of(Varied { truck: true, contaminants: true, moisture: true })
 }
 
 // How far the payable weight moves.

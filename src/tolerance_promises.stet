@@ -67,3 +67,37 @@ pub proof fn no_ticket_is_needlessly_refused(contract: Contract, load: Load) {
 pub proof fn only_a_tolerance_leaves_a_weight_in_doubt(contract: Contract, load: Load) {
   claim if settle(contract, load) is :weight_in_doubt(_) { contract.tolerance is not none }
 }
+
+// Whether the other two of the truck, the contaminants and the moisture are just as they read.
+spec fn differs_only_in(
+  source: Source,
+  load: Load,
+  net: Kilograms,
+  dirt: Share,
+  water: Share,
+) -> Bool {
+  (source == :truck or net == load.truck.net())
+    and (source == :contaminants or dirt == load.contaminants.as_read())
+    and (source == :moisture or water == load.moisture.as_read())
+}
+
+// That holds wherever in its range the one doubt takes the load, and not only at the ends.
+pub proof fn a_doubt_that_alone_withholds_the_ticket_is_blamed(
+  contract: Contract,
+  load: Load,
+  source: Source,
+  net: Kilograms,
+  dirt: Share,
+  water: Share,
+) {
+  require load.truck.least_net() <= net <= load.truck.most_net()
+  require load.contaminants.lowest().is_at_most(dirt), dirt.is_at_most(load.contaminants.highest())
+  require load.moisture.lowest().is_at_most(water), water.is_at_most(load.moisture.highest())
+  require differs_only_in(source, load, net, dirt, water)
+
+  claim if contract.tolerance is some(tolerance)
+      and settle(contract, load) is :weight_in_doubt(target)
+      and is_further(target.payable, payable(contract, net, dirt, water), tolerance, load) {
+    doubts.to_blame(contract, load, target).has(source)
+  }
+}

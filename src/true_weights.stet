@@ -4,6 +4,7 @@ part extremes, minimum_promises, tolerance_promises, true_rates
 
 import ./assay { Assay, Share }
 import ./contract { Band, Bands, Contract, Grade }
+import ./doubts { Source }
 import ./load { Load, nearest_kilogram }
 import ./payout { Payout }
 import ./settlement { Grading, payable, payable_range, settle }

@@ -11,10 +11,11 @@
 5. What perfect scales would have paid me is within the payable range that I'm shown, with sliding bands too.
 6. A new sample of the size that I'm told narrows the range as far as I'm promised.
 7. Without a tolerance, my load is left in doubt only when the scales' steps could have changed its grade, or whether it fails the contract. With one, it's left in doubt only when they could put my ticket further out than that, or my load might fail the contract. My payable range is no wider than they make it.
-8. The weighing that I'm told to blame is the one whose step adds most to its range, which is a measure's or the net load's. If my weight is in doubt, that's the range that moves my payable weight most.
+8. The weighing that I'm told to blame is the one whose step adds most to its range, which is a measure's or the net load's.
 9. A wetter or dirtier load of the same weight never pays more. Between two tickets, that goes by their shares as read.
 10. I never get a ticket for a load that's under the minimum. Such a load fails the contract.
 11. A minimum never changes the deductions or the payable weight on a ticket that I get.
+12. When my weight is in doubt, I'm told of every doubt that would withhold my ticket by itself. If none would, I'm told of the one that moves my payable weight most.
 
 ## Other rules
 The owner has decided these:

@@ -1,47 +1,70 @@
 // Splits the doubt in a payable weight among the truck and the two measures.
 import ./contract { Contract }
 import ./load { Load }
-import ./settlement { Target, a_worse_load_never_pays_more, payable }
+import ./settlement { PayableRange, Target, a_worse_load_never_pays_more, payable }
 import ./units { Kilograms }
 
-// How far the payable weight moves between the ends of each one's range, with the other two as
-// read. They needn't add up to the payable range's width.
-pub data Doubts { truck: Kilograms, contaminants: Kilograms, moisture: Kilograms }
+pub type Source = truck | contaminants | moisture
 
-pub fn Doubts.new(contract: Contract, load: Load) -> Doubts {
+// What's payable at each end of this one's range, with the other two as read.
+pub fn Source.range(self, contract: Contract, load: Load) -> PayableRange {
   (net, dirt, water) = (load.truck.net(), load.contaminants.as_read(), load.moisture.as_read())
-  proof better_ends_pay_more(contract, load)
-  Doubts {
-    truck: payable(contract, load.truck.most_net(), dirt, water)
-      - payable(contract, load.truck.least_net(), dirt, water),
-    contaminants: payable(contract, net, load.contaminants.lowest(), water)
-      - payable(contract, net, load.contaminants.highest(), water),
-    moisture: payable(contract, net, dirt, load.moisture.lowest())
-      - payable(contract, net, dirt, load.moisture.highest()),
+  match self {
+    :truck => PayableRange {
+      least: payable(contract, load.truck.least_net(), dirt, water),
+      most: payable(contract, load.truck.most_net(), dirt, water),
+    }
+    :contaminants => PayableRange {
+      least: payable(contract, net, load.contaminants.highest(), water),
+      most: payable(contract, net, load.contaminants.lowest(), water),
+    }
+    :moisture => PayableRange {
+      least: payable(contract, net, dirt, load.moisture.highest()),
+      most: payable(contract, net, dirt, load.moisture.lowest()),
+    }
   }
 }
 
-proof fn better_ends_pay_more(contract: Contract, load: Load) {
+fn Source.doubt(self, contract: Contract, load: Load) -> Kilograms {
+  proof better_ends_pay_more(contract, load, self)
+  range = @range(contract, load)
+  range.most - range.least
+}
+
+// How far the payable weight moves between the ends of each one's range. They needn't add up to the
+// payable range's width.
+pub data Doubts { truck: Kilograms, contaminants: Kilograms, moisture: Kilograms }
+
+pub fn Doubts.new(contract: Contract, load: Load) -> Doubts {
+  Doubts {
+    truck: Source.truck.doubt(contract, load),
+    contaminants: Source.contaminants.doubt(contract, load),
+    moisture: Source.moisture.doubt(contract, load),
+  }
+}
+
+proof fn better_ends_pay_more(contract: Contract, load: Load, source: Source) {
   spec (truck, net) = (load.truck, load.truck.net())
   spec (dirt, water) = (load.contaminants.as_read(), load.moisture.as_read())
   spec (cleanest, dirtiest) = (load.contaminants.lowest(), load.contaminants.highest())
   spec (driest, wettest) = (load.moisture.lowest(), load.moisture.highest())
-  claim payable(contract, truck.least_net(), dirt, water)
-    <= payable(contract, truck.most_net(), dirt, water)
-  claim payable(contract, net, dirtiest, water) <= payable(contract, net, cleanest, water)
-  claim payable(contract, net, dirt, wettest) <= payable(contract, net, dirt, driest)
+  spec range = source.range(contract, load)
+  claim range.least <= payable(contract, net, dirt, water) <= range.most
 
-  a_worse_load_never_pays_more(
-    contract,
-    truck.least_net(),
-    truck.most_net(),
-    dirt,
-    dirt,
-    water,
-    water,
-  )
-  a_worse_load_never_pays_more(contract, net, net, dirtiest, cleanest, water, water)
-  a_worse_load_never_pays_more(contract, net, net, dirt, dirt, wettest, driest)
+  match source {
+    :truck => {
+      a_worse_load_never_pays_more(contract, truck.least_net(), net, dirt, dirt, water, water)
+      a_worse_load_never_pays_more(contract, net, truck.most_net(), dirt, dirt, water, water)
+    }
+    :contaminants => {
+      a_worse_load_never_pays_more(contract, net, net, dirtiest, dirt, water, water)
+      a_worse_load_never_pays_more(contract, net, net, dirt, cleanest, water, water)
+    }
+    :moisture => {
+      a_worse_load_never_pays_more(contract, net, net, dirt, dirt, wettest, water)
+      a_worse_load_never_pays_more(contract, net, net, dirt, dirt, water, driest)
+    }
+  }
 }
 
 // So a measure that makes some doubt has a weighing to blame.
@@ -62,8 +85,6 @@ pub proof fn a_doubt_has_some_width(contract: Contract, load: Load) {
   }
 }
 
-pub type Source = truck | contaminants | moisture
-
 // On a tie, this is the first in Source's order.
 pub fn Doubts.largest(self) -> Source {
   spec most = max(@truck, max(@contaminants, @moisture))
@@ -77,7 +98,19 @@ pub fn Doubts.largest(self) -> Source {
   if @contaminants >= @moisture { :contaminants } else { :moisture }
 }
 
-// The doubts that the buyer is told of.
-pub fn to_blame(contract: Contract, load: Load, _target: Target) -> List<Source> {
-  [Doubts(contract, load).largest()]
+// The doubts that the buyer is told of: each that would withhold the ticket by itself, or else the
+// largest. That needn't be one of them, as it may be split between the two sides of the target.
+pub fn to_blame(contract: Contract, load: Load, target: Target) -> List<Source> {
+  proved require settlement.settle(contract, load) == :weight_in_doubt(target)
+
+  claim result.size > 0
+  claim every source in result { source == :truck or source.doubt(contract, load) > 0 }
+
+  proof {
+    better_ends_pay_more(contract, load, :contaminants)
+    better_ends_pay_more(contract, load, :moisture)
+  }
+
+  decisive = Source.all.filter(source => not source.range(contract, load).is_within(target))
+  if decisive.is_empty() { [Doubts(contract, load).largest()] } else { decisive }
 }

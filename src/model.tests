@@ -235,9 +235,13 @@ test "drawn loads under a tolerance often get each kind of report, and they matc
     "The net load is in doubt.\nThe weighing most to blame is loaded",
     "The net load is in doubt.\nThe weighing most to blame is empty",
     "finer scale.\n\nThe rate for",
-    "in all.\n\nThe rate for moisture",
   ] {
     expect outputs.count(output => output.contains(words)) >= 10
+  }
+
+  weights_in_doubt = outputs.filter(output => output.starts_with("WEIGHT IN DOUBT"))
+  for paragraphs in 1..=3 {
+    expect weights_in_doubt.count(output => output.count("most to blame") == paragraphs) >= 10
   }
 }
 

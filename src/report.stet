@@ -146,6 +146,8 @@ fn net_and_bounds(contract: Contract, load: Load) -> Text {
 }
 
 fn weight_in_doubt(contract: Contract, load: Load, target: Target) -> Text {
+  proved require settlement.settle(contract, load) == :weight_in_doubt(target)
+
   made = Doubts(contract, load)
   net = load.truck.net_reading()
   proof doubts.a_doubt_has_some_width(contract, load)

@@ -128,7 +128,7 @@ pub proof fn a_worse_load_never_pays_more(
 
 pub data PayableRange { least: Kilograms, most: Kilograms }
 
-fn PayableRange.is_within(self, target: Target) -> Bool {
+pub fn PayableRange.is_within(self, target: Target) -> Bool {
   target.payable - @least <= target.tolerance and @most - target.payable <= target.tolerance
 }
 

@@ -205,7 +205,7 @@ test "a kilogram beyond the tolerance leaves the weight in doubt, with sure grad
   expect_result(sliding + "tolerance 0.468%\n", wp_2001, CommandResult { exit_code: 3, stdout })
 }
 
-test "of two grades in doubt, only the one that moves the weight more gets advice" with scenarios {
+test "of two grades in doubt, only the one that withholds the ticket gets advice" with scenarios {
   stdout = """
     WEIGHT IN DOUBT: NO TICKET
     Load      WP-1043, Harbor Salvage

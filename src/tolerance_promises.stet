@@ -100,4 +100,20 @@ pub proof fn a_doubt_that_alone_withholds_the_ticket_is_blamed(
       and is_further(target.payable, payable(contract, net, dirt, water), tolerance, load) {
     doubts.to_blame(contract, load, target).has(source)
   }
+
+  (truck, found, dried) = (load.truck, load.contaminants, load.moisture)
+  match source {
+    :truck => {
+      a_worse_load_never_pays_more(contract, truck.least_net(), net, dirt, dirt, water, water)
+      a_worse_load_never_pays_more(contract, net, truck.most_net(), dirt, dirt, water, water)
+    }
+    :contaminants => {
+      a_worse_load_never_pays_more(contract, net, net, found.highest(), dirt, water, water)
+      a_worse_load_never_pays_more(contract, net, net, dirt, found.lowest(), water, water)
+    }
+    :moisture => {
+      a_worse_load_never_pays_more(contract, net, net, dirt, dirt, dried.highest(), water)
+      a_worse_load_never_pays_more(contract, net, net, dirt, dirt, water, dried.lowest())
+    }
+  }
 }

@@ -1,6 +1,10 @@
 // Loads whose files leave out a measure's samples.
 import server/scenarios { CommandResult }
+import ./case_files { contract_text, load_text, mistake_in, output_for, printed }
+import ./drawn
+import ./lines { Mistake }
 import ./owner { mixed_paper, sorted, truck }
+import ./slow_model { Case, Measure }
 import ./terms { expect_result }
 
 test "a load that's under the minimum is rejected with no samples" with scenarios {
@@ -48,4 +52,76 @@ test "a load that's too dirty is rejected with no moisture sample" with scenario
     """
   load = truck("WP-3006", "25160 kg") + sorted("5000 g")
   expect_result(mixed_paper, load, CommandResult { exit_code: 1, stdout })
+}
+
+fn keywords(measure: Measure) -> List<Text> {
+  [measure.wholes[0].keyword, measure.parts[0].keyword]
+}
+
+fn without(file: Str, left_out: [Text]) -> Text {
+  file.lines().filter(line => not left_out.any(word => line.starts_with("{word} "))).join("\n")
+}
+
+// The lines of a report, without the padding that depends on a table's other rows.
+fn unpadded(report: Str) -> List<Text> { report.lines().map(line => line.words().list().join(" ")) }
+
+// What's left of the whole load's rejection, without the rows and reasons of these measures.
+fn rejection_without(case: Case, left_out: [Measure]) -> List<Text> {
+  var lines = unpadded(output_for(case))
+  for measure in left_out {
+    starts = keywords(measure) + [measure.name, "The whole range of {measure.name}"]
+    lines.retain(line => not starts.any(start => line.starts_with("{start} ")))
+  }
+
+  if left_out.size == 2 { lines.retain(line => not line.starts_with("Measure ")) }
+  lines.dedup_by(line => line)
+  lines
+}
+
+// Returns whether the load was rejected.
+fn check_left_out(case: Case, is_left_out: fn(Measure) -> Bool) -> Bool {
+  left_out = case.measures().filter(measure => is_left_out(measure))
+  load = without(load_text(case), left_out.flat_map(measure => keywords(measure)))
+  rest_rejects = case.nets().all(net => case.is_under_minimum(net))
+    or case.measures().any(measure => {
+      not is_left_out(measure) and measure.possible_bands().all(band => band is none)
+    })
+
+  if rest_rejects {
+    expect unpadded(printed(contract_text(case), load)) == rejection_without(case, left_out)
+  } else {
+    message = "there's no '{keywords(left_out[0])[0]}' line"
+    expect mistake_in(contract_text(case), load) == Mistake { message }
+  }
+
+  rest_rejects
+}
+
+fn check_drawn_case(seed: Int, left_out: Str) -> Bool {
+  check_left_out(drawn.case_with_minimum(seed), measure => left_out.contains(measure.name))
+}
+
+const ways: List<Text> = ["contaminants", "moisture", "contaminants and moisture"]
+
+test "a load without a measure is rejected if the rest rejects it, or else refused" (seed: Int) {
+  _ = check_drawn_case(seed, each(ways))
+}
+
+test "drawn loads without a measure often get each of those" {
+  left_out = each(ways)
+  rejected = List.filled_by(300, seed => check_drawn_case(seed, left_out)).count(is_so => is_so)
+  expect 30 <= rejected <= 270
+}
+
+test "half a sample is refused, whatever else rejects the load" (seed: Int) {
+  case = drawn.case_with_minimum(seed)
+  (half, other) = each(
+    ("sorted", ["wet", "dry"]),
+    ("contaminant", ["wet", "dry"]),
+    ("wet", ["sorted", "contaminant"]),
+    ("dry", ["sorted", "contaminant"]),
+  )
+  left_out: List<Text> = if each(false, true) { [half] } else { [half, other[0], other[1]] }
+  mistake = mistake_in(contract_text(case), without(load_text(case), left_out))
+  expect mistake is some(found) and found.message.contains("no '{half}' line")
 }

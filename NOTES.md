@@ -16,6 +16,7 @@
 10. I never get a ticket for a load that's under the minimum. Such a load fails the contract.
 11. A minimum never changes the deductions or the payable weight on a ticket that I get.
 12. When my weight is in doubt, I'm told of every doubt that would withhold my ticket by itself. If none would, I'm told of the one that moves my payable weight most.
+13. Leaving out a sample never gets me a ticket, or a rejection that a good sample would have avoided. That's of all a measure's lines, since nothing shows that one sample of several is missing.
 
 ## Other rules
 The owner has decided these:
@@ -32,6 +33,7 @@ And these are mine:
 - In looking for a weighing inside a name, any number counts, even one such as `13,080` that a weighing can't have.
 - In the table of weighings, a weighing's or a scale's name is shortened after 200 bytes.
 - Readings that can't be true are refused: a truck that isn't heavier loaded than empty, a `sorted`, `wet` or `dry` reading of zero, a sample that surely gained weight in drying, contaminants that surely outweigh what was sorted, or `sorted` or `wet` samples that surely outweigh the net load. "Surely" means by more than the scales' steps can explain.
+- If a load leaves out one measure and has a mistake in the other's lines, it's refused for that mistake. Until that's mended, nothing shows whether the missing measure is needed.
 - Whether a load might be under the minimum also goes by the truck's two weighings alone. Each end of the net load's range is taken to the nearest kilogram.
 - A load that's rejected for a measure has the minimum as a reason too if its net load reads under it, even by less than the scales' steps.
 - "As read" is the share that the totals read. If a sample reads more dry than wet, that can be below the range, and the range's lowest is shown and advised on instead.

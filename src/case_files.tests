@@ -9,8 +9,9 @@ import ./slow_model { Case }
 
 pub fn printed(contract: Str, load: Str) -> Text {
   terms = contract_file.parse(contract)
-  weighed = load_file.parse(load)
-  report.text(terms, weighed, settlement.settle(terms, weighed))
+  readings = load_file.parse(load)
+  verdict = settlement.decide(terms, readings) else fail load_file.missing_samples(readings)
+  report.text(terms, readings, verdict)
 }
 
 // Returns none if the files get a verdict.

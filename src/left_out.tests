@@ -3,7 +3,7 @@ import server/scenarios { CommandResult }
 import ./case_files { contract_text, load_text, mistake_in, output_for, printed }
 import ./drawn
 import ./lines { Mistake }
-import ./owner { mixed_paper, sorted, truck }
+import ./owner { dried, expect_refusal, mixed_paper, sorted, truck }
 import ./slow_model { Case, Measure }
 import ./terms { expect_result }
 
@@ -52,6 +52,26 @@ test "a load that's too dirty is rejected with no moisture sample" with scenario
     """
   load = truck("WP-3006", "25160 kg") + sorted("5000 g")
   expect_result(mixed_paper, load, CommandResult { exit_code: 1, stdout })
+}
+
+test "a load that only might fail still needs all its samples" with scenarios {
+  (rest, keyword) = each(
+    (truck("near the minimum", "11980 kg"), "sorted"),
+    (truck("near the last limit", "25160 kg") + sorted("2501 g"), "wet"),
+    (truck("near the last limit", "25160 kg") + dried("250 g", "205 g"), "sorted"),
+    (truck("good so far", "25160 kg") + sorted("930 g"), "wet"),
+  )
+  expect_refusal(mixed_paper + "minimum 5 t\n", rest, "load: there's no '{keyword}' line")
+}
+
+test "samples that can't be true reject no load that has left out the others" with scenarios {
+  (samples, message) = each(
+    (dried("250 g", "0 g"), "load:8: dry has to weigh more than zero"),
+    (dried("250 t", "200 g"), "load: the 'wet' lines weigh more than the whole load"),
+    (sorted("930 kg"), "load: the contaminants weigh more than all that was sorted"),
+  )
+  load = truck("WP-3008", each("11300 kg", "25160 kg")) + samples
+  expect_refusal(mixed_paper + "minimum 5 t\n", load, message)
 }
 
 fn keywords(measure: Measure) -> List<Text> {

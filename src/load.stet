@@ -12,6 +12,18 @@ pub data Load { name: Text, truck: Truck, contaminants: Assay, moisture: Assay }
     truck.could_hold(contaminants),
     truck.could_hold(moisture)
 
+// What a load's file holds, which may leave out either measure.
+pub data Readings { name: Text, truck: Truck, contaminants: Assay?, moisture: Assay? }
+  where if contaminants is some(found) { found.measure == :contaminants },
+    if moisture is some(dried) { dried.measure == :moisture },
+    if contaminants is some(found) { truck.could_hold(found) },
+    if moisture is some(dried) { truck.could_hold(dried) }
+
+// Returns none if a measure was left out.
+pub fn Readings.whole_load(self) -> Load? {
+  Load { name: @name, truck: @truck, contaminants: try @contaminants, moisture: try @moisture }
+}
+
 // The two measures are tested apart, since the same paper may be sorted and then dried.
 pub fn Truck.could_hold(self, samples: Assay) -> Bool {
   samples.whole.low <= @loaded.high() - @empty.low()

@@ -2,7 +2,7 @@
 import ./assay { Assay }
 import ./drying { Drying }
 import ./lines { Line, Mistake, missing }
-import ./load { Load, Truck }
+import ./load { Readings, Truck }
 import ./units { Mass, mass_text, max_mass }
 import ./weighing { Scale, Step, Total, Weighing }
 
@@ -18,16 +18,24 @@ type Entries {
   contaminants: List<Weighing> = [],
 }
 
-pub fn parse(text: Str) -> Load {
+pub fn parse(text: Str) -> Readings {
   var entries = Entries {}
   for line in lines.split(text) { entries.add(line) }
   name = entries.name else fail missing("load")
   truck = entries.truck()
   contaminants = entries.contaminant_assay()
   moisture = entries.moisture_assay()
-  if not truck.could_hold(contaminants) { fail heavier_than_the_load("sorted") }
-  if not truck.could_hold(moisture) { fail heavier_than_the_load("wet") }
-  Load { name, truck, contaminants, moisture }
+  if contaminants is some(found) and not truck.could_hold(found) {
+    fail heavier_than_the_load("sorted")
+  }
+
+  if moisture is some(dried) and not truck.could_hold(dried) { fail heavier_than_the_load("wet") }
+  Readings { name, truck, contaminants, moisture }
+}
+
+// The mistake in a file that leaves out a measure, if the load can't be decided without it.
+pub fn missing_samples(readings: Readings) -> Mistake {
+  missing(if readings.contaminants is none { "sorted" } else { "wet" })
 }
 
 fn heavier_than_the_load(keyword: Str) -> Mistake {
@@ -120,17 +128,20 @@ fn Entries.truck(self) -> Truck {
   Truck { loaded, empty }
 }
 
-fn Entries.contaminant_assay(self) -> Assay {
-  claim if succeeds { result.measure == :contaminants }
+// Returns none if the file has none of this measure's lines.
+fn Entries.contaminant_assay(self) -> Assay? {
+  claim if succeeds and result is some(found) { found.measure == :contaminants }
 
+  if @sorted.is_empty() and @contaminants.is_empty() { return none }
   for sample in @sorted { refuse_zero(sample) }
   whole = total("sorted", @sorted)
   Assay.of_contaminants(total("contaminant", @contaminants), whole)
     else fail Mistake { message: "the contaminants weigh more than all that was sorted" }
 }
 
-fn Entries.moisture_assay(self) -> Assay {
-  claim if succeeds { result.measure == :moisture }
+// Returns none if the file has none of this measure's lines.
+fn Entries.moisture_assay(self) -> Assay? {
+  claim if succeeds and result is some(dried) { dried.measure == :moisture }
 
   for name, dry in @dry {
     if not @wet.has(name) { fail mistake_in(dry, "has no 'wet' line with the same name") }
@@ -145,7 +156,7 @@ fn Entries.moisture_assay(self) -> Assay {
     dryings.push(Drying { wet, dry })
   }
 
-  if dryings.is_empty() { fail missing("wet") }
+  if dryings.is_empty() { return none }
   Assay.of_moisture(dryings)
     else fail Mistake { message: "the 'wet' or 'dry' lines could weigh over 1000000 t in all" }
 }

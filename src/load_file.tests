@@ -12,7 +12,7 @@ fn mistake_after(before: Str, after: Str) -> Text {
 }
 
 test "the example's samples are pooled" {
-  load = parse(example)
+  load = parse(example).whole_load() else panic("the example has both measures")
   expect (load.name, load.truck.net()) == ("WP-1042, Northside Recycling", 18_160)
   expect load.contaminants.whole.reading == fixtures.mass("50 kg")
   expect load.contaminants.part.reading == fixtures.mass("930 g")
@@ -23,10 +23,10 @@ test "the example's samples are pooled" {
   expect (rear.label, rear.line, rear.scale.name) == ("dry (rear bale)", 17, "bench")
 }
 
-test "no kind of entry can be left out" {
+test "no kind of entry can be left out, but with the rest of its measure" {
   keyword = each("load", "loaded", "empty", "sorted", "contaminant")
   expect mistake_after("{keyword} ", "# ") == "0: there's no '{keyword}' line"
-  expect parse(example.cut_text("wet").0) fails Mistake { message: "there's no 'wet' line", .. }
+  expect parse(example.cut_text("wet").0) == Readings { ..parse(example), moisture: none }
 }
 
 test "what can be given only once is refused the second time" {

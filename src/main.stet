@@ -35,19 +35,22 @@ table exit_code(verdict: Verdict) -> u8 {
 
 type Stop { code: u8, message: Text }
 
+fn bad_file(file: cli.File, mistake: Mistake) -> Stop {
+  place = if mistake.line is some(line) { "{file.text()}:{line}" } else { file.text() }
+  Stop { code: bad_input, message: "{place}: {mistake.message}" }
+}
+
 fn read_file<T: Owned>(file: cli.File, parse: fn(Str) -> T fails Mistake) -> T {
   text = io.read_text(file.path()) catch e { fail Stop { code: bad_input, message: e.unquoted() } }
-  parse(text) catch mistake {
-    place = if mistake.line is some(line) { "{file.text()}:{line}" } else { file.text() }
-    fail Stop { code: bad_input, message: "{place}: {mistake.message}" }
-  }
+  parse(text) catch mistake { fail bad_file(file, mistake) }
 }
 
 fn run(options: Options) -> Verdict {
   contract = read_file(options.contract, contract_file.parse)
-  load = read_file(options.load, load_file.parse)
-  verdict = settlement.settle(contract, load)
-  io.with_stdout(print => print(report.text(contract, load, verdict))) catch e {
+  readings = read_file(options.load, load_file.parse)
+  verdict = settlement.decide(contract, readings)
+    else fail bad_file(options.load, load_file.missing_samples(readings))
+  io.with_stdout(print => print(report.text(contract, readings, verdict))) catch e {
     fail Stop { code: lost_output, message: "the output is incomplete: {e}" }
   }
 

@@ -4,28 +4,30 @@ import ./assay { Assay, Measure }
 import ./coarseness
 import ./contract { Bands, Contract, Grade }
 import ./doubts { Doubts }
-import ./load { Load, Truck }
+import ./load { Load, Readings, Truck }
 import ./resample { Advice }
 import ./settlement { Grading, Target, Ticket, Verdict }
 import ./units { Kilograms, Mass, mass_text, percent_text }
 import ./weighing { Weighing }
 
-pub fn text(contract: Contract, load: Load, verdict: Verdict) -> Text {
-  // So the claims on `settle` hold of every verdict that's printed.
-  proved require verdict == settlement.settle(contract, load)
+pub fn text(contract: Contract, readings: Readings, verdict: Verdict) -> Text {
+  // So the claims on `decide` and `settle` hold of every verdict that's printed.
+  proved require settlement.decide(contract, readings) == verdict
 
-  (title, conclusion) = match verdict {
-    :settled(ticket) => ("SETTLEMENT TICKET", settled(contract, load, ticket))
-    :rejected => ("LOAD REJECTED", rejection(contract, load))
-    :grade_in_doubt => ("GRADE IN DOUBT: NO TICKET", grade_in_doubt(contract, load))
-    :weight_in_doubt(target) =>
+  (title, conclusion) = match (verdict, readings.whole_load()) {
+    (:rejected, _) => ("LOAD REJECTED", rejection(contract, readings))
+    (:settled(ticket), some(load)) => ("SETTLEMENT TICKET", settled(contract, load, ticket))
+    (:grade_in_doubt, some(load)) => ("GRADE IN DOUBT: NO TICKET", grade_in_doubt(contract, load))
+    (:weight_in_doubt(target), some(load)) =>
       ("WEIGHT IN DOUBT: NO TICKET", weight_in_doubt(contract, load, target))
-    :net_load_in_doubt(minimum) =>
+    (:net_load_in_doubt(minimum), some(load)) =>
       ("NET LOAD IN DOUBT: NO TICKET", net_load_in_doubt(contract, load, minimum))
+    (_, none) => never
   }
 
-  heading = "{title}\nLoad      {load.name}\nContract  {contract.name}\n"
-  [heading, weighings(load), grades(contract, load), conclusion].join("\n")
+  heading = "{title}\nLoad      {readings.name}\nContract  {contract.name}\n"
+  parts = [heading, weighings(readings), grades(contract, readings), conclusion]
+  parts.filter(part => not part.is_empty()).join("\n")
 }
 
 fn kilograms(weight: Kilograms) -> Text { "{weight.with_commas()} kg" }
@@ -39,9 +41,10 @@ fn cell(name: Str) -> Text {
   if name.size <= max_cell_bytes { name } else { "{name.first_bytes(max_cell_bytes)}..." }
 }
 
-fn weighings(load: Load) -> Text {
-  var all = copy [load.truck.loaded, load.truck.empty][..]
-  for samples in [load.contaminants, load.moisture] {
+fn weighings(readings: Readings) -> Text {
+  var all = copy [readings.truck.loaded, readings.truck.empty][..]
+  for measure in [readings.contaminants, readings.moisture] {
+    samples = measure else continue
     all.extend(samples.whole.weighings)
     all.extend(samples.part.weighings)
   }
@@ -56,12 +59,13 @@ fn weighings(load: Load) -> Text {
   format_table(rows, [:left, :right, :left, :right])
 }
 
-fn grades(contract: Contract, load: Load) -> Text {
-  rows: List<List<Text>> = [
-    ["Measure", "As read", "Lowest", "Highest", "Grade"],
-    grade_row(contract.contaminants, load.contaminants),
-    grade_row(contract.moisture, load.moisture),
-  ]
+// Returns nothing if both measures were left out.
+fn grades(contract: Contract, readings: Readings) -> Text {
+  var rows = List<List<Text>>()
+  if readings.contaminants is some(found) { rows.push(grade_row(contract.contaminants, found)) }
+  if readings.moisture is some(dried) { rows.push(grade_row(contract.moisture, dried)) }
+  if rows.is_empty() { return "" }
+  rows.insert(0, ["Measure", "As read", "Lowest", "Highest", "Grade"])
   format_table(rows, [:left, :right, :right, :right])
 }
 
@@ -116,14 +120,14 @@ fn bounds(contract: Contract, load: Load) -> Text {
     + "and {kilograms(range.most)}.\n"
 }
 
-fn rejection(contract: Contract, load: Load) -> Text {
-  net = kilograms(load.truck.net())
+fn rejection(contract: Contract, readings: Readings) -> Text {
+  net = kilograms(readings.truck.net())
   rows: List<List<Text>> = [["Net load", net], ["Less rejected", net], ["Payable", kilograms(0)]]
   format_table(rows, [:left, :right])
     + "\n"
-    + shortfall(contract, load.truck.net())
-    + failure(contract.contaminants, load.contaminants)
-    + failure(contract.moisture, load.moisture)
+    + shortfall(contract, readings.truck.net())
+    + failure(contract.contaminants, readings.contaminants)
+    + failure(contract.moisture, readings.moisture)
 }
 
 // Returns nothing unless the net load is under the minimum.
@@ -134,7 +138,8 @@ fn shortfall(contract: Contract, net: Kilograms) -> Text {
 }
 
 // Returns nothing unless this measure is a reason for the rejection.
-fn failure(bands: Bands, samples: Assay) -> Text {
+fn failure(bands: Bands, measure: Assay?) -> Text {
+  samples = measure else return ""
   if not Grading(bands, samples).surely_fails(bands) { return "" }
   worst = bands.list.last() else panic("a contract has bands for each measure")
   "The whole range of {samples.measure.name} is above the contract's limit of "

@@ -1,7 +1,7 @@
 // Decides a load: a ticket, a rejection, or a grade, a weight or a net load that's still in doubt.
 import ./assay { Assay, Share }
 import ./contract { Bands, Contract, Grade }
-import ./load { Load }
+import ./load { Load, Readings }
 import ./payout { Payout }
 import ./units { Kilograms, million }
 
@@ -77,6 +77,20 @@ pub fn settle(contract: Contract, load: Load) -> Verdict {
   }
 
   :settled(ticket)
+}
+
+// Returns none if a measure was left out, and the rest doesn't reject the load.
+pub fn decide(contract: Contract, readings: Readings) -> Verdict? {
+  if readings.whole_load() is some(load) { return settle(contract, load) }
+  is_rejected = contract.is_too_light(readings.truck.most_net())
+    or rejects(contract.contaminants, readings.contaminants)
+    or rejects(contract.moisture, readings.moisture)
+  if is_rejected { :rejected } else { none }
+}
+
+// A measure that was left out rejects nothing.
+fn rejects(bands: Bands, samples: Assay?) -> Bool {
+  samples is some(assay) and Grading(bands, assay).surely_fails(bands)
 }
 
 // The contract's share of the net load, rounded down, or none if it has no tolerance.

@@ -1,13 +1,15 @@
 // What a settlement promises about the load's true weights, which nobody knows. Each promise holds
 // for all the weights that could have given the readings. Nothing here runs.
-part extremes, minimum_promises, tolerance_promises, true_rates
+part extremes, left_out_promises, minimum_promises, tolerance_promises, true_rates
 
 import ./assay { Assay, Share }
 import ./contract { Band, Bands, Contract, Grade }
 import ./doubts { Source }
-import ./load { Load, nearest_kilogram }
+import ./load { Load, Readings, nearest_kilogram }
 import ./payout { Payout }
-import ./settlement { Grading, a_worse_load_never_pays_more, payable, payable_range, settle }
+import ./settlement {
+  Grading, a_worse_load_never_pays_more, decide, payable, payable_range, settle,
+}
 import ./units { Kilograms, Mass, Percentage, million }
 
 // The samples' weights are totals. `Assay.allows_the_true_weights` ties them to single weighings.

@@ -1,12 +1,13 @@
 // What a name may hold, and how it's printed.
 import random
-import server/scenarios
+import server/scenarios { CommandResult }
 import ./case_files { contract_text, load_text, mistake_in }
 import ./contract_file
 import ./drawn
 import ./lines { Mistake }
 import ./load_file
-import ./owner { expect_refusal, light_load, mixed_paper }
+import ./owner { dried, expect_refusal, light_load, mixed_paper, sorted, truck }
+import ./terms { expect_result }
 
 test "a minimum that has run into a grade's name is refused" with scenarios {
   expect_refusal(
@@ -84,4 +85,47 @@ test "no two entries of a load can share a line unnoticed" (seed: Int) {
   for load in with_each_ending_lost(load_text(case), seed) {
     expect mistake_in(contract_text(case), load) is not none
   }
+}
+
+test "two bands with one name are told apart by their limits" with scenarios {
+  stdout = """
+    GRADE IN DOUBT: NO TICKET
+    Load      WP-3007
+    Contract  Mixed paper
+
+    Weighing      Reading  Scale    Step
+    loaded       25160 kg  bridge  20 kg
+    empty         7000 kg  bridge  20 kg
+    sorted          50 kg  floor   100 g
+    contaminant     930 g  bench     1 g
+    wet              41 g  bench     1 g
+    dry              36 g  bench     1 g
+
+    Measure        As read   Lowest   Highest  Grade
+    contaminants   1.8600%  1.8571%   1.8629%  fair
+    moisture      12.1951%  9.8765%  14.4579%  dry or damp (up to 12%) or damp (up to 18%)
+
+    Net load  18,160 kg
+
+    The scales' steps put the payable weight between 16,356 kg and 17,817 kg.
+
+    The grade for moisture is in doubt.
+    The weighing most to blame is dry, on line 10.
+    Its step of 1 g, on bench, makes 53% of the range.
+    Replace the old sample with a new one, in the same weighings on the same scales.
+      To halve the range: dry at least 85 g of wet paper in all.
+      To decide the grade, if the load is truly as read: dry at least 88 g of wet paper in all.
+
+    """
+  contract = mixed_paper.replace("grade wet", "grade damp")
+  load = truck("WP-3007", "25160 kg") + sorted("930 g") + dried("41 g", "36 g")
+  expect_result(contract, load, CommandResult { exit_code: 3, stdout })
+}
+
+test "a band that's named 'rejected' is refused" with scenarios {
+  expect_refusal(
+    mixed_paper.replace("grade damp", "grade rejected"),
+    light_load(),
+    "contract:6: a grade can't be named 'rejected', as a load in its band is accepted",
+  )
 }

@@ -4,13 +4,23 @@ import ./case_files { figure, load_text, output_for, percent, printed, words_aft
 import ./drawn
 import ./slow_model { Band, Case, Measure, Reading, Varied }
 
+fn grade_in_cell(measure: Measure, possible: Band?) -> Text {
+  band = possible else return "rejected"
+  if measure.possible_bands().count(other => other?.grade == band.grade) == 1 { return band.grade }
+
+  // Flat bands in a row with the same grade and rate are one band, which ends with the last.
+  last = measure.bands.last_where(other => Band { ..other, up_to: band.up_to } == band)
+    else panic("it's one itself")
+  "{band.grade} (up to {plain_percent(last.up_to)})"
+}
+
 fn check_grade_row(measure: Measure, output: Str) {
   (lowest, highest) = measure.range()
   row = [
     percent(measure.as_read().parts_per_million(:half_up)),
     percent(lowest.parts_per_million(:floor)),
     percent(highest.parts_per_million(:ceiling)),
-    measure.possible_bands().map(band => band?.grade else "rejected").join(" or "),
+    measure.possible_bands().map(band => grade_in_cell(measure, band)).join(" or "),
   ]
   expect words_after(output, "{measure.name} ")?.join(" ") == row.join(" ")
 }

@@ -1,7 +1,7 @@
 // What a name may hold, and how it's printed.
 import random
 import server/scenarios { CommandResult }
-import ./case_files { contract_text, load_text, mistake_in }
+import ./case_files { contract_text, load_text, mistake_in, printed, words_after }
 import ./contract_file
 import ./drawn
 import ./lines { Mistake }
@@ -128,4 +128,30 @@ test "a band that's named 'rejected' is refused" with scenarios {
     light_load(),
     "contract:6: a grade can't be named 'rejected', as a load in its band is accepted",
   )
+}
+
+type Name = damp | wet | rejected | shouted
+
+fn Name.text(self) -> Text {
+  if self == :shouted { "REJECTed" } else { @name }
+}
+
+// Each band has its own rate. The load's moisture could be from 9.9% to 14.5%, so it could be in
+// any of them, or fail the contract.
+test "no two things that a load could be graded look alike" (names: [Name; 4], slides: [Bool; 4]) {
+  var contract = "contract A\ncontaminants up to 5% deduct 0% grade fair\n"
+  for i, name in names {
+    rate = if slides[i] { "{i}% to {i + 1}%" } else { "{i}.5%" }
+    contract.add("moisture up to {10 + i}% deduct {rate} grade {name.text()}\n")
+  }
+
+  load = truck("A", "25160 kg") + sorted("930 g") + dried("41 g", "36 g")
+  if names.any(name => name is :rejected | :shouted) {
+    expect mistake_in(contract, load) is not none
+    return
+  }
+
+  row = words_after(printed(contract, load), "moisture ") else panic("moisture has a row")
+  grades = row[3..].join(" ").split_text(" or ").map(grade => Text(grade))
+  expect (grades.size, Set.of(grades).size) == (5, 5)
 }

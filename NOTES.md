@@ -1,7 +1,8 @@
 # Notes
 
 ## Open questions about the spec
-1. **Should a load that's within the truck scales' steps of the minimum be decided as read?** The ticket on minimums says so, but it doesn't name rules 3, 4 and 5, so they're kept and the load is left in doubt, with exit 3. Take a minimum of 5 t and a 20 kg scale. A net load of 4,980 kg could truly be 5,000 kg, so rejecting it would break rule 3. One of 5,000 kg could truly be 4,980 kg, which perfect scales would reject, so today's ticket would break rules 4 and 5. 4,960 kg is rejected, and 5,020 kg is settled. To decide as read, those three rules need an exception for the minimum.
+1. **Is the 88 g in the ticket's case for load WP-3007 a slip?** That case has two bands named "damp", up to 12% and up to 18%, and a load that reads 12.1951%. It expects "To decide the grade ... dry at least 88 g". The program still says 980 g, as the ticket's words don't change the advice, and 88 g would break rule 6: such a sample dries to 77 g, which is 11.43% to 13.56%, and leaves the load in doubt between deducting 2% and 8%. The rest of that case is met.
+2. **Should a load that's within the truck scales' steps of the minimum be decided as read?** The ticket on minimums says so, but it doesn't name rules 3, 4 and 5, so they're kept and the load is left in doubt, with exit 3. Take a minimum of 5 t and a 20 kg scale. A net load of 4,980 kg could truly be 5,000 kg, so rejecting it would break rule 3. One of 5,000 kg could truly be 4,980 kg, which perfect scales would reject, so today's ticket would break rules 4 and 5. 4,960 kg is rejected, and 5,020 kg is settled. To decide as read, those three rules need an exception for the minimum.
 
 ## What must always hold
 1. My payable weight plus all deductions equals my net load, to the kilogram.

@@ -46,6 +46,9 @@ proof fn Band.never_falls(self, start: Percentage, less: Share, more: Share) {
   }
 }
 
+// What's shown as the grade of a share that's above every band.
+pub const failing_grade = "rejected"
+
 // One measure's bands, from best to worst. A share above them all fails the contract.
 pub type Bands { pub readonly list: List<Band> = [] }
   claim every j in 0..@list.size {

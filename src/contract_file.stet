@@ -1,5 +1,5 @@
 // Reads a contract's file, which README.md describes.
-import ./contract { Band, Bands, Contract }
+import ./contract { Band, Bands, Contract, failing_grade }
 import ./lines { Line, missing }
 import ./units { Kilograms, Percentage, kilogram }
 
@@ -58,6 +58,10 @@ fn add_band(edit bands: Bands, line: Line) {
     else => {
       fail line.mistake("expected a band, as in '{line.words[0]} up to 12% deduct 2% grade B'")
     }
+  }
+
+  if band.grade.equals_no_case_ascii(failing_grade) {
+    fail line.mistake("a grade can't be named '{band.grade}', as a load in its band is accepted")
   }
 
   bands.add(band) catch out_of_order { fail line.mistake(out_of_order.message) }

@@ -114,12 +114,20 @@ test "two bands with one name are told apart by their limits" with scenarios {
     Its step of 1 g, on bench, makes 53% of the range.
     Replace the old sample with a new one, in the same weighings on the same scales.
       To halve the range: dry at least 85 g of wet paper in all.
-      To decide the grade, if the load is truly as read: dry at least 88 g of wet paper in all.
+      To decide the grade, if the load is truly as read: dry at least 980 g of wet paper in all.
 
     """
   contract = mixed_paper.replace("grade wet", "grade damp")
   load = truck("WP-3007", "25160 kg") + sorted("930 g") + dried("41 g", "36 g")
   expect_result(contract, load, CommandResult { exit_code: 3, stdout })
+}
+
+// The owner's copy of that report advises 88 g, which is question 1 in NOTES.md.
+test "it takes the larger sample to decide between two bands with one name" {
+  contract = mixed_paper.replace("grade wet", "grade damp")
+  (wet, dry, title) = each(("88 g", "77 g", "GRADE IN DOUBT"), ("980 g", "860 g", "SETTLEMENT"))
+  load = truck("WP-3007", "25160 kg") + sorted("930 g") + dried(wet, dry)
+  expect printed(contract, load).starts_with(title)
 }
 
 test "a band that's named 'rejected' is refused" with scenarios {
@@ -128,6 +136,11 @@ test "a band that's named 'rejected' is refused" with scenarios {
     light_load(),
     "contract:6: a grade can't be named 'rejected', as a load in its band is accepted",
   )
+}
+
+test "a grade's name may have that word among others" {
+  name = each("not rejected", "rejected once", "rejecteds")
+  expect mistake_in(mixed_paper.replace("damp", name), light_load()) is none
 }
 
 type Name = damp | wet | rejected | shouted

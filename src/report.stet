@@ -2,7 +2,7 @@
 import unicode { format_table }
 import ./assay { Assay, Measure }
 import ./coarseness
-import ./contract { Bands, Contract, Grade }
+import ./contract { Bands, Contract, Grade, failing_grade }
 import ./doubts { Doubts }
 import ./load { Load, Readings, Truck }
 import ./resample { Advice }
@@ -71,19 +71,31 @@ fn grades(contract: Contract, readings: Readings) -> Text {
 
 // The range is rounded outward, so that it still holds the true share.
 fn grade_row(bands: Bands, samples: Assay) -> List<Text> {
-  grading = Grading(bands, samples)
-  var possible = List<Text>()
-  for rank in grading.best..=grading.worst {
-    possible.push(bands.list.get(rank)?.grade else "rejected")
-  }
-
   [
     samples.measure.name,
     "{samples.as_read().percent(:half_up)}%",
     "{samples.lowest().percent(:floor)}%",
     "{samples.highest().percent(:ceiling)}%",
-    possible.join(" or "),
+    possible_grades(bands, Grading(bands, samples)),
   ]
+}
+
+// Bands that share a name are told apart by their limits.
+fn possible_grades(bands: Bands, grading: Grading) -> Text {
+  var uses = Map<Text, Int>(), possible = List<Text>()
+  for rank in grading.best..=grading.worst {
+    if bands.list.get(rank) is some(band) { uses.increment(band.grade) }
+  }
+
+  for rank in grading.best..=grading.worst {
+    possible.push(match bands.list.get(rank) {
+      some(band) if uses.get(band.grade) == 1 => band.grade
+      some(band) => "{band.grade} (up to {percent_text(band.up_to)})"
+      none => failing_grade
+    })
+  }
+
+  possible.join(" or ")
 }
 
 fn settled(contract: Contract, load: Load, ticket: Ticket) -> Text {

@@ -168,3 +168,30 @@ test "no two things that a load could be graded look alike" (names: [Name; 4], s
   grades = row[3..].join(" ").split_text(" or ").map(grade => Text(grade))
   expect (grades.size, Set.of(grades).size) == (5, 5)
 }
+
+test "a pasted Hebrew name keeps its mark of direction, and a comment may have one" with scenarios {
+  stdout = """
+    LOAD REJECTED
+    Load      WP-3006, \u{5e6}\u{5e4}\u{5d5}\u{5df}\u{200f}
+    Contract  Mixed paper
+
+    Weighing      Reading  Scale    Step
+    loaded       25160 kg  bridge  20 kg
+    empty         7000 kg  bridge  20 kg
+    sorted          50 kg  floor   100 g
+    contaminant      5 kg  bench     1 g
+
+    Measure        As read   Lowest   Highest  Grade
+    contaminants  10.0000%  9.9890%  10.0111%  rejected
+
+    Net load       18,160 kg
+    Less rejected  18,160 kg
+    Payable             0 kg
+
+    The whole range of contaminants is above the contract's limit of 5%.
+
+    """
+  name = "\u{5e6}\u{5e4}\u{5d5}\u{5df}\u{200f}"
+  load = "# {name}\n" + truck("WP-3006, {name}", "25160 kg") + sorted("5000 g")
+  expect_result(mixed_paper, load, CommandResult { exit_code: 1, stdout })
+}

@@ -195,3 +195,43 @@ test "a pasted Hebrew name keeps its mark of direction, and a comment may have o
   load = "# {name}\n" + truck("WP-3006, {name}", "25160 kg") + sorted("5000 g")
   expect_result(mixed_paper, load, CommandResult { exit_code: 1, stdout })
 }
+
+// Puts the character at each place in each of the file's lines. `print` runs the changed file.
+fn check_each_place(file: Str, keyword: Str, unseen: Str, print: fn(Str) -> Text fails Mistake) {
+  is_mark = unseen is "\u{200e}" | "\u{200f}"
+  lines = file.lines().map(line => Text(line))
+  for index, line in lines {
+    for at in 0..=line.size {
+      var changed = copy lines
+      changed[index].insert(at, unseen)
+      is_in_comment = line[..at].starts_with("#")
+      is_in_name = line[..at].starts_with("{keyword} ")
+      is_allowed = is_mark and (is_in_comment or is_in_name)
+      output = print(changed.join("\n")) catch mistake {
+        expect not is_allowed
+        expect mistake == Mistake { line: index + 1, message: "the line has a control character" }
+        continue
+      }
+
+      expect is_allowed and output.replace(unseen, "") == print(file)
+      expect output.contains("  {changed[index].cut(' ').1 else ""}\n") == is_in_name
+    }
+  }
+}
+
+test "the two marks are allowed just in comments and a file's own name, and their like nowhere" {
+  unseen = each("\u{200e}", "\u{200f}", "\u{61c}", "\u{202e}", "\u{2067}", "\u{1b}")
+  contract = "# Terms\n{mixed_paper}tolerance 1%\nminimum 1 t\n"
+  load = "# Gate two\n{light_load()}contaminant 20 g on bench film\n"
+  check_each_place(contract, "contract", unseen, changed => printed(changed, load))
+  check_each_place(load, "load", unseen, changed => printed(contract, changed))
+}
+
+test "a mark can't hide an entry that has run into a name" {
+  mark = each("\u{200e}", "\u{200f}")
+  term = each("minimum{mark} 5 t", "minimum {mark}5 t", "minimum {mark} 5 t")
+  expect mistake_in("contract A{term}", "")?.message
+    == "the name has 'minimum 5' in it, like an entry that needs its own line"
+  expect mistake_in(mixed_paper, "load Awet {mark}250 g{mark} on bench")?.message
+    == "the name has '250 g on' in it, like an entry that needs its own line"
+}

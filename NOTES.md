@@ -30,8 +30,8 @@ The owner has decided these:
 
 And these are mine:
 - A range that crosses a sliding band's limit leaves the grade in doubt, even if the band on the other side has the same name.
-- A line with a control character other than a tab inside it is refused, even a comment. Names are printed on the ticket, and a lone CR could hide the entry after it.
-- In looking for a weighing inside a name, any number counts, even one such as `13,080` that a weighing can't have.
+- A line with a control character other than a tab inside it is refused, even a comment, but for the marks of direction that README.md allows. Names are printed on the ticket, and a lone CR could hide the entry after it.
+- In looking for a weighing inside a name, any number counts, even one such as `13,080` that a weighing can't have. Marks of direction are ignored in looking for any entry.
 - In the table of weighings, a weighing's or a scale's name is shortened after 200 bytes.
 - Readings that can't be true are refused: a truck that isn't heavier loaded than empty, a `sorted`, `wet` or `dry` reading of zero, a sample that surely gained weight in drying, contaminants that surely outweigh what was sorted, or `sorted` or `wet` samples that surely outweigh the net load. "Surely" means by more than the scales' steps can explain.
 - If a load leaves out one measure and has a mistake in the other's lines, it's refused for that mistake. Until that's mended, nothing shows whether the missing measure is needed.

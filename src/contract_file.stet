@@ -6,7 +6,7 @@ import ./units { Kilograms, Percentage, kilogram }
 pub fn parse(text: Str) -> Contract {
   var name: Text? = none, tolerance: Percentage? = none, minimum: Kilograms? = none
   var contaminants = Bands(), moisture = Bands()
-  for line in lines.split(text) {
+  for line in lines.split(text, name_keyword: "contract") {
     match line.words {
       ["contract", _, ..] => line.set_once(edit name, line.name(1, sign_of_term))
       ["contaminants", ..] => add_band(edit contaminants, line)

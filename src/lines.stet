@@ -12,8 +12,9 @@ pub fn Line.mistake(self, message: Str) -> Mistake { Mistake { line: @number, me
 pub fn Line.name(self, start: Size, sign_of_entry: fn([Text]) -> Text?) -> Text {
   require start <= @words.size
 
-  for at in start..@words.size {
-    if sign_of_entry(@words[at..]) is some(sign) {
+  visible = @words[start..].map(word => without_marks(word)).filter(word => not word.is_empty())
+  for at in 0..visible.size {
+    if sign_of_entry(visible[at..]) is some(sign) {
       fail @mistake("the name has '{sign}' in it, like an entry that needs its own line")
     }
   }
@@ -21,20 +22,39 @@ pub fn Line.name(self, start: Size, sign_of_entry: fn([Text]) -> Text?) -> Text 
   @words[start..].join(" ")
 }
 
-// Leaves out blank lines, and comments, which are lines that begin with #.
-pub fn split(text: Str) -> List<Line> {
+// Text that runs from right to left is often pasted with these invisible marks of direction.
+fn is_mark(c: Char) -> Bool { c is '\u{200e}' | '\u{200f}' }
+
+fn without_marks(word: Str) -> Text {
+  var visible = ""
+  for c in word.chars {
+    if not is_mark(c) { visible.push_char(c) }
+  }
+
+  visible
+}
+
+// Leaves out blank lines, and comments, which are lines that begin with #. The file's own name is
+// on the line that begins with `name_keyword`.
+pub fn split(text: Str, name_keyword: Str) -> List<Line> {
   var lines = List<Line>()
   for index, content in text.lines() {
     number = index + 1
+    words = content.words().map(word => Text(word))
+    first = content.words().first() else ""
+    is_comment = first.starts_with("#")
+
+    // A mark can reorder the rest of a printed line, and neither of these shares one with a figure.
+    allows_marks = is_comment or first == name_keyword
 
     // Names are printed on the ticket, where such a character could hide or rewrite a figure. And
     // after a lone CR, what looks like the next entry would be lost in a name or a comment.
-    if content.trim().char_list().any(c => c != '\t' and c.is_unsafe_to_print()) {
+    unsafe = content.trim().char_list().filter(c => c != '\t' and c.is_unsafe_to_print())
+    if unsafe.any(c => not (allows_marks and is_mark(c))) {
       fail Mistake { line: number, message: "the line has a control character" }
     }
 
-    words = content.words().map(word => Text(word))
-    if words.is_empty() or content.is_blank() or words[0].starts_with("#") { continue }
+    if words.is_empty() or content.is_blank() or is_comment { continue }
     lines.push(Line { number, words })
   }
 

@@ -20,7 +20,7 @@ type Entries {
 
 pub fn parse(text: Str) -> Readings {
   var entries = Entries {}
-  for line in lines.split(text) { entries.add(line) }
+  for line in lines.split(text, name_keyword: "load") { entries.add(line) }
   name = entries.name else fail missing("load")
   truck = entries.truck()
   contaminants = entries.contaminant_assay()

@@ -2,7 +2,6 @@
 
 ## Open questions about the spec
 1. **Is the 88 g in the ticket's case for load WP-3007 a slip?** That case has two bands named "damp", up to 12% and up to 18%, and a load that reads 12.1951%. It expects "To decide the grade ... dry at least 88 g". The program still says 980 g, as the ticket's words don't change the advice, and 88 g would break rule 6: such a sample dries to 77 g, which is 11.43% to 13.56%, and leaves the load in doubt between deducting 2% and 8%. The rest of that case is met.
-2. **Should a load that's within the truck scales' steps of the minimum be decided as read?** The ticket on minimums says so, but it doesn't name rules 3, 4 and 5, so they're kept and the load is left in doubt, with exit 3. Take a minimum of 5 t and a 20 kg scale. A net load of 4,980 kg could truly be 5,000 kg, so rejecting it would break rule 3. One of 5,000 kg could truly be 4,980 kg, which perfect scales would reject, so today's ticket would break rules 4 and 5. 4,960 kg is rejected, and 5,020 kg is settled. To decide as read, those three rules need an exception for the minimum.
 
 ## What must always hold
 1. My payable weight plus all deductions equals my net load, to the kilogram.
@@ -26,7 +25,14 @@ The owner has decided these:
 - Fractions of a kilogram go to the supplier: each deduction is rounded down.
 - A measure's blame goes to the weighing that adds most to its range's width, wherever the band's limit lies. With a reading of zero, or a range that's cut off at 0% or 100%, a finer scale for another weighing may do more to decide the grade.
 - A doubt between two grades is a doubt even if both have the same rate. Without a tolerance, it withholds the ticket.
-- A file needs no closing line. One that's cut off between two entries is settled on what's left.
+- A file needs no closing line. One that's cut off between two entries, or inside a name, is settled on what's left.
+- A net load whose range spans the minimum stays in doubt, even if it reads exactly the minimum. Its advice is on the truck and on any grade in doubt, whatever a tolerance would then make of the load.
+- A load that might fail a measure is advised on each grade in doubt, even one that needn't be decided to get the ticket.
+- A repeated `sorted` or `contaminant` line counts twice, even with the same name.
+- A contract with sliding bands needs no tolerance. Without one, a sure grade gets a ticket however unsure its rate is.
+- A band up to 0% is allowed, though no reading is surely within it.
+- If no doubt in a weight would withhold the ticket by itself, and all three are 0 kg, the truck is blamed.
+- A `dry` weighing isn't compared with the net load.
 
 And these are mine:
 - A range that crosses a sliding band's limit leaves the grade in doubt, even if the band on the other side has the same name.

@@ -1,5 +1,7 @@
 # Reviews
 
+The owner has decided all fourteen questions below. Cases 3, 9, 11, 13 and 14 were mended, and the others stay as they are. NOTES.md and README.md have today's rules.
+
 ## 2027-01-07, after the contract's minimum (b5bbcc5)
 **No bug found.**
 

@@ -49,3 +49,25 @@ code=0
 timeout 30 "$PROGRAM" near load > out || code=$?
 [ "$code" = 3 ]
 grep -q '^They put the net load between 999,998,000 kg and 999,999,500 kg' out
+
+# The light load is rejected without its moisture samples too.
+grep -Ev '^(wet|dry) ' load > sorted-only
+
+code=0
+timeout 30 "$PROGRAM" heavy sorted-only > out || code=$?
+[ "$code" = 1 ]
+[ "$(grep -Ec '^(contaminants|moisture) ' out)" = 1 ]
+
+# A sample so coarse that it could be in nearly any band, when they all have one name. And a load's
+# name of 300,000 words, any of which could begin a weighing.
+sed 's/grade m.*/grade damp/' contract > one-name
+{
+  awk 'BEGIN { printf "load"; for (i = 1; i <= 100000; i++) printf " %d bales on", i; print "" }'
+  grep -v '^load ' sorted-only
+  printf 'scale hook step 1 kg\nwet 2 kg on hook\ndry 1 kg on hook\n'
+} > coarse
+
+code=0
+timeout 30 "$PROGRAM" one-name coarse > out || code=$?
+[ "$code" = 3 ]
+grep -q '^moisture .* damp (up to 0.01%) or damp (up to 0.02%) or .* or damp (up to 80%)$' out

@@ -1,8 +1,5 @@
 # Notes
 
-## Open questions about the spec
-1. **Is the 88 g in the ticket's case for load WP-3007 a slip?** That case has two bands named "damp", up to 12% and up to 18%, and a load that reads 12.1951%. It expects "To decide the grade ... dry at least 88 g". The program still says 980 g, as the ticket's words don't change the advice, and 88 g would break rule 6: such a sample dries to 77 g, which is 11.43% to 13.56%, and leaves the load in doubt between deducting 2% and 8%. The rest of that case is met.
-
 ## What must always hold
 1. My payable weight plus all deductions equals my net load, to the kilogram.
 2. I'm never docked twice for the water in the contaminants.

@@ -122,7 +122,6 @@ test "two bands with one name are told apart by their limits" with scenarios {
   expect_result(contract, load, CommandResult { exit_code: 3, stdout })
 }
 
-// The owner's copy of that report advises 88 g, which is question 1 in NOTES.md.
 test "it takes the larger sample to decide between two bands with one name" {
   contract = mixed_paper.replace("grade wet", "grade damp")
   (wet, dry, title) = each(("88 g", "77 g", "GRADE IN DOUBT"), ("980 g", "860 g", "SETTLEMENT"))

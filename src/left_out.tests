@@ -54,9 +54,38 @@ test "a load that's too dirty is rejected with no moisture sample" with scenario
   expect_result(mixed_paper, load, CommandResult { exit_code: 1, stdout })
 }
 
+test "an unsorted load that's too wet is told that it reads light too" with scenarios {
+  load = truck("WP-4004", "11980 kg") + dried("500 g", "390 g")
+  stdout = """
+    LOAD REJECTED
+    Load      WP-4004
+    Contract  Mixed paper
+
+    Weighing   Reading  Scale    Step
+    loaded    11980 kg  bridge  20 kg
+    empty      7000 kg  bridge  20 kg
+    wet          500 g  bench     1 g
+    dry          390 g  bench     1 g
+
+    Measure    As read    Lowest   Highest  Grade
+    moisture  22.0000%  21.8218%  22.1779%  rejected
+
+    Net load       4,980 kg
+    Less rejected  4,980 kg
+    Payable            0 kg
+
+    The net load is under the contract's minimum of 5,000 kg.
+    The whole range of moisture is above the contract's limit of 18%.
+
+    """
+  contract = mixed_paper + "minimum 5 t\n"
+  expect_result(contract, load, CommandResult { exit_code: 1, stdout })
+}
+
 test "a load that only might fail still needs all its samples" with scenarios {
   (rest, keyword) = each(
     (truck("near the minimum", "11980 kg"), "sorted"),
+    (truck("WP-4005", "11980 kg") + sorted("930 g"), "wet"),
     (truck("near the last limit", "25160 kg") + sorted("2501 g"), "wet"),
     (truck("near the last limit", "25160 kg") + dried("250 g", "205 g"), "sorted"),
     (truck("good so far", "25160 kg") + sorted("930 g"), "wet"),

@@ -1,6 +1,6 @@
 // The owner's cases for a minimum, and loads that are near one, run through the real main.
 import server/scenarios { CommandResult }
-import ./owner { expect_refusal, light_load, mixed_paper }
+import ./owner { dried, expect_refusal, light_load, mixed_paper, sorted, truck }
 import ./terms { expect_result }
 
 const flat = """
@@ -342,4 +342,44 @@ test "a load that could be on either side of the minimum is left in doubt" with 
     """
   contract = "contract Mixed paper\nminimum 18.17 t\n{flat}"
   expect_result(contract, wp_2007, CommandResult { exit_code: 3, stdout })
+}
+
+test "a grade in doubt is advised on after a net load in doubt" with scenarios {
+  load = truck("WP-4001", "12000 kg") + sorted("930 g") + dried("125 g", "112 g")
+  stdout = """
+    NET LOAD IN DOUBT: NO TICKET
+    Load      WP-4001
+    Contract  Mixed paper
+
+    Weighing      Reading  Scale    Step
+    loaded       12000 kg  bridge  20 kg
+    empty         7000 kg  bridge  20 kg
+    sorted          50 kg  floor   100 g
+    contaminant     930 g  bench     1 g
+    wet             125 g  bench     1 g
+    dry             112 g  bench     1 g
+
+    Measure        As read   Lowest   Highest  Grade
+    contaminants   1.8600%  1.8571%   1.8629%  fair
+    moisture      10.4000%  9.6385%  11.1554%  dry or damp
+
+    Net load  5,000 kg
+
+    The scales' steps put the payable weight between 0 kg and 4,920 kg.
+    They put the net load between 4,980 kg and 5,020 kg, and the contract's minimum is 5,000 kg.
+
+    The net load is in doubt.
+    The weighing most to blame is loaded, on line 5.
+    Weigh the truck on a finer scale.
+
+    The grade for moisture is in doubt.
+    The weighing most to blame is dry, on line 10.
+    Its step of 1 g, on bench, makes 53% of the range.
+    Replace the old sample with a new one, in the same weighings on the same scales.
+      To halve the range: dry at least 260 g of wet paper in all.
+      To decide the grade, if the load is truly as read: dry at least 480 g of wet paper in all.
+
+    """
+  contract = mixed_paper + "minimum 5 t\n"
+  expect_result(contract, load, CommandResult { exit_code: 3, stdout })
 }

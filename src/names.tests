@@ -18,9 +18,11 @@ test "a minimum that has run into a grade's name is refused" with scenarios {
 }
 
 test "a weighing that has run into another's name is refused" with scenarios {
+  wp_4007 = truck("WP-4007", "25160 kg") + sorted("930 g") + dried("550 g", "489 g")
+  load = each(light_load(), wp_4007)
   expect_refusal(
     mixed_paper,
-    light_load() + "contaminant 20 g on bench film" + "contaminant 2 kg on bench\n",
+    load + "contaminant 20 g on bench film" + "contaminant 2 kg on bench\n",
     "load:11: the name has '2 kg on' in it, like an entry that needs its own line",
   )
 }
@@ -127,6 +129,37 @@ test "it takes the larger sample to decide between two bands with one name" {
   (wet, dry, title) = each(("88 g", "77 g", "GRADE IN DOUBT"), ("980 g", "860 g", "SETTLEMENT"))
   load = truck("WP-3007", "25160 kg") + sorted("930 g") + dried(wet, dry)
   expect printed(contract, load).starts_with(title)
+}
+
+test "two bands with one name and one rate are one grade" with scenarios {
+  load = truck("WP-4006", "25160 kg") + sorted("0 g") + dried("250 g", "220 g")
+  stdout = """
+    SETTLEMENT TICKET
+    Load      WP-4006
+    Contract  Mixed paper
+
+    Weighing      Reading  Scale    Step
+    loaded       25160 kg  bridge  20 kg
+    empty         7000 kg  bridge  20 kg
+    sorted          50 kg  floor   100 g
+    contaminant       0 g  bench     1 g
+    wet             250 g  bench     1 g
+    dry             220 g  bench     1 g
+
+    Measure        As read    Lowest   Highest  Grade
+    contaminants   0.0000%   0.0000%   0.0011%  clean
+    moisture      12.0000%  11.6232%  12.3753%  damp
+
+    Net load           18,160 kg
+    Less contaminants       0 kg  0% of 18,160 kg
+    Less moisture         363 kg  2% of 18,160 kg
+    Payable            17,797 kg  17.797 t
+
+    The scales' steps put the payable weight between 17,778 kg and 17,817 kg.
+
+    """
+  contract = mixed_paper.replace("8% grade wet", "2% grade damp")
+  expect_result(contract, load, CommandResult { stdout })
 }
 
 test "a band that's named 'rejected' is refused" with scenarios {

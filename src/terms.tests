@@ -286,3 +286,39 @@ test "a light load's doubt is blamed on the truck's coarser weighing" with scena
     """
   expect_result("{flat}tolerance 1%\n", load, CommandResult { exit_code: 3, stdout })
 }
+
+test "a rate in doubt is advised on, with no grade to decide" with scenarios {
+  load = wp_2001.replace("WP-2001", "WP-4002").replace("31240", "25160").replace("13080", "7000")
+  stdout = """
+    WEIGHT IN DOUBT: NO TICKET
+    Load      WP-4002
+    Contract  Mixed paper, sliding
+
+    Weighing      Reading  Scale    Step
+    loaded       25160 kg  bridge  20 kg
+    empty         7000 kg  bridge  20 kg
+    sorted          50 kg  floor   100 g
+    contaminant     930 g  bench     1 g
+    wet             300 g  bench     1 g
+    dry             256 g  bench     1 g
+
+    Measure        As read    Lowest   Highest  Grade
+    contaminants   1.8600%   1.8571%   1.8629%  fair
+    moisture      14.6667%  14.3572%  14.9751%  wet
+
+    Net load  18,160 kg
+
+    The scales' steps put the payable weight between 17,090 kg and 17,240 kg.
+    As read it is 17,164 kg, and the tolerance is 72 kg.
+    The truck makes 38 kg of doubt, contaminants 1 kg and moisture 111 kg.
+
+    The rate for moisture is in doubt.
+    The weighing most to blame is dry, on line 10.
+    Its step of 1 g, on bench, makes 54% of the range.
+    Replace the old sample with a new one, in the same weighings on the same scales.
+      To halve the range: dry at least 610 g of wet paper in all.
+
+    """
+  contract = sliding.replace("2% to 9%", "2% to 8%") + "tolerance 0.4%\n"
+  expect_result(contract, load, CommandResult { exit_code: 3, stdout })
+}

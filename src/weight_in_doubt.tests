@@ -78,3 +78,56 @@ test "two doubts that would each withhold the ticket are both advised on" with s
     """
   expect_result(mixed_paper + "tolerance 1%\n", load, CommandResult { exit_code: 3, stdout })
 }
+
+test "all three doubts are advised on, in order" with scenarios {
+  load = truck("WP-4003", "8200 kg")
+    + sorted("500 g")
+    + "wet 125 g on bench front\ndry 112 g on bench front\n"
+    + "wet 125 g on bench rear\ndry 112 g on bench rear\n"
+  stdout = """
+    WEIGHT IN DOUBT: NO TICKET
+    Load      WP-4003
+    Contract  Mixed paper
+
+    Weighing     Reading  Scale    Step
+    loaded       8200 kg  bridge  20 kg
+    empty        7000 kg  bridge  20 kg
+    sorted         50 kg  floor   100 g
+    contaminant    500 g  bench     1 g
+    wet (front)    125 g  bench     1 g
+    dry (front)    112 g  bench     1 g
+    wet (rear)     125 g  bench     1 g
+    dry (rear)     112 g  bench     1 g
+
+    Measure        As read   Lowest   Highest  Grade
+    contaminants   1.0000%  0.9980%   1.0021%  clean or fair
+    moisture      10.4000%  9.6385%  11.1554%  dry or damp
+
+    Net load  1,200 kg
+
+    The scales' steps put the payable weight between 1,134 kg and 1,220 kg.
+    As read it is 1,176 kg, and the tolerance is 12 kg.
+    The truck makes 39 kg of doubt, contaminants 23 kg and moisture 24 kg.
+
+    The net load is in doubt.
+    The weighing most to blame is loaded, on line 5.
+    Weigh the truck on a finer scale.
+
+    The grade for contaminants is in doubt.
+    The weighing most to blame is sorted, on line 7.
+    Its step of 100 g, on floor, makes 50% of the range. One other weighing adds as much.
+    Replace the old sample with a new one, in the same weighings on the same scales.
+      To halve the range: sort at least 110 kg in all.
+      To decide the grade, if the load is truly as read: no sample is sure to, as it reads on a band's limit.
+
+    The grade for moisture is in doubt.
+    The weighing most to blame is dry (front), on line 10.
+    Its step of 1 g, on bench, makes 26% of the range. One other weighing adds as much.
+    Replace the old sample with a new one, in the same weighings on the same scales.
+      To halve the range: dry at least 510 g of wet paper in all.
+      To decide the grade, if the load is truly as read: dry at least 960 g of wet paper in all.
+
+    """
+  contract = mixed_paper + "tolerance 1%\n"
+  expect_result(contract, load, CommandResult { exit_code: 3, stdout })
+}

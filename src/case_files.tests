@@ -1,24 +1,7 @@
 // Gives one of the slow model's cases to the program as text, and reads what it prints.
 import random { Rng }
-import ./contract_file
-import ./lines { Mistake }
-import ./load_file
-import ./report
-import ./settlement
+import ./running { printed }
 import ./slow_model { Case }
-
-pub fn printed(contract: Str, load: Str) -> Text {
-  terms = contract_file.parse(contract)
-  readings = load_file.parse(load)
-  verdict = settlement.decide(terms, readings) else fail load_file.missing_samples(readings)
-  report.text(terms, readings, verdict)
-}
-
-// Returns none if the files get a verdict.
-pub fn mistake_in(contract: Str, load: Str) -> Mistake? {
-  _ = printed(contract, load) catch mistake { return mistake }
-  none
-}
 
 pub fn percent(parts_per_million: Int) -> Text {
   "{parts_per_million / 10_000}.{(parts_per_million % 10_000).zero_pad(4)}%"

@@ -3,7 +3,7 @@ import ./lines { Mistake }
 
 const example: Str = embed "../examples/contract.txt"
 
-fn mistake_in(text: Str) -> Text {
+fn parse_error(text: Str) -> Text {
   _ = parse(text) catch Mistake { line, message } { return "{line else 0}: {message}" }
   "no mistake"
 }
@@ -15,27 +15,27 @@ test "a file from Windows, or one with tabs, reads the same" {
 }
 
 test "a contract needs one name, and bands for both measures" {
-  expect mistake_in("") == "0: there's no 'contract' line"
-  expect mistake_in("contract A\n\ncontract B") == "3: there's already a 'contract' line"
-  expect mistake_in("contract A") == "0: there's no 'contaminants' line"
-  expect mistake_in("contract A\ncontaminants up to 1% deduct 0% grade A")
+  expect parse_error("") == "0: there's no 'contract' line"
+  expect parse_error("contract A\n\ncontract B") == "3: there's already a 'contract' line"
+  expect parse_error("contract A") == "0: there's no 'contaminants' line"
+  expect parse_error("contract A\ncontaminants up to 1% deduct 0% grade A")
     == "0: there's no 'moisture' line"
 }
 
 test "a line that can't be read is named" {
-  expect mistake_in("ash up to 1%")
+  expect parse_error("ash up to 1%")
     == "1: expected 'contract NAME', 'contaminants', 'moisture', 'tolerance' or 'minimum'"
-  expect mistake_in("moisture up to 1% deduct 0% grade")
+  expect parse_error("moisture up to 1% deduct 0% grade")
     == "1: expected a band, as in 'moisture up to 12% deduct 2% grade B'"
-  expect mistake_in("moisture up to 0.12 deduct 0% grade A")
+  expect parse_error("moisture up to 0.12 deduct 0% grade A")
     == "1: '0.12' isn't a percentage from 0% to 100%, with up to 4 decimals"
-  expect mistake_in("contract A\u{1b}[2J") == "1: the line has a control character"
+  expect parse_error("contract A\u{1b}[2J") == "1: the line has a control character"
 }
 
 test "bands that are out of order are refused" {
-  expect mistake_in(example + "moisture up to 18% deduct 9% grade soaked")
+  expect parse_error(example + "moisture up to 18% deduct 9% grade soaked")
     == "11: a band's limit has to be above that of the band before it"
-  expect mistake_in(example + "moisture up to 20% deduct 7% grade soaked")
+  expect parse_error(example + "moisture up to 20% deduct 7% grade soaked")
     == "11: a band can't deduct less than the band before it"
 }
 
@@ -46,15 +46,15 @@ test "a sliding band has two rates, and may follow a flat one" {
 }
 
 test "a sliding band has to rise, over some width, from no less than the band before it" {
-  expect mistake_in("moisture up to 1% deduct 2% to {each("2%", "1.9999%")} grade A")
+  expect parse_error("moisture up to 1% deduct 2% to {each("2%", "1.9999%")} grade A")
     == "1: a band's second rate has to be above its first"
-  expect mistake_in("contaminants up to 0% deduct 0% to 2% grade A")
+  expect parse_error("contaminants up to 0% deduct 0% to 2% grade A")
     == "1: a sliding band's limit has to be above 0%"
-  expect mistake_in(example + "moisture up to 20% deduct 7% to 12% grade soaked")
+  expect parse_error(example + "moisture up to 20% deduct 7% to 12% grade soaked")
     == "11: a band can't deduct less than the band before it"
-  expect mistake_in("moisture up to 1% deduct 2% to 101% grade A")
+  expect parse_error("moisture up to 1% deduct 2% to 101% grade A")
     == "1: '101%' isn't a percentage from 0% to 100%, with up to 4 decimals"
-  expect mistake_in("moisture up to 1% deduct 2% to grade A").starts_with("1: expected a band")
+  expect parse_error("moisture up to 1% deduct 2% to grade A").starts_with("1: expected a band")
 }
 
 test "a tolerance may come anywhere, and be from 0% to 100%" {
@@ -63,11 +63,11 @@ test "a tolerance may come anywhere, and be from 0% to 100%" {
 }
 
 test "a contract has at most one tolerance, which is one percentage" {
-  expect mistake_in("tolerance 1%\ntolerance 1%") == "2: there's already a 'tolerance' line"
-  expect mistake_in(each("tolerance", "tolerance 50 kg", "tolerance 1% 2%"))
+  expect parse_error("tolerance 1%\ntolerance 1%") == "2: there's already a 'tolerance' line"
+  expect parse_error(each("tolerance", "tolerance 50 kg", "tolerance 1% 2%"))
     == "1: expected a tolerance, as in 'tolerance 1%'"
   share = each("100.0001%", "-1%", "1", "0.00001%")
-  expect mistake_in("tolerance {share}")
+  expect parse_error("tolerance {share}")
     == "1: '{share}' isn't a percentage from 0% to 100%, with up to 4 decimals"
 }
 
@@ -79,8 +79,8 @@ test "a minimum may come anywhere, in any unit, and be from 1 kg to a million to
 }
 
 test "a contract has at most one minimum, which is one weight" {
-  expect mistake_in("minimum 5 t\nminimum 5 t") == "2: there's already a 'minimum' line"
-  expect mistake_in(each("minimum", "minimum 5", "minimum 5t", "minimum 5 t net"))
+  expect parse_error("minimum 5 t\nminimum 5 t") == "2: there's already a 'minimum' line"
+  expect parse_error(each("minimum", "minimum 5", "minimum 5t", "minimum 5 t net"))
     == "1: expected a minimum, as in 'minimum 5 t'"
 }
 
@@ -96,13 +96,13 @@ test "a minimum has to be whole kilograms, above zero and within the limit on a 
     "5,000 kg",
     "5 lb",
   )
-  expect mistake_in("minimum {weight}")
+  expect parse_error("minimum {weight}")
     == "1: '{weight}' isn't a minimum in mg, g, kg or t, from 1 kg to 1000000 t by 1 kg"
 }
 
 test "a minimum may have a point only in tonnes" {
   weight = each("5000.0 kg", "5. kg", "5000.000 g", "5000000.0 mg")
-  expect mistake_in("minimum {weight}")
+  expect parse_error("minimum {weight}")
     == "1: '{weight}' could be misread, so a minimum may have a point only if it's in t"
 }
 

@@ -1,11 +1,11 @@
 // Loads whose files leave out a measure's samples.
-import server/scenarios { CommandResult }
-import ./case_files { contract_text, load_text, mistake_in, output_for, printed }
+import server/scenarios
+import ./case_files { contract_text, load_text, output_for }
 import ./drawn
 import ./lines { Mistake }
-import ./owner { dried, expect_refusal, mixed_paper, sorted, truck }
+import ./owner { dried, mixed_paper, sorted, truck }
+import ./running { expect_refusal, expect_report, mistake_in, printed }
 import ./slow_model { Case, Measure }
-import ./terms { expect_result }
 
 test "a load that's under the minimum is rejected with no samples" with scenarios {
   stdout = """
@@ -25,7 +25,7 @@ test "a load that's under the minimum is rejected with no samples" with scenario
 
     """
   load = truck("WP-3005", "11300 kg")
-  expect_result(mixed_paper + "minimum 5 t\n", load, CommandResult { exit_code: 1, stdout })
+  expect_report(mixed_paper + "minimum 5 t\n", load, exit_code: 1, stdout)
 }
 
 test "a load that's too dirty is rejected with no moisture sample" with scenarios {
@@ -51,7 +51,7 @@ test "a load that's too dirty is rejected with no moisture sample" with scenario
 
     """
   load = truck("WP-3006", "25160 kg") + sorted("5000 g")
-  expect_result(mixed_paper, load, CommandResult { exit_code: 1, stdout })
+  expect_report(mixed_paper, load, exit_code: 1, stdout)
 }
 
 test "an unsorted load that's too wet is told that it reads light too" with scenarios {
@@ -79,7 +79,7 @@ test "an unsorted load that's too wet is told that it reads light too" with scen
 
     """
   contract = mixed_paper + "minimum 5 t\n"
-  expect_result(contract, load, CommandResult { exit_code: 1, stdout })
+  expect_report(contract, load, exit_code: 1, stdout)
 }
 
 test "a load that only might fail still needs all its samples" with scenarios {

@@ -1,6 +1,7 @@
 // These tests run the real main on a simulated machine.
-import server/scenarios { CommandResult, run_command, start_command, write_file }
+import server/scenarios { run_command, start_command, write_file }
 import ./owner
+import ./running { expect_refusal, expect_report, with_files }
 
 const contract_text: Str = embed "../examples/contract.txt"
 const settled: Str = embed "../examples/settled.txt"
@@ -8,30 +9,22 @@ const settled_output: Str = embed "../examples/settled.out"
 const in_doubt: Str = embed "../examples/in-doubt.txt"
 const in_doubt_output: Str = embed "../examples/in-doubt.out"
 
-fn with_load(load: Str, scene: fn()) {
-  scenarios.run(main, autostart: false, files: [("contract", contract_text), ("load", load)], scene)
-}
-
 test "a load with a sure grade gets a ticket" with scenarios {
-  with_load(settled, () => {
-    expect run_command("contract load") == CommandResult { stdout: settled_output }
-  })
+  expect_report(contract_text, settled, exit_code: 0, settled_output)
 }
 
 test "a load in doubt gets a payable range and advice, and no ticket" with scenarios {
-  with_load(in_doubt, () => {
-    expect run_command("contract load") == CommandResult { exit_code: 3, stdout: in_doubt_output }
-  })
+  expect_report(contract_text, in_doubt, exit_code: 3, in_doubt_output)
 }
 
 test "a sample of the advised size gets the ticket" with scenarios {
-  with_load(in_doubt.replace("250 g", "1.4 kg").replace("221 g", "1238 g"), () => {
+  with_files(contract_text, in_doubt.replace("250 g", "1.4 kg").replace("221 g", "1238 g"), () => {
     expect run_command("contract load").exit_code == 0
   })
 }
 
 test "a limit between two bands of the same grade and rate leaves no doubt" with scenarios {
-  with_load(in_doubt, () => {
+  with_files(contract_text, in_doubt, () => {
     write_file("same", contract_text.replace("8%  grade wet", "2%  grade damp"))
     run = run_command("same load")
     expect run.exit_code == 0
@@ -47,7 +40,11 @@ test "a limit between two bands of the same grade and rate leaves no doubt" with
 
 // The load in doubt, with these moisture samples in place of its own.
 fn with_samples(samples: [Str], scene: fn()) {
-  with_load("{in_doubt.cut_text("wet").0}scale hook step 50 g\n{samples.join("\n")}", scene)
+  with_files(
+    contract_text,
+    "{in_doubt.cut_text("wet").0}scale hook step 50 g\n{samples.join("\n")}",
+    scene,
+  )
 }
 
 test "one sample can't hide another's water by gaining weight" with scenarios {
@@ -83,7 +80,7 @@ test "a coarse weighing isn't blamed for weights that its sample can't have had"
 
 test "the advice says when no sample will do" with scenarios {
   on_limit = in_doubt.replace("221 g", "220 g")
-  with_load(on_limit, () => {
+  with_files(contract_text, on_limit, () => {
     expect run_command("contract load").stdout.ends_with("""
         To halve the range: dry at least 520 g of wet paper in all.
         To decide the grade, if the load is truly as read: no sample is sure to, as it reads on a band's limit.
@@ -109,7 +106,7 @@ test "the advice says when no sample will do" with scenarios {
 }
 
 test "each measure in doubt names its own weighing" with scenarios {
-  with_load(settled.replace("620 g", "190 g").replace("223 g", "218 g"), () => {
+  with_files(contract_text, settled.replace("620 g", "190 g").replace("223 g", "218 g"), () => {
     output = run_command("contract load").stdout
     expect output.contains("""
       The grade for contaminants is in doubt.
@@ -125,7 +122,7 @@ test "each measure in doubt names its own weighing" with scenarios {
 }
 
 test "a rejection deducts the whole load, and says why" with scenarios {
-  with_load(in_doubt.replace("221 g", "190 g"), () => {
+  with_files(contract_text, in_doubt.replace("221 g", "190 g"), () => {
     run = run_command("contract load")
     expect (run.exit_code, run.stderr) == (1, "")
     expect run.stdout.starts_with("LOAD REJECTED\n")
@@ -142,36 +139,29 @@ test "a rejection deducts the whole load, and says why" with scenarios {
   })
 }
 
-fn refusal(message: Str) -> CommandResult {
-  CommandResult { exit_code: 2, stderr: "settle: {message}\n" }
-}
-
 test "bad input is refused with its file and line, and prints no verdict" with scenarios {
-  with_load(settled.replace("31240", "31245"), () => {
-    expect run_command("contract load")
-      == refusal("load:7: bridge reads in steps of 20 kg, so it can't show 31245 kg")
-    expect run_command("contract absent") == refusal("absent: no such file or folder")
-    write_file("blank", "")
-    expect run_command("blank load") == refusal("blank: there's no 'contract' line")
-  })
+  off_step = "load:7: bridge reads in steps of 20 kg, so it can't show 31245 kg"
+  expect_refusal(contract_text, settled.replace("31240", "31245"), off_step)
+  expect_refusal(contract_text, settled, "absent: no such file or folder", args: "contract absent")
+
+  // A file goes by its own name, and not by its place on the command line.
+  expect_refusal(contract_text, "", "load: there's no 'contract' line", args: "load contract")
 }
 
 test "a sample that reads nothing when dry is a slip, and doesn't reject the load" with scenarios {
   load = owner.truck("WP-3002", "23920 kg") + owner.sorted("930 g") + owner.dried("250 g", "0 g")
-  with_load(load, () => {
-    expect run_command("contract load") == refusal("load:10: dry has to weigh more than zero")
-  })
+  expect_refusal(contract_text, load, "load:10: dry has to weigh more than zero")
 }
 
 test "the command takes a contract and a load" with scenarios {
-  with_load(settled, () => {
+  with_files(contract_text, settled, () => {
     expect run_command("--help").stdout.contains("CONTRACT LOAD")
     expect run_command("contract").exit_code == 2
   })
 }
 
 test "a reader that goes away ends the command with 141" with scenarios {
-  with_load(settled, () => {
+  with_files(contract_text, settled, () => {
     process = start_command("contract load")
     process.close_output()
     expect process.wait_for_exit(1m) == 141
@@ -180,7 +170,7 @@ test "a reader that goes away ends the command with 141" with scenarios {
 
 test "one very long name doesn't pad every row to its width" with scenarios {
   long = "contaminant 0 g on bench {"x".repeat(10_000)}\n"
-  with_load(settled + long + "contaminant 0 g on bench\n".repeat(100), () => {
+  with_files(contract_text, settled + long + "contaminant 0 g on bench\n".repeat(100), () => {
     run = run_command("contract load")
     expect run.exit_code == 0 and run.stdout.size < 100_000
   })

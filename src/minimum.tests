@@ -1,7 +1,7 @@
 // The owner's cases for a minimum, and loads that are near one, run through the real main.
-import server/scenarios { CommandResult }
-import ./owner { dried, expect_refusal, light_load, mixed_paper, sorted, truck }
-import ./terms { expect_result }
+import server/scenarios
+import ./owner { dried, light_load, mixed_paper, sorted, truck }
+import ./running { expect_refusal, expect_report }
 
 const flat = """
   contaminants up to 1% deduct 0% grade clean
@@ -60,7 +60,7 @@ test "a load under the minimum is rejected" with scenarios {
 
     """
   contract = "contract Mixed paper\nminimum 5 t\n{flat}"
-  expect_result(contract, load, CommandResult { exit_code: 1, stdout })
+  expect_report(contract, load, exit_code: 1, stdout)
 }
 
 test "the minimum is on the net load, before any deduction" with scenarios {
@@ -104,7 +104,7 @@ test "the minimum is on the net load, before any deduction" with scenarios {
 
     """
   contract = "contract Mixed paper\ntolerance 1%\n{sliding}minimum 17.5 t\n"
-  expect_result(contract, load, CommandResult { stdout })
+  expect_report(contract, load, exit_code: 0, stdout)
 }
 
 test "the minimum comes ahead of the other reasons, in kilograms" with scenarios {
@@ -148,7 +148,7 @@ test "the minimum comes ahead of the other reasons, in kilograms" with scenarios
 
     """
   contract = "minimum 12500 kg\ncontract Mixed paper\n{flat}"
-  expect_result(contract, load, CommandResult { exit_code: 1, stdout })
+  expect_report(contract, load, exit_code: 1, stdout)
 }
 
 test "neither a tolerance nor a grade in doubt saves a light load" with scenarios {
@@ -190,7 +190,7 @@ test "neither a tolerance nor a grade in doubt saves a light load" with scenario
 
     """
   contract = "contract Mixed paper\ntolerance 100%\nminimum 5000000 g\n{sliding}"
-  expect_result(contract, load, CommandResult { exit_code: 1, stdout })
+  expect_report(contract, load, exit_code: 1, stdout)
 }
 
 test "a net load that rounds to exactly the minimum is enough" with scenarios {
@@ -232,7 +232,7 @@ test "a net load that rounds to exactly the minimum is enough" with scenarios {
 
     """
   contract = "contract Mixed paper\nminimum 500 kg\n{flat}"
-  expect_result(contract, load, CommandResult { stdout })
+  expect_report(contract, load, exit_code: 0, stdout)
 }
 
 test "a rejection doesn't mention a minimum that was met" with scenarios {
@@ -274,7 +274,7 @@ test "a rejection doesn't mention a minimum that was met" with scenarios {
 
     """
   contract = "contract Mixed paper\nminimum 5 t\n{flat}"
-  expect_result(contract, load, CommandResult { exit_code: 1, stdout })
+  expect_report(contract, load, exit_code: 1, stdout)
 }
 
 const wp_2007 = """
@@ -292,10 +292,10 @@ const wp_2007 = """
   """
 
 test "a minimum that isn't whole kilograms is refused" with scenarios {
-  stderr = "settle: contract:2: "
-    + "'5.0005 t' isn't a minimum in mg, g, kg or t, from 1 kg to 1000000 t by 1 kg\n"
+  message =
+    "contract:2: " + "'5.0005 t' isn't a minimum in mg, g, kg or t, from 1 kg to 1000000 t by 1 kg"
   contract = "contract Mixed paper\nminimum 5.0005 t\n{flat}"
-  expect_result(contract, wp_2007, CommandResult { exit_code: 2, stderr })
+  expect_refusal(contract, wp_2007, message)
 }
 
 test "a minimum with a point between its thousands is refused" with scenarios {
@@ -307,9 +307,9 @@ test "a minimum with a point between its thousands is refused" with scenarios {
 }
 
 test "a second minimum is refused" with scenarios {
-  stderr = "settle: contract:8: there's already a 'minimum' line\n"
+  message = "contract:8: there's already a 'minimum' line"
   contract = "contract Mixed paper\nminimum 5 t\n{flat}minimum 5 t\n"
-  expect_result(contract, wp_2007, CommandResult { exit_code: 2, stderr })
+  expect_refusal(contract, wp_2007, message)
 }
 
 test "a load that could be on either side of the minimum is left in doubt" with scenarios {
@@ -341,7 +341,7 @@ test "a load that could be on either side of the minimum is left in doubt" with 
 
     """
   contract = "contract Mixed paper\nminimum 18.17 t\n{flat}"
-  expect_result(contract, wp_2007, CommandResult { exit_code: 3, stdout })
+  expect_report(contract, wp_2007, exit_code: 3, stdout)
 }
 
 test "a grade in doubt is advised on after a net load in doubt" with scenarios {
@@ -381,5 +381,5 @@ test "a grade in doubt is advised on after a net load in doubt" with scenarios {
 
     """
   contract = mixed_paper + "minimum 5 t\n"
-  expect_result(contract, load, CommandResult { exit_code: 3, stdout })
+  expect_report(contract, load, exit_code: 3, stdout)
 }

@@ -1,7 +1,8 @@
 // Compares the printed verdict and its figures with the slow model's.
 import tasks
-import ./case_files { figure, load_text, output_for, percent, printed, words_after }
+import ./case_files { figure, load_text, output_for, percent, words_after }
 import ./drawn
+import ./running { printed }
 import ./slow_model { Band, Case, Measure, Reading, Varied }
 
 fn grade_in_cell(measure: Measure, possible: Band?) -> Text {

@@ -1,13 +1,13 @@
 // What a name may hold, and how it's printed.
 import random
-import server/scenarios { CommandResult }
-import ./case_files { contract_text, load_text, mistake_in, printed, words_after }
+import server/scenarios
+import ./case_files { contract_text, load_text, words_after }
 import ./contract_file
 import ./drawn
 import ./lines { Mistake }
 import ./load_file
-import ./owner { dried, expect_refusal, light_load, mixed_paper, sorted, truck }
-import ./terms { expect_result }
+import ./owner { dried, light_load, mixed_paper, sorted, truck }
+import ./running { expect_refusal, expect_report, mistake_in, printed }
 
 test "a minimum that has run into a grade's name is refused" with scenarios {
   expect_refusal(
@@ -121,7 +121,7 @@ test "two bands with one name are told apart by their limits" with scenarios {
     """
   contract = mixed_paper.replace("grade wet", "grade damp")
   load = truck("WP-3007", "25160 kg") + sorted("930 g") + dried("41 g", "36 g")
-  expect_result(contract, load, CommandResult { exit_code: 3, stdout })
+  expect_report(contract, load, exit_code: 3, stdout)
 }
 
 test "it takes the larger sample to decide between two bands with one name" {
@@ -159,7 +159,7 @@ test "two bands with one name and one rate are one grade" with scenarios {
 
     """
   contract = mixed_paper.replace("8% grade wet", "2% grade damp")
-  expect_result(contract, load, CommandResult { stdout })
+  expect_report(contract, load, exit_code: 0, stdout)
 }
 
 test "a band that's named 'rejected' is refused" with scenarios {
@@ -225,7 +225,7 @@ test "a pasted Hebrew name keeps its mark of direction, and a comment may have o
     """
   name = "\u{5e6}\u{5e4}\u{5d5}\u{5df}\u{200f}"
   load = "# {name}\n" + truck("WP-3006, {name}", "25160 kg") + sorted("5000 g")
-  expect_result(mixed_paper, load, CommandResult { exit_code: 1, stdout })
+  expect_report(mixed_paper, load, exit_code: 1, stdout)
 }
 
 // Puts the character at each place in each of the file's lines. `print` runs the changed file.

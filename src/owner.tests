@@ -1,6 +1,4 @@
 // The contract and the loads from which the owner's reports of bugs are made.
-import server/scenarios { CommandResult }
-import ./terms { expect_result }
 
 pub const mixed_paper = """
   contract Mixed paper
@@ -33,8 +31,4 @@ pub fn dried(wet: Str, dry: Str) -> Text { "wet {wet} on bench\ndry {dry} on ben
 // 4,300 kg, with sure grades.
 pub fn light_load() -> Text {
   truck("WP-3001", "11300 kg") + sorted("930 g") + dried("550 g", "489 g")
-}
-
-pub fn expect_refusal(contract: Str, load: Str, message: Str) {
-  expect_result(contract, load, CommandResult { exit_code: 2, stderr: "settle: {message}\n" })
 }

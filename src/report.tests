@@ -1,4 +1,4 @@
-import ./case_files { printed }
+import ./running { printed }
 
 // A contract, and a load in doubt. Each word in capitals is a name, and one is made `size` long.
 fn files_with(long_name: Str, size: Size, rows: Size) -> (Text, Text) {

@@ -1,7 +1,7 @@
 // The owner's cases for which doubts in a weight get a paragraph, run through the real main.
-import server/scenarios { CommandResult }
+import server/scenarios
 import ./owner { dried, mixed_paper, sorted, truck }
-import ./terms { expect_result }
+import ./running { expect_report }
 
 test "a doubt that withholds the ticket is advised on, and not a larger one" with scenarios {
   load = truck("WP-3003", "8800 kg") + sorted("930 g") + dried("125 g", "112 g")
@@ -36,7 +36,7 @@ test "a doubt that withholds the ticket is advised on, and not a larger one" wit
       To decide the grade, if the load is truly as read: dry at least 480 g of wet paper in all.
 
     """
-  expect_result(mixed_paper + "tolerance 1.5%\n", load, CommandResult { exit_code: 3, stdout })
+  expect_report(mixed_paper + "tolerance 1.5%\n", load, exit_code: 3, stdout)
 }
 
 test "two doubts that would each withhold the ticket are both advised on" with scenarios {
@@ -76,7 +76,7 @@ test "two doubts that would each withhold the ticket are both advised on" with s
       To decide the grade, if the load is truly as read: dry at least 480 g of wet paper in all.
 
     """
-  expect_result(mixed_paper + "tolerance 1%\n", load, CommandResult { exit_code: 3, stdout })
+  expect_report(mixed_paper + "tolerance 1%\n", load, exit_code: 3, stdout)
 }
 
 test "all three doubts are advised on, in order" with scenarios {
@@ -129,5 +129,5 @@ test "all three doubts are advised on, in order" with scenarios {
 
     """
   contract = mixed_paper + "tolerance 1%\n"
-  expect_result(contract, load, CommandResult { exit_code: 3, stdout })
+  expect_report(contract, load, exit_code: 3, stdout)
 }

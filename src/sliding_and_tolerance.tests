@@ -1,6 +1,6 @@
 // The owner's cases for sliding bands and a tolerance, run through the real main.
-import server/scenarios { CommandResult, run_command }
-import ./main
+import server/scenarios
+import ./running { expect_refusal, expect_report }
 
 const flat: Str = embed "../examples/contract.txt"
 const wp_1043: Str = embed "../examples/in-doubt.txt"
@@ -55,28 +55,19 @@ const wp_2001_ticket = """
 
   """
 
-pub fn expect_result(contract: Str, load: Str, expected: CommandResult) {
-  scenarios.run(
-    main.main,
-    autostart: false,
-    files: [("contract", contract), ("load", load)],
-    () => { expect run_command("contract load") == expected },
-  )
-}
-
 test "a ticket uses the sliding rates as read, and its range those at each end" with scenarios {
-  expect_result(sliding, wp_2001, CommandResult { stdout: wp_2001_ticket })
+  expect_report(sliding, wp_2001, exit_code: 0, wp_2001_ticket)
 }
 
 test "a band that starts below the end of a sliding one is refused" with scenarios {
-  stderr = "settle: contract:6: a band can't deduct less than the band before it\n"
+  message = "contract:6: a band can't deduct less than the band before it"
   contract = sliding.replace("2% to 9%", "1.9999%")
-  expect_result(contract, wp_2001, CommandResult { exit_code: 2, stderr })
+  expect_refusal(contract, wp_2001, message)
 }
 
 test "a ticket gives the tolerance that its range is just within" with scenarios {
   stdout = wp_2001_ticket + "Both are within the tolerance of 85 kg.\n"
-  expect_result(sliding + "tolerance 0.4681%\n", wp_2001, CommandResult { stdout })
+  expect_report(sliding + "tolerance 0.4681%\n", wp_2001, exit_code: 0, stdout)
 }
 
 test "a load that reads on two limits gets a ticket, graded as read" with scenarios {
@@ -121,7 +112,7 @@ test "a load that reads on two limits gets a ticket, graded as read" with scenar
     The grade for moisture is taken as read: damp.
 
     """
-  expect_result("tolerance 1%\n" + sliding, load, CommandResult { stdout })
+  expect_report("tolerance 1%\n" + sliding, load, exit_code: 0, stdout)
 }
 
 test "a load that might fail stays in doubt, however large the tolerance" with scenarios {
@@ -168,7 +159,7 @@ test "a load that might fail stays in doubt, however large the tolerance" with s
 
     """
   contract = sliding + each("", "tolerance 0%\n", "tolerance 100%\n")
-  expect_result(contract, load, CommandResult { exit_code: 3, stdout })
+  expect_report(contract, load, exit_code: 3, stdout)
 }
 
 test "a kilogram beyond the tolerance leaves the weight in doubt, with sure grades" with scenarios {
@@ -202,7 +193,7 @@ test "a kilogram beyond the tolerance leaves the weight in doubt, with sure grad
       To halve the range: dry at least 610 g of wet paper in all.
 
     """
-  expect_result(sliding + "tolerance 0.468%\n", wp_2001, CommandResult { exit_code: 3, stdout })
+  expect_report(sliding + "tolerance 0.468%\n", wp_2001, exit_code: 3, stdout)
 }
 
 test "of two grades in doubt, only the one that withholds the ticket gets advice" with scenarios {
@@ -238,7 +229,7 @@ test "of two grades in doubt, only the one that withholds the ticket gets advice
 
     """
   load = wp_1043.replace("340 g", "500 g")
-  expect_result(sliding + "tolerance 1%\n", load, CommandResult { exit_code: 3, stdout })
+  expect_report(sliding + "tolerance 1%\n", load, exit_code: 3, stdout)
 }
 
 test "a light load's doubt is blamed on the truck's coarser weighing" with scenarios {
@@ -284,7 +275,7 @@ test "a light load's doubt is blamed on the truck's coarser weighing" with scena
     Weigh the truck on a finer scale.
 
     """
-  expect_result("{flat}tolerance 1%\n", load, CommandResult { exit_code: 3, stdout })
+  expect_report("{flat}tolerance 1%\n", load, exit_code: 3, stdout)
 }
 
 test "a rate in doubt is advised on, with no grade to decide" with scenarios {
@@ -320,5 +311,5 @@ test "a rate in doubt is advised on, with no grade to decide" with scenarios {
 
     """
   contract = sliding.replace("2% to 9%", "2% to 8%") + "tolerance 0.4%\n"
-  expect_result(contract, load, CommandResult { exit_code: 3, stdout })
+  expect_report(contract, load, exit_code: 3, stdout)
 }

@@ -1,17 +1,17 @@
+import ./file_texts { example_contract }
 import ./fixtures { mixed_paper }
 import ./lines { Mistake }
-
-const example: Str = embed "../examples/contract.txt"
 
 fn parse_error(text: Str) -> Text {
   _ = parse(text) catch Mistake { line, message } { return "{line else 0}: {message}" }
   "no mistake"
 }
 
-test "the example reads as its bands" { expect parse(example) == mixed_paper() }
+test "the example reads as its bands" { expect parse(example_contract) == mixed_paper() }
 
 test "a file from Windows, or one with tabs, reads the same" {
-  expect parse("\u{feff}" + example.replace("\n", "\r\n").replace("  ", "\t")) == mixed_paper()
+  expect parse("\u{feff}" + example_contract.replace("\n", "\r\n").replace("  ", "\t"))
+    == mixed_paper()
 }
 
 test "a contract needs one name, and bands for both measures" {
@@ -33,14 +33,16 @@ test "a line that can't be read is named" {
 }
 
 test "bands that are out of order are refused" {
-  expect parse_error(example + "moisture up to 18% deduct 9% grade soaked")
+  expect parse_error(example_contract + "moisture up to 18% deduct 9% grade soaked")
     == "11: a band's limit has to be above that of the band before it"
-  expect parse_error(example + "moisture up to 20% deduct 7% grade soaked")
+  expect parse_error(example_contract + "moisture up to 20% deduct 7% grade soaked")
     == "11: a band can't deduct less than the band before it"
 }
 
 test "a sliding band has two rates, and may follow a flat one" {
-  bands = parse(example + "moisture up to 20% deduct 8% to 12.5% grade soaked to the core").moisture
+  bands = parse(
+    example_contract + "moisture up to 20% deduct 8% to 12.5% grade soaked to the core"
+  ).moisture
   expect bands.list.last()
     == Band { grade: "soaked to the core", up_to: 20, deduct: 8, slides_to: 12.5 }
 }
@@ -50,7 +52,7 @@ test "a sliding band has to rise, over some width, from no less than the band be
     == "1: a band's second rate has to be above its first"
   expect parse_error("contaminants up to 0% deduct 0% to 2% grade A")
     == "1: a sliding band's limit has to be above 0%"
-  expect parse_error(example + "moisture up to 20% deduct 7% to 12% grade soaked")
+  expect parse_error(example_contract + "moisture up to 20% deduct 7% to 12% grade soaked")
     == "11: a band can't deduct less than the band before it"
   expect parse_error("moisture up to 1% deduct 2% to 101% grade A")
     == "1: '101%' isn't a percentage from 0% to 100%, with up to 4 decimals"
@@ -58,8 +60,8 @@ test "a sliding band has to rise, over some width, from no less than the band be
 }
 
 test "a tolerance may come anywhere, and be from 0% to 100%" {
-  expect parse("tolerance 0%\n" + example) == Contract { ..mixed_paper(), tolerance: 0 }
-  expect parse(example + "tolerance 100%") == Contract { ..mixed_paper(), tolerance: 100 }
+  expect parse("tolerance 0%\n" + example_contract) == Contract { ..mixed_paper(), tolerance: 0 }
+  expect parse(example_contract + "tolerance 100%") == Contract { ..mixed_paper(), tolerance: 100 }
 }
 
 test "a contract has at most one tolerance, which is one percentage" {
@@ -73,9 +75,10 @@ test "a contract has at most one tolerance, which is one percentage" {
 
 test "a minimum may come anywhere, in any unit, and be from 1 kg to a million tonnes" {
   weight = each("5 t", "5.000 t", "5000 kg", "5000000 g", "5000000000 mg")
-  expect parse("minimum {weight}\n" + example) == Contract { ..mixed_paper(), minimum: 5000 }
-  expect parse(example + "minimum 0.001 t").minimum == 1
-  expect parse(example + "minimum 1000000 t").minimum == 1_000_000_000
+  expect parse("minimum {weight}\n" + example_contract)
+    == Contract { ..mixed_paper(), minimum: 5000 }
+  expect parse(example_contract + "minimum 0.001 t").minimum == 1
+  expect parse(example_contract + "minimum 1000000 t").minimum == 1_000_000_000
 }
 
 test "a contract has at most one minimum, which is one weight" {
@@ -113,7 +116,7 @@ test "a minimum with its thousands set apart is never read as another weight" (c
   (unit, in_a_kilogram) = each(("kg", 1), ("g", 1000), ("mg", 1_000_000))
   meant = count * each(1, 1000)
   number = (meant * in_a_kilogram).with_commas().replace(",", each(".", ",", " ", "'", ""))
-  contract = parse(example + "minimum {number} {unit}") catch _ {
+  contract = parse(example_contract + "minimum {number} {unit}") catch _ {
     expect number.bytes.any(c => not c.is_digit())
     return
   }

@@ -1,4 +1,4 @@
-// Short ways to build values for tests.
+// Short ways to build values for tests. file_texts.tests has the text of files instead.
 import ./assay { Assay }
 import ./contract { Band, Bands, Contract }
 import ./drying { Drying }

@@ -2,8 +2,8 @@
 import server/scenarios
 import ./case_files { contract_text, load_text, output_for }
 import ./drawn
+import ./file_texts { drying_lines, flat_contract, sorting_lines, truck_lines }
 import ./lines { Mistake }
-import ./owner { dried, mixed_paper, sorted, truck }
 import ./running { expect_refusal, expect_report, mistake_in, printed }
 import ./slow_model { Case, Measure }
 
@@ -24,8 +24,8 @@ test "a load that's under the minimum is rejected with no samples" with scenario
     The net load is under the contract's minimum of 5,000 kg.
 
     """
-  load = truck("WP-3005", "11300 kg")
-  expect_report(mixed_paper + "minimum 5 t\n", load, exit_code: 1, stdout)
+  load = truck_lines("WP-3005", "11300 kg")
+  expect_report(flat_contract + "minimum 5 t\n", load, exit_code: 1, stdout)
 }
 
 test "a load that's too dirty is rejected with no moisture sample" with scenarios {
@@ -50,12 +50,12 @@ test "a load that's too dirty is rejected with no moisture sample" with scenario
     The whole range of contaminants is above the contract's limit of 5%.
 
     """
-  load = truck("WP-3006", "25160 kg") + sorted("5000 g")
-  expect_report(mixed_paper, load, exit_code: 1, stdout)
+  load = truck_lines("WP-3006", "25160 kg") + sorting_lines("5000 g")
+  expect_report(flat_contract, load, exit_code: 1, stdout)
 }
 
 test "an unsorted load that's too wet is told that it reads light too" with scenarios {
-  load = truck("WP-4004", "11980 kg") + dried("500 g", "390 g")
+  load = truck_lines("WP-4004", "11980 kg") + drying_lines("500 g", "390 g")
   stdout = """
     LOAD REJECTED
     Load      WP-4004
@@ -78,29 +78,29 @@ test "an unsorted load that's too wet is told that it reads light too" with scen
     The whole range of moisture is above the contract's limit of 18%.
 
     """
-  contract = mixed_paper + "minimum 5 t\n"
+  contract = flat_contract + "minimum 5 t\n"
   expect_report(contract, load, exit_code: 1, stdout)
 }
 
 test "a load that only might fail still needs all its samples" with scenarios {
   (rest, keyword) = each(
-    (truck("near the minimum", "11980 kg"), "sorted"),
-    (truck("WP-4005", "11980 kg") + sorted("930 g"), "wet"),
-    (truck("near the last limit", "25160 kg") + sorted("2501 g"), "wet"),
-    (truck("near the last limit", "25160 kg") + dried("250 g", "205 g"), "sorted"),
-    (truck("good so far", "25160 kg") + sorted("930 g"), "wet"),
+    (truck_lines("near the minimum", "11980 kg"), "sorted"),
+    (truck_lines("WP-4005", "11980 kg") + sorting_lines("930 g"), "wet"),
+    (truck_lines("near the last limit", "25160 kg") + sorting_lines("2501 g"), "wet"),
+    (truck_lines("near the last limit", "25160 kg") + drying_lines("250 g", "205 g"), "sorted"),
+    (truck_lines("good so far", "25160 kg") + sorting_lines("930 g"), "wet"),
   )
-  expect_refusal(mixed_paper + "minimum 5 t\n", rest, "load: there's no '{keyword}' line")
+  expect_refusal(flat_contract + "minimum 5 t\n", rest, "load: there's no '{keyword}' line")
 }
 
 test "samples that can't be true reject no load that has left out the others" with scenarios {
   (samples, message) = each(
-    (dried("250 g", "0 g"), "load:8: dry has to weigh more than zero"),
-    (dried("250 t", "200 g"), "load: the 'wet' lines weigh more than the whole load"),
-    (sorted("930 kg"), "load: the contaminants weigh more than all that was sorted"),
+    (drying_lines("250 g", "0 g"), "load:8: dry has to weigh more than zero"),
+    (drying_lines("250 t", "200 g"), "load: the 'wet' lines weigh more than the whole load"),
+    (sorting_lines("930 kg"), "load: the contaminants weigh more than all that was sorted"),
   )
-  load = truck("WP-3008", each("11300 kg", "25160 kg")) + samples
-  expect_refusal(mixed_paper + "minimum 5 t\n", load, message)
+  load = truck_lines("WP-3008", each("11300 kg", "25160 kg")) + samples
+  expect_refusal(flat_contract + "minimum 5 t\n", load, message)
 }
 
 fn keywords(measure: Measure) -> List<Text> {

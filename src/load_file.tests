@@ -1,10 +1,9 @@
+import ./file_texts { settled_example }
 import ./fixtures
-
-const example: Str = embed "../examples/settled.txt"
 
 // The mistake in the example after one change to its text.
 fn mistake_after(before: Str, after: Str) -> Text {
-  _ = parse(example.replace(before, after)) catch Mistake { line, message } {
+  _ = parse(settled_example.replace(before, after)) catch Mistake { line, message } {
     return "{line else 0}: {message}"
   }
 
@@ -12,7 +11,7 @@ fn mistake_after(before: Str, after: Str) -> Text {
 }
 
 test "the example's samples are pooled" {
-  load = parse(example).whole_load() else panic("the example has both measures")
+  load = parse(settled_example).whole_load() else panic("the example has both measures")
   expect (load.name, load.truck.net()) == ("WP-1042, Northside Recycling", 18_160)
   expect load.contaminants.whole.reading == fixtures.mass("50 kg")
   expect load.contaminants.part.reading == fixtures.mass("930 g")
@@ -26,7 +25,8 @@ test "the example's samples are pooled" {
 test "no kind of entry can be left out, but with the rest of its measure" {
   keyword = each("load", "loaded", "empty", "sorted", "contaminant")
   expect mistake_after("{keyword} ", "# ") == "0: there's no '{keyword}' line"
-  expect parse(example.cut_text("wet").0) == Readings { ..parse(example), moisture: none }
+  expect parse(settled_example.cut_text("wet").0)
+    == Readings { ..parse(settled_example), moisture: none }
 }
 
 test "what can be given only once is refused the second time" {
@@ -88,8 +88,9 @@ test "a stray line ending can't hide a weighing in a name or a comment" {
 }
 
 test "white space around a line is harmless" {
-  expect parse(example + "\u{a0}\n") == parse(example)
-  expect parse(example.replace("\n", each("\r\r\n", "\t\n", "\n\u{c}"))) == parse(example)
+  expect parse(settled_example + "\u{a0}\n") == parse(settled_example)
+  expect parse(settled_example.replace("\n", each("\r\r\n", "\t\n", "\n\u{c}")))
+    == parse(settled_example)
 }
 
 test "a sample that could have weighed the same dry is accepted" {

@@ -1,38 +1,36 @@
 // These tests run the real main on a simulated machine.
 import server/scenarios { run_command, start_command, write_file }
-import ./owner
+import ./file_texts {
+  example_contract, in_doubt_example, sample_lines, settled_example, truck_lines,
+}
 import ./running { expect_refusal, expect_report, with_files }
 
-const contract_text: Str = embed "../examples/contract.txt"
-const settled: Str = embed "../examples/settled.txt"
 const settled_output: Str = embed "../examples/settled.out"
-const in_doubt: Str = embed "../examples/in-doubt.txt"
 const in_doubt_output: Str = embed "../examples/in-doubt.out"
 
 test "a load with a sure grade gets a ticket" with scenarios {
-  expect_report(contract_text, settled, exit_code: 0, settled_output)
+  expect_report(example_contract, settled_example, exit_code: 0, settled_output)
 }
 
 test "a load in doubt gets a payable range and advice, and no ticket" with scenarios {
-  expect_report(contract_text, in_doubt, exit_code: 3, in_doubt_output)
+  expect_report(example_contract, in_doubt_example, exit_code: 3, in_doubt_output)
 }
 
 test "a sample of the advised size gets the ticket" with scenarios {
-  with_files(contract_text, in_doubt.replace("250 g", "1.4 kg").replace("221 g", "1238 g"), () => {
-    expect run_command("contract load").exit_code == 0
-  })
+  load = in_doubt_example.replace("250 g", "1.4 kg").replace("221 g", "1238 g")
+  with_files(example_contract, load, () => { expect run_command("contract load").exit_code == 0 })
 }
 
 test "a limit between two bands of the same grade and rate leaves no doubt" with scenarios {
-  with_files(contract_text, in_doubt, () => {
-    write_file("same", contract_text.replace("8%  grade wet", "2%  grade damp"))
+  with_files(example_contract, in_doubt_example, () => {
+    write_file("same", example_contract.replace("8%  grade wet", "2%  grade damp"))
     run = run_command("same load")
     expect run.exit_code == 0
     expect run.stdout.contains("12.6733%  damp\n") and run.stdout.contains("16,582 kg  16.582 t")
 
     write_file(
       "other",
-      contract_text.replace("8%  grade wet", each("8%  grade damp", "2%  grade wet")),
+      example_contract.replace("8%  grade wet", each("8%  grade damp", "2%  grade wet")),
     )
     expect run_command("other load").exit_code == 3
   })
@@ -40,11 +38,8 @@ test "a limit between two bands of the same grade and rate leaves no doubt" with
 
 // The load in doubt, with these moisture samples in place of its own.
 fn with_samples(samples: [Str], scene: fn()) {
-  with_files(
-    contract_text,
-    "{in_doubt.cut_text("wet").0}scale hook step 50 g\n{samples.join("\n")}",
-    scene,
-  )
+  load = "{in_doubt_example.cut_text("wet").0}scale hook step 50 g\n{samples.join("\n")}"
+  with_files(example_contract, load, scene)
 }
 
 test "one sample can't hide another's water by gaining weight" with scenarios {
@@ -79,8 +74,8 @@ test "a coarse weighing isn't blamed for weights that its sample can't have had"
 }
 
 test "the advice says when no sample will do" with scenarios {
-  on_limit = in_doubt.replace("221 g", "220 g")
-  with_files(contract_text, on_limit, () => {
+  on_limit = in_doubt_example.replace("221 g", "220 g")
+  with_files(example_contract, on_limit, () => {
     expect run_command("contract load").stdout.ends_with("""
         To halve the range: dry at least 520 g of wet paper in all.
         To decide the grade, if the load is truly as read: no sample is sure to, as it reads on a band's limit.
@@ -94,19 +89,20 @@ test "the advice says when no sample will do" with scenarios {
     expect run_command("contract fine").stdout
       .contains("range: it's already under 0.0003 points wide.")
 
-    write_file("coarse", in_doubt.replace("340 g     on bench", "0 kg on bridge"))
+    write_file("coarse", in_doubt_example.replace("340 g     on bench", "0 kg on bridge"))
     expect run_command("contract coarse").stdout.contains("range: sort at least 210 kg in all.")
 
     write_file(
       "light",
-      in_doubt.replace("340 g     on bench", "0 kg on bridge").replace("29860", "13000"),
+      in_doubt_example.replace("340 g     on bench", "0 kg on bridge").replace("29860", "13000"),
     )
     expect run_command("contract light").stdout.contains("range: use finer scales, as these would")
   })
 }
 
 test "each measure in doubt names its own weighing" with scenarios {
-  with_files(contract_text, settled.replace("620 g", "190 g").replace("223 g", "218 g"), () => {
+  load = settled_example.replace("620 g", "190 g").replace("223 g", "218 g")
+  with_files(example_contract, load, () => {
     output = run_command("contract load").stdout
     expect output.contains("""
       The grade for contaminants is in doubt.
@@ -122,7 +118,7 @@ test "each measure in doubt names its own weighing" with scenarios {
 }
 
 test "a rejection deducts the whole load, and says why" with scenarios {
-  with_files(contract_text, in_doubt.replace("221 g", "190 g"), () => {
+  with_files(example_contract, in_doubt_example.replace("221 g", "190 g"), () => {
     run = run_command("contract load")
     expect (run.exit_code, run.stderr) == (1, "")
     expect run.stdout.starts_with("LOAD REJECTED\n")
@@ -141,27 +137,28 @@ test "a rejection deducts the whole load, and says why" with scenarios {
 
 test "bad input is refused with its file and line, and prints no verdict" with scenarios {
   off_step = "load:7: bridge reads in steps of 20 kg, so it can't show 31245 kg"
-  expect_refusal(contract_text, settled.replace("31240", "31245"), off_step)
-  expect_refusal(contract_text, settled, "absent: no such file or folder", args: "contract absent")
+  expect_refusal(example_contract, settled_example.replace("31240", "31245"), off_step)
+  no_file = "absent: no such file or folder"
+  expect_refusal(example_contract, settled_example, no_file, args: "contract absent")
 
   // A file goes by its own name, and not by its place on the command line.
-  expect_refusal(contract_text, "", "load: there's no 'contract' line", args: "load contract")
+  expect_refusal(example_contract, "", "load: there's no 'contract' line", args: "load contract")
 }
 
 test "a sample that reads nothing when dry is a slip, and doesn't reject the load" with scenarios {
-  load = owner.truck("WP-3002", "23920 kg") + owner.sorted("930 g") + owner.dried("250 g", "0 g")
-  expect_refusal(contract_text, load, "load:10: dry has to weigh more than zero")
+  load = truck_lines("WP-3002", "23920 kg") + sample_lines("930 g", "250 g", "0 g")
+  expect_refusal(example_contract, load, "load:10: dry has to weigh more than zero")
 }
 
 test "the command takes a contract and a load" with scenarios {
-  with_files(contract_text, settled, () => {
+  with_files(example_contract, settled_example, () => {
     expect run_command("--help").stdout.contains("CONTRACT LOAD")
     expect run_command("contract").exit_code == 2
   })
 }
 
 test "a reader that goes away ends the command with 141" with scenarios {
-  with_files(contract_text, settled, () => {
+  with_files(example_contract, settled_example, () => {
     process = start_command("contract load")
     process.close_output()
     expect process.wait_for_exit(1m) == 141
@@ -170,7 +167,8 @@ test "a reader that goes away ends the command with 141" with scenarios {
 
 test "one very long name doesn't pad every row to its width" with scenarios {
   long = "contaminant 0 g on bench {"x".repeat(10_000)}\n"
-  with_files(contract_text, settled + long + "contaminant 0 g on bench\n".repeat(100), () => {
+  load = settled_example + long + "contaminant 0 g on bench\n".repeat(100)
+  with_files(example_contract, load, () => {
     run = run_command("contract load")
     expect run.exit_code == 0 and run.stdout.size < 100_000
   })

@@ -1,40 +1,12 @@
 // The owner's cases for a minimum, and loads that are near one, run through the real main.
 import server/scenarios
-import ./owner { dried, light_load, mixed_paper, sorted, truck }
+import ./file_texts {
+  flat_contract, light_load, sample_lines, sliding_bands, strict_flat_bands, truck_lines,
+}
 import ./running { expect_refusal, expect_report }
 
-const flat = """
-  contaminants up to 1% deduct 0% grade clean
-  contaminants up to 3% deduct 2% grade fair
-  moisture up to 10% deduct 0% grade dry
-  moisture up to 12% deduct 2% grade damp
-  moisture up to 18% deduct 8% grade wet
-
-  """
-
-const sliding = """
-  contaminants up to 1% deduct 0% grade clean
-  contaminants up to 5% deduct 0% to 4% grade fair
-  moisture up to 10% deduct 0% grade dry
-  moisture up to 12% deduct 0% to 2% grade damp
-  moisture up to 18% deduct 2% to 8% grade wet
-
-  """
-
 test "a load under the minimum is rejected" with scenarios {
-  load = """
-    load WP-2001
-    scale bridge step 20 kg
-    scale floor step 100 g
-    scale bench step 1 g
-    loaded 11300 kg on bridge
-    empty 7000 kg on bridge
-    sorted 50 kg on floor
-    contaminant 930 g on bench
-    wet 500 g on bench
-    dry 445 g on bench
-
-    """
+  load = truck_lines("WP-2001", "11300 kg") + sample_lines("930 g", "500 g", "445 g")
   stdout = """
     LOAD REJECTED
     Load      WP-2001
@@ -59,24 +31,12 @@ test "a load under the minimum is rejected" with scenarios {
     The net load is under the contract's minimum of 5,000 kg.
 
     """
-  contract = "contract Mixed paper\nminimum 5 t\n{flat}"
+  contract = "contract Mixed paper\nminimum 5 t\n{strict_flat_bands}"
   expect_report(contract, load, exit_code: 1, stdout)
 }
 
 test "the minimum is on the net load, before any deduction" with scenarios {
-  load = """
-    load WP-2002
-    scale bridge step 20 kg
-    scale floor step 100 g
-    scale bench step 1 g
-    loaded 31240 kg on bridge
-    empty 13080 kg on bridge
-    sorted 50 kg on floor
-    contaminant 930 g on bench
-    wet 500 g on bench
-    dry 420 g on bench
-
-    """
+  load = truck_lines("WP-2002", "31240 kg", "13080 kg") + sample_lines("930 g", "500 g", "420 g")
   stdout = """
     SETTLEMENT TICKET
     Load      WP-2002
@@ -103,24 +63,12 @@ test "the minimum is on the net load, before any deduction" with scenarios {
     Both are within the tolerance of 181 kg.
 
     """
-  contract = "contract Mixed paper\ntolerance 1%\n{sliding}minimum 17.5 t\n"
+  contract = "contract Mixed paper\ntolerance 1%\n{sliding_bands}minimum 17.5 t\n"
   expect_report(contract, load, exit_code: 0, stdout)
 }
 
 test "the minimum comes ahead of the other reasons, in kilograms" with scenarios {
-  load = """
-    load WP-2003
-    scale bridge step 20 kg
-    scale floor step 100 g
-    scale bench step 1 g
-    loaded 20860 kg on bridge
-    empty 12940 kg on bridge
-    sorted 50 kg on floor
-    contaminant 2100 g on bench
-    wet 500 g on bench
-    dry 390 g on bench
-
-    """
+  load = truck_lines("WP-2003", "20860 kg", "12940 kg") + sample_lines("2100 g", "500 g", "390 g")
   stdout = """
     LOAD REJECTED
     Load      WP-2003
@@ -147,24 +95,12 @@ test "the minimum comes ahead of the other reasons, in kilograms" with scenarios
     The whole range of moisture is above the contract's limit of 18%.
 
     """
-  contract = "minimum 12500 kg\ncontract Mixed paper\n{flat}"
+  contract = "minimum 12500 kg\ncontract Mixed paper\n{strict_flat_bands}"
   expect_report(contract, load, exit_code: 1, stdout)
 }
 
 test "neither a tolerance nor a grade in doubt saves a light load" with scenarios {
-  load = """
-    load WP-2004
-    scale bridge step 20 kg
-    scale floor step 100 g
-    scale bench step 1 g
-    loaded 7900 kg on bridge
-    empty 7000 kg on bridge
-    sorted 50 kg on floor
-    contaminant 340 g on bench
-    wet 250 g on bench
-    dry 205 g on bench
-
-    """
+  load = truck_lines("WP-2004", "7900 kg") + sample_lines("340 g", "250 g", "205 g")
   stdout = """
     LOAD REJECTED
     Load      WP-2004
@@ -189,7 +125,7 @@ test "neither a tolerance nor a grade in doubt saves a light load" with scenario
     The net load is under the contract's minimum of 5,000 kg.
 
     """
-  contract = "contract Mixed paper\ntolerance 100%\nminimum 5000000 g\n{sliding}"
+  contract = "contract Mixed paper\ntolerance 100%\nminimum 5000000 g\n{sliding_bands}"
   expect_report(contract, load, exit_code: 1, stdout)
 }
 
@@ -231,24 +167,12 @@ test "a net load that rounds to exactly the minimum is enough" with scenarios {
     The scales' steps put the payable weight between 481 kg and 481 kg.
 
     """
-  contract = "contract Mixed paper\nminimum 500 kg\n{flat}"
+  contract = "contract Mixed paper\nminimum 500 kg\n{strict_flat_bands}"
   expect_report(contract, load, exit_code: 0, stdout)
 }
 
 test "a rejection doesn't mention a minimum that was met" with scenarios {
-  load = """
-    load WP-2006
-    scale bridge step 20 kg
-    scale floor step 100 g
-    scale bench step 1 g
-    loaded 31240 kg on bridge
-    empty 13080 kg on bridge
-    sorted 50 kg on floor
-    contaminant 340 g on bench
-    wet 500 g on bench
-    dry 390 g on bench
-
-    """
+  load = truck_lines("WP-2006", "31240 kg", "13080 kg") + sample_lines("340 g", "500 g", "390 g")
   stdout = """
     LOAD REJECTED
     Load      WP-2006
@@ -273,34 +197,23 @@ test "a rejection doesn't mention a minimum that was met" with scenarios {
     The whole range of moisture is above the contract's limit of 18%.
 
     """
-  contract = "contract Mixed paper\nminimum 5 t\n{flat}"
+  contract = "contract Mixed paper\nminimum 5 t\n{strict_flat_bands}"
   expect_report(contract, load, exit_code: 1, stdout)
 }
 
-const wp_2007 = """
-  load WP-2007
-  scale bridge step 20 kg
-  scale floor step 100 g
-  scale bench step 1 g
-  loaded 31240 kg on bridge
-  empty 13080 kg on bridge
-  sorted 50 kg on floor
-  contaminant 930 g on bench
-  wet 500 g on bench
-  dry 445 g on bench
-
-  """
+const wp_2007: Text =
+  truck_lines("WP-2007", "31240 kg", "13080 kg") + sample_lines("930 g", "500 g", "445 g")
 
 test "a minimum that isn't whole kilograms is refused" with scenarios {
   message =
     "contract:2: " + "'5.0005 t' isn't a minimum in mg, g, kg or t, from 1 kg to 1000000 t by 1 kg"
-  contract = "contract Mixed paper\nminimum 5.0005 t\n{flat}"
+  contract = "contract Mixed paper\nminimum 5.0005 t\n{strict_flat_bands}"
   expect_refusal(contract, wp_2007, message)
 }
 
 test "a minimum with a point between its thousands is refused" with scenarios {
   expect_refusal(
-    mixed_paper + "minimum 5.000 kg\n",
+    flat_contract + "minimum 5.000 kg\n",
     light_load(),
     "contract:8: '5.000 kg' could be misread, so a minimum may have a point only if it's in t",
   )
@@ -308,7 +221,7 @@ test "a minimum with a point between its thousands is refused" with scenarios {
 
 test "a second minimum is refused" with scenarios {
   message = "contract:8: there's already a 'minimum' line"
-  contract = "contract Mixed paper\nminimum 5 t\n{flat}minimum 5 t\n"
+  contract = "contract Mixed paper\nminimum 5 t\n{strict_flat_bands}minimum 5 t\n"
   expect_refusal(contract, wp_2007, message)
 }
 
@@ -340,12 +253,12 @@ test "a load that could be on either side of the minimum is left in doubt" with 
     Weigh the truck on a finer scale.
 
     """
-  contract = "contract Mixed paper\nminimum 18.17 t\n{flat}"
+  contract = "contract Mixed paper\nminimum 18.17 t\n{strict_flat_bands}"
   expect_report(contract, wp_2007, exit_code: 3, stdout)
 }
 
 test "a grade in doubt is advised on after a net load in doubt" with scenarios {
-  load = truck("WP-4001", "12000 kg") + sorted("930 g") + dried("125 g", "112 g")
+  load = truck_lines("WP-4001", "12000 kg") + sample_lines("930 g", "125 g", "112 g")
   stdout = """
     NET LOAD IN DOUBT: NO TICKET
     Load      WP-4001
@@ -380,6 +293,6 @@ test "a grade in doubt is advised on after a net load in doubt" with scenarios {
       To decide the grade, if the load is truly as read: dry at least 480 g of wet paper in all.
 
     """
-  contract = mixed_paper + "minimum 5 t\n"
+  contract = flat_contract + "minimum 5 t\n"
   expect_report(contract, load, exit_code: 3, stdout)
 }

@@ -2,6 +2,7 @@
 import tasks
 import ./case_files { figure, load_text, output_for, percent, words_after }
 import ./drawn
+import ./file_texts { example_contract, in_doubt_example }
 import ./running { printed }
 import ./slow_model { Band, Case, Measure, Reading, Varied }
 
@@ -353,8 +354,6 @@ fn Delivery.case(self) -> Case {
   }
 }
 
-const example_contract: Str = embed "../examples/contract.txt"
-
 fn Delivery.check(self) -> Text {
   case = @case()
   check_against_model(case, printed(example_contract, load_text(case)))
@@ -379,8 +378,6 @@ test "they match across every band's limit" {
 
   expect titles.size == 3
 }
-
-const in_doubt: Str = embed "../examples/in-doubt.txt"
 
 // From the smallest weight that can be entered to the largest.
 table Extreme | text: Str {
@@ -412,7 +409,7 @@ test "extreme samples get a verdict or a refusal, and never a panic" {
 }
 
 test "a damaged load gets a verdict or a refusal" (position: u16, new_byte: u8?) {
-  var load = copy in_doubt.bytes
+  var load = copy in_doubt_example.bytes
   index = Int(position) % load.size
   if new_byte is some(byte) { load[index] = byte } else { load.truncate(index) }
   _ = tasks.isolated(limits: tasks.Limits { cpu: :total(1s), memory: 1 << 28 }, () => {

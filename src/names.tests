@@ -4,24 +4,24 @@ import server/scenarios
 import ./case_files { contract_text, load_text, words_after }
 import ./contract_file
 import ./drawn
+import ./file_texts { flat_contract, light_load, sample_lines, sorting_lines, truck_lines }
 import ./lines { Mistake }
 import ./load_file
-import ./owner { dried, light_load, mixed_paper, sorted, truck }
 import ./running { expect_refusal, expect_report, mistake_in, printed }
 
 test "a minimum that has run into a grade's name is refused" with scenarios {
   expect_refusal(
-    mixed_paper.trim() + "minimum 5 t\n",
+    flat_contract.trim() + "minimum 5 t\n",
     light_load(),
     "contract:7: the name has 'minimum 5' in it, like an entry that needs its own line",
   )
 }
 
 test "a weighing that has run into another's name is refused" with scenarios {
-  wp_4007 = truck("WP-4007", "25160 kg") + sorted("930 g") + dried("550 g", "489 g")
+  wp_4007 = truck_lines("WP-4007", "25160 kg") + sample_lines("930 g", "550 g", "489 g")
   load = each(light_load(), wp_4007)
   expect_refusal(
-    mixed_paper,
+    flat_contract,
     load + "contaminant 20 g on bench film" + "contaminant 2 kg on bench\n",
     "load:11: the name has '2 kg on' in it, like an entry that needs its own line",
   )
@@ -40,14 +40,14 @@ test "the contract's name and each kind of band's are searched for each keyword"
 
 test "a keyword with no figure after it is part of a name" {
   name = each("minimum", "minimum of 5 t", "5 deduct", "deducts 2%", "tolerance B2")
-  expect contract_file.parse(mixed_paper.replace("Mixed paper", name)).name == name
+  expect contract_file.parse(flat_contract.replace("Mixed paper", name)).name == name
 }
 
 test "the load's name and each weighing's are searched for any number and unit" {
   sign = "{each("5", "0.5", ".5", "1e3", "13,080", "2000000")} {each("mg", "g", "kg", "t")} on"
   start = each("load", "load A", "loaded 5 g on bench", "dry 5 g on bench A")
   message = "the name has '{sign}' in it, like an entry that needs its own line"
-  expect mistake_in(mixed_paper, "scale bench step 1 g\n{start} {sign}")
+  expect mistake_in(flat_contract, "scale bench step 1 g\n{start} {sign}")
     == Mistake { line: 2, message }
 }
 
@@ -119,20 +119,20 @@ test "two bands with one name are told apart by their limits" with scenarios {
       To decide the grade, if the load is truly as read: dry at least 980 g of wet paper in all.
 
     """
-  contract = mixed_paper.replace("grade wet", "grade damp")
-  load = truck("WP-3007", "25160 kg") + sorted("930 g") + dried("41 g", "36 g")
+  contract = flat_contract.replace("grade wet", "grade damp")
+  load = truck_lines("WP-3007", "25160 kg") + sample_lines("930 g", "41 g", "36 g")
   expect_report(contract, load, exit_code: 3, stdout)
 }
 
 test "it takes the larger sample to decide between two bands with one name" {
-  contract = mixed_paper.replace("grade wet", "grade damp")
+  contract = flat_contract.replace("grade wet", "grade damp")
   (wet, dry, title) = each(("88 g", "77 g", "GRADE IN DOUBT"), ("980 g", "860 g", "SETTLEMENT"))
-  load = truck("WP-3007", "25160 kg") + sorted("930 g") + dried(wet, dry)
+  load = truck_lines("WP-3007", "25160 kg") + sample_lines("930 g", wet, dry)
   expect printed(contract, load).starts_with(title)
 }
 
 test "two bands with one name and one rate are one grade" with scenarios {
-  load = truck("WP-4006", "25160 kg") + sorted("0 g") + dried("250 g", "220 g")
+  load = truck_lines("WP-4006", "25160 kg") + sample_lines("0 g", "250 g", "220 g")
   stdout = """
     SETTLEMENT TICKET
     Load      WP-4006
@@ -158,13 +158,13 @@ test "two bands with one name and one rate are one grade" with scenarios {
     The scales' steps put the payable weight between 17,778 kg and 17,817 kg.
 
     """
-  contract = mixed_paper.replace("8% grade wet", "2% grade damp")
+  contract = flat_contract.replace("8% grade wet", "2% grade damp")
   expect_report(contract, load, exit_code: 0, stdout)
 }
 
 test "a band that's named 'rejected' is refused" with scenarios {
   expect_refusal(
-    mixed_paper.replace("grade damp", "grade rejected"),
+    flat_contract.replace("grade damp", "grade rejected"),
     light_load(),
     "contract:6: a grade can't be named 'rejected', as a load in its band is accepted",
   )
@@ -172,7 +172,7 @@ test "a band that's named 'rejected' is refused" with scenarios {
 
 test "a grade's name may have that word among others" {
   name = each("not rejected", "rejected once", "rejecteds")
-  expect mistake_in(mixed_paper.replace("damp", name), light_load()) is none
+  expect mistake_in(flat_contract.replace("damp", name), light_load()) is none
 }
 
 type Name = damp | wet | rejected | shouted
@@ -190,7 +190,7 @@ test "no two things that a load could be graded look alike" (names: [Name; 4], s
     contract.add("moisture up to {10 + i}% deduct {rate} grade {name.text()}\n")
   }
 
-  load = truck("A", "25160 kg") + sorted("930 g") + dried("41 g", "36 g")
+  load = truck_lines("A", "25160 kg") + sample_lines("930 g", "41 g", "36 g")
   if names.any(name => name is :rejected | :shouted) {
     expect mistake_in(contract, load) is not none
     return
@@ -224,8 +224,8 @@ test "a pasted Hebrew name keeps its mark of direction, and a comment may have o
 
     """
   name = "\u{5e6}\u{5e4}\u{5d5}\u{5df}\u{200f}"
-  load = "# {name}\n" + truck("WP-3006, {name}", "25160 kg") + sorted("5000 g")
-  expect_report(mixed_paper, load, exit_code: 1, stdout)
+  load = "# {name}\n" + truck_lines("WP-3006, {name}", "25160 kg") + sorting_lines("5000 g")
+  expect_report(flat_contract, load, exit_code: 1, stdout)
 }
 
 // Puts the character at each place in each of the file's lines. `print` runs the changed file.
@@ -253,7 +253,7 @@ fn check_each_place(file: Str, keyword: Str, unseen: Str, print: fn(Str) -> Text
 
 test "the two marks are allowed just in comments and a file's own name, and their like nowhere" {
   unseen = each("\u{200e}", "\u{200f}", "\u{61c}", "\u{202e}", "\u{2067}", "\u{1b}")
-  contract = "# Terms\n{mixed_paper}tolerance 1%\nminimum 1 t\n"
+  contract = "# Terms\n{flat_contract}tolerance 1%\nminimum 1 t\n"
   load = "# Gate two\n{light_load()}contaminant 20 g on bench film\n"
   check_each_place(contract, "contract", unseen, changed => printed(changed, load))
   check_each_place(load, "load", unseen, changed => printed(contract, changed))
@@ -264,6 +264,6 @@ test "a mark can't hide an entry that has run into a name" {
   term = each("minimum{mark} 5 t", "minimum {mark}5 t", "minimum {mark} 5 t")
   expect mistake_in("contract A{term}", "")?.message
     == "the name has 'minimum 5' in it, like an entry that needs its own line"
-  expect mistake_in(mixed_paper, "load Awet {mark}250 g{mark} on bench")?.message
+  expect mistake_in(flat_contract, "load Awet {mark}250 g{mark} on bench")?.message
     == "the name has '250 g on' in it, like an entry that needs its own line"
 }

@@ -1,33 +1,12 @@
 // The owner's cases for sliding bands and a tolerance, run through the real main.
 import server/scenarios
+import ./file_texts {
+  example_contract, in_doubt_example, sample_lines, sliding_contract, steep_contract, truck_lines,
+}
 import ./running { expect_refusal, expect_report }
 
-const flat: Str = embed "../examples/contract.txt"
-const wp_1043: Str = embed "../examples/in-doubt.txt"
-
-const sliding = """
-  contract Mixed paper, sliding
-  contaminants up to 1% deduct 0% grade clean
-  contaminants up to 5% deduct 0% to 4% grade fair
-  moisture up to 10% deduct 0% grade dry
-  moisture up to 12% deduct 0% to 2% grade damp
-  moisture up to 18% deduct 2% to 9% grade wet
-
-  """
-
-const wp_2001 = """
-  load WP-2001
-  scale bridge step 20 kg
-  scale floor step 100 g
-  scale bench step 1 g
-  loaded 31240 kg on bridge
-  empty 13080 kg on bridge
-  sorted 50 kg on floor
-  contaminant 930 g on bench
-  wet 300 g on bench
-  dry 256 g on bench
-
-  """
+const wp_2001: Text =
+  truck_lines("WP-2001", "31240 kg", "13080 kg") + sample_lines("930 g", "300 g", "256 g")
 
 const wp_2001_ticket = """
   SETTLEMENT TICKET
@@ -56,34 +35,22 @@ const wp_2001_ticket = """
   """
 
 test "a ticket uses the sliding rates as read, and its range those at each end" with scenarios {
-  expect_report(sliding, wp_2001, exit_code: 0, wp_2001_ticket)
+  expect_report(steep_contract, wp_2001, exit_code: 0, wp_2001_ticket)
 }
 
 test "a band that starts below the end of a sliding one is refused" with scenarios {
   message = "contract:6: a band can't deduct less than the band before it"
-  contract = sliding.replace("2% to 9%", "1.9999%")
+  contract = steep_contract.replace("2% to 9%", "1.9999%")
   expect_refusal(contract, wp_2001, message)
 }
 
 test "a ticket gives the tolerance that its range is just within" with scenarios {
   stdout = wp_2001_ticket + "Both are within the tolerance of 85 kg.\n"
-  expect_report(sliding + "tolerance 0.4681%\n", wp_2001, exit_code: 0, stdout)
+  expect_report(steep_contract + "tolerance 0.4681%\n", wp_2001, exit_code: 0, stdout)
 }
 
 test "a load that reads on two limits gets a ticket, graded as read" with scenarios {
-  load = """
-    load WP-2002
-    scale bridge step 20 kg
-    scale floor step 100 g
-    scale bench step 1 g
-    loaded 33000 kg on bridge
-    empty 13000 kg on bridge
-    sorted 50 kg on floor
-    contaminant 500 g on bench
-    wet 250 g on bench
-    dry 220 g on bench
-
-    """
+  load = truck_lines("WP-2002", "33000 kg", "13000 kg") + sample_lines("500 g", "250 g", "220 g")
   stdout = """
     SETTLEMENT TICKET
     Load      WP-2002
@@ -112,23 +79,11 @@ test "a load that reads on two limits gets a ticket, graded as read" with scenar
     The grade for moisture is taken as read: damp.
 
     """
-  expect_report("tolerance 1%\n" + sliding, load, exit_code: 0, stdout)
+  expect_report("tolerance 1%\n" + steep_contract, load, exit_code: 0, stdout)
 }
 
 test "a load that might fail stays in doubt, however large the tolerance" with scenarios {
-  load = """
-    load WP-2004
-    scale bridge step 20 kg
-    scale floor step 100 g
-    scale bench step 1 g
-    loaded 33000 kg on bridge
-    empty 13000 kg on bridge
-    sorted 50 kg on floor
-    contaminant 930 g on bench
-    wet 250 g on bench
-    dry 205 g on bench
-
-    """
+  load = truck_lines("WP-2004", "33000 kg", "13000 kg") + sample_lines("930 g", "250 g", "205 g")
   stdout = """
     GRADE IN DOUBT: NO TICKET
     Load      WP-2004
@@ -158,7 +113,7 @@ test "a load that might fail stays in doubt, however large the tolerance" with s
       To decide the grade, if the load is truly as read: no sample is sure to, as it reads on a band's limit.
 
     """
-  contract = sliding + each("", "tolerance 0%\n", "tolerance 100%\n")
+  contract = steep_contract + each("", "tolerance 0%\n", "tolerance 100%\n")
   expect_report(contract, load, exit_code: 3, stdout)
 }
 
@@ -193,7 +148,7 @@ test "a kilogram beyond the tolerance leaves the weight in doubt, with sure grad
       To halve the range: dry at least 610 g of wet paper in all.
 
     """
-  expect_report(sliding + "tolerance 0.468%\n", wp_2001, exit_code: 3, stdout)
+  expect_report(steep_contract + "tolerance 0.468%\n", wp_2001, exit_code: 3, stdout)
 }
 
 test "of two grades in doubt, only the one that withholds the ticket gets advice" with scenarios {
@@ -228,8 +183,8 @@ test "of two grades in doubt, only the one that withholds the ticket gets advice
       To decide the grade, if the load is truly as read: dry at least 1.4 kg of wet paper in all.
 
     """
-  load = wp_1043.replace("340 g", "500 g")
-  expect_report(sliding + "tolerance 1%\n", load, exit_code: 3, stdout)
+  load = in_doubt_example.replace("340 g", "500 g")
+  expect_report(steep_contract + "tolerance 1%\n", load, exit_code: 3, stdout)
 }
 
 test "a light load's doubt is blamed on the truck's coarser weighing" with scenarios {
@@ -275,11 +230,11 @@ test "a light load's doubt is blamed on the truck's coarser weighing" with scena
     Weigh the truck on a finer scale.
 
     """
-  expect_report("{flat}tolerance 1%\n", load, exit_code: 3, stdout)
+  expect_report(example_contract + "tolerance 1%\n", load, exit_code: 3, stdout)
 }
 
 test "a rate in doubt is advised on, with no grade to decide" with scenarios {
-  load = wp_2001.replace("WP-2001", "WP-4002").replace("31240", "25160").replace("13080", "7000")
+  load = truck_lines("WP-4002", "25160 kg") + sample_lines("930 g", "300 g", "256 g")
   stdout = """
     WEIGHT IN DOUBT: NO TICKET
     Load      WP-4002
@@ -310,6 +265,6 @@ test "a rate in doubt is advised on, with no grade to decide" with scenarios {
       To halve the range: dry at least 610 g of wet paper in all.
 
     """
-  contract = sliding.replace("2% to 9%", "2% to 8%") + "tolerance 0.4%\n"
+  contract = sliding_contract + "tolerance 0.4%\n"
   expect_report(contract, load, exit_code: 3, stdout)
 }

@@ -1,10 +1,10 @@
 // The owner's cases for which doubts in a weight get a paragraph, run through the real main.
 import server/scenarios
-import ./owner { dried, mixed_paper, sorted, truck }
+import ./file_texts { flat_contract, sample_lines, sorting_lines, truck_lines }
 import ./running { expect_report }
 
 test "a doubt that withholds the ticket is advised on, and not a larger one" with scenarios {
-  load = truck("WP-3003", "8800 kg") + sorted("930 g") + dried("125 g", "112 g")
+  load = truck_lines("WP-3003", "8800 kg") + sample_lines("930 g", "125 g", "112 g")
   stdout = """
     WEIGHT IN DOUBT: NO TICKET
     Load      WP-3003
@@ -36,11 +36,11 @@ test "a doubt that withholds the ticket is advised on, and not a larger one" wit
       To decide the grade, if the load is truly as read: dry at least 480 g of wet paper in all.
 
     """
-  expect_report(mixed_paper + "tolerance 1.5%\n", load, exit_code: 3, stdout)
+  expect_report(flat_contract + "tolerance 1.5%\n", load, exit_code: 3, stdout)
 }
 
 test "two doubts that would each withhold the ticket are both advised on" with scenarios {
-  load = truck("WP-3004", "8200 kg") + sorted("930 g") + dried("125 g", "112 g")
+  load = truck_lines("WP-3004", "8200 kg") + sample_lines("930 g", "125 g", "112 g")
   stdout = """
     WEIGHT IN DOUBT: NO TICKET
     Load      WP-3004
@@ -76,12 +76,12 @@ test "two doubts that would each withhold the ticket are both advised on" with s
       To decide the grade, if the load is truly as read: dry at least 480 g of wet paper in all.
 
     """
-  expect_report(mixed_paper + "tolerance 1%\n", load, exit_code: 3, stdout)
+  expect_report(flat_contract + "tolerance 1%\n", load, exit_code: 3, stdout)
 }
 
 test "all three doubts are advised on, in order" with scenarios {
-  load = truck("WP-4003", "8200 kg")
-    + sorted("500 g")
+  load = truck_lines("WP-4003", "8200 kg")
+    + sorting_lines("500 g")
     + "wet 125 g on bench front\ndry 112 g on bench front\n"
     + "wet 125 g on bench rear\ndry 112 g on bench rear\n"
   stdout = """
@@ -128,6 +128,6 @@ test "all three doubts are advised on, in order" with scenarios {
       To decide the grade, if the load is truly as read: dry at least 960 g of wet paper in all.
 
     """
-  contract = mixed_paper + "tolerance 1%\n"
+  contract = flat_contract + "tolerance 1%\n"
   expect_report(contract, load, exit_code: 3, stdout)
 }

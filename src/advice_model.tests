@@ -1,8 +1,9 @@
 // Follows the printed advice on drawn loads: takes new samples of the advised weight, rounds them
 // on the same scales, and sees whether the promise is kept.
 import random { Rng }
-import ./case_files { doubt_about, output_for, words_after }
+import ./case_files { output_for }
 import ./drawn
+import ./excerpts { doubt_about, words_after }
 import ./ratio { Ratio }
 import ./slow_model { Case, Measure, Reading }
 

@@ -1,7 +1,8 @@
 // Checks the printed blame on drawn loads, by moving each weighing through the weights that it
 // could truly have in the slow model, and seeing how far the share moves.
-import ./case_files { doubt_about, load_text, output_for }
+import ./case_files { load_text, output_for }
 import ./drawn
+import ./excerpts { doubt_about }
 import ./ratio { Ratio }
 import ./slow_model { Case, Measure, Reading }
 
@@ -154,9 +155,7 @@ fn check_no_better_buy(measure: Measure, blamed: Reading) {
   }
 }
 
-fn check_drawn_case(seed: Int) -> List<Blame> { check_case(drawn.case(seed)) }
-
-fn check_case(case: Case) -> List<Blame> {
+fn check_each_blame(case: Case) -> List<Blame> {
   output = output_for(case)
   var blames = List<Blame>()
   for measure in case.measures() {
@@ -169,16 +168,20 @@ fn check_case(case: Case) -> List<Blame> {
   blames
 }
 
-test "the weighing that moves the share most is blamed" (seed: Int) { _ = check_drawn_case(seed) }
+test "the weighing that moves the share most is blamed" (seed: Int) {
+  _ = check_each_blame(drawn.case(seed))
+}
 
-test "so it is under a tolerance" (seed: Int) { _ = check_case(drawn.tolerant_case(seed)) }
+test "so it is under a tolerance" (seed: Int) { _ = check_each_blame(drawn.tolerant_case(seed)) }
 
 test "so it is when the contaminants could outweigh all that was sorted" {
-  expect check_drawn_case(-1_801_740_093).any(blame => blame.reading.keyword == "sorted")
+  expect check_each_blame(drawn.case(-1_801_740_093))
+    .any(blame => blame.reading.keyword == "sorted")
 }
 
 test "drawn loads rightly blame each kind of weighing, with and without ties" {
-  blames = List.filled_by(500, seed => check_drawn_case(seed)).flat_map(blamed => blamed)
+  blames =
+    List.filled_by(500, seed => check_each_blame(drawn.case(seed))).flat_map(blamed => blamed)
   for keyword in ["sorted", "contaminant", "wet", "dry"] {
     for is_tied in [false, true] {
       expect blames.any(blame => blame.reading.keyword == keyword and (blame.ties > 0) == is_tied)

@@ -1,4 +1,4 @@
-// Gives one of the slow model's cases to the program as text, and reads what it prints.
+// Gives one of the slow model's cases to the program as text.
 import random { Rng }
 import ./running { printed }
 import ./slow_model { Case }
@@ -50,23 +50,3 @@ pub fn load_text(case: Case) -> Text {
 }
 
 pub fn output_for(case: Case) -> Text { printed(contract_text(case), load_text(case)) }
-
-// The words after the label, on the last line that begins with it.
-pub fn words_after(output: Str, label: Str) -> List<Text>? {
-  lines = output.lines()
-  line = try lines.last_where(line => line.starts_with(label))
-  line[label.size..].words().map(word => Text(word))
-}
-
-// The kilograms on the ticket's line that has this label.
-pub fn figure(output: Str, label: Str) -> Int? {
-  (try words_after(output, label))[0].replace(",", "").to_int()
-}
-
-// The paragraph on this measure's doubt, or none if the output has none.
-pub fn doubt_about(output: Str, measure: Str) -> Text? {
-  paragraphs = output.split_text("\n\n")
-  try paragraphs.first_where(text => {
-    ["grade", "rate"].any(what => text.starts_with("The {what} for {measure} is in doubt."))
-  })
-}

@@ -1,11 +1,12 @@
 import ./assay { Measure }
 import ./drying { Drying }
-import ./fixtures { moisture, total, weighed }
+import ./fixtures { pooled_assay, total, weighed }
 
 fn blame(measure: Measure, part: [Weighing], whole: [Weighing]) -> (Text, Int, Int) {
   samples = match measure {
     :contaminants => Assay.of_contaminants(total(part), total(whole)) else panic("the part fits")
-    :moisture => moisture(List.filled_by(part.size, i => Drying { wet: whole[i], dry: part[i] }))
+    :moisture =>
+      pooled_assay(List.filled_by(part.size, i => Drying { wet: whole[i], dry: part[i] }))
   }
 
   found = coarsest(samples)

@@ -19,15 +19,15 @@ pub fn weighed(reading: Str, step: Str, label: Str = "") -> Weighing {
 
 pub fn total(weighings: [Weighing]) -> Total { Total.of(weighings) else panic("the total fits") }
 
-pub fn moisture(dryings: [Drying]) -> Assay {
+pub fn pooled_assay(dryings: [Drying]) -> Assay {
   Assay.of_moisture(dryings) else panic("the totals fit")
 }
 
-pub fn dried(wet: Str, dry: Str, step: Str) -> Assay {
-  moisture([Drying { wet: weighed(wet, step, "wet"), dry: weighed(dry, step, "dry") }])
+pub fn moisture_assay(wet: Str, dry: Str, step: Str) -> Assay {
+  pooled_assay([Drying { wet: weighed(wet, step, "wet"), dry: weighed(dry, step, "dry") }])
 }
 
-pub fn sorted(sample: Str, found: Str, step: Str) -> Assay {
+pub fn contaminant_assay(sample: Str, found: Str, step: Str) -> Assay {
   part = total([weighed(found, step, "contaminant")])
   Assay.of_contaminants(part, total([weighed(sample, step, "sorted")]))
     else panic("the contaminants came from the sample")

@@ -146,19 +146,20 @@ fn check_left_out(case: Case, is_left_out: fn(Measure) -> Bool) -> Bool {
   rest_rejects
 }
 
-fn check_drawn_case(seed: Int, left_out: Str) -> Bool {
+fn check_drawn_load_without(seed: Int, left_out: Str) -> Bool {
   check_left_out(drawn.case_with_minimum(seed), measure => left_out.contains(measure.name))
 }
 
 const ways: List<Text> = ["contaminants", "moisture", "contaminants and moisture"]
 
 test "a load without a measure is rejected if the rest rejects it, or else refused" (seed: Int) {
-  _ = check_drawn_case(seed, each(ways))
+  _ = check_drawn_load_without(seed, each(ways))
 }
 
 test "drawn loads without a measure often get each of those" {
   left_out = each(ways)
-  rejected = List.filled_by(300, seed => check_drawn_case(seed, left_out)).count(is_so => is_so)
+  rejected =
+    List.filled_by(300, seed => check_drawn_load_without(seed, left_out)).count(is_so => is_so)
   expect 30 <= rejected <= 270
 }
 

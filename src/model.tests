@@ -1,7 +1,8 @@
 // Compares the printed verdict and its figures with the slow model's.
 import tasks
-import ./case_files { figure, load_text, output_for, percent, words_after }
+import ./case_files { load_text, output_for, percent }
 import ./drawn
+import ./excerpts { figure, words_after }
 import ./file_texts { example_contract, in_doubt_example }
 import ./running { printed }
 import ./slow_model { Band, Case, Measure, Reading, Varied }

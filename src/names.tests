@@ -1,9 +1,10 @@
 // What a name may hold, and how it's printed.
 import random
 import server/scenarios
-import ./case_files { contract_text, load_text, words_after }
+import ./case_files { contract_text, load_text }
 import ./contract_file
 import ./drawn
+import ./excerpts { figure, words_after }
 import ./file_texts { flat_contract, light_load, sample_lines, sorting_lines, truck_lines }
 import ./lines { Mistake }
 import ./load_file

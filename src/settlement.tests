@@ -1,12 +1,12 @@
-import ./fixtures { dried, mixed_paper, sorted, truck }
+import ./fixtures { contaminant_assay, mixed_paper, moisture_assay, truck }
 
 // 20 tonnes, with 1 kg samples on a scale that reads to the gram.
 fn sampled(contaminants: Str, dry: Str) -> Load {
   Load {
     name: "WP-1",
     truck: truck("33000 kg", "13000 kg", step: "20 kg"),
-    contaminants: sorted("1 kg", contaminants, step: "1 g"),
-    moisture: dried("1 kg", dry, step: "1 g"),
+    contaminants: contaminant_assay("1 kg", contaminants, step: "1 g"),
+    moisture: moisture_assay("1 kg", dry, step: "1 g"),
   }
 }
 
@@ -28,7 +28,11 @@ test "either range across a limit leaves the grade in doubt" {
 
 test "a reading that fails the contract doesn't reject a load that may still meet it" {
   // This reads 18.02%, but could be 17.93%.
-  load = Load { ..sampled("5 g", dry: "900 g"), moisture: dried("999 g", "819 g", step: "1 g") }
+  load = Load {
+    ..sampled("5 g", dry: "900 g"),
+    moisture: moisture_assay("999 g", "819 g", step: "1 g"),
+  }
+
   expect outcome(load) == (:grade_in_doubt, 0, 18_419)
 }
 
@@ -57,7 +61,7 @@ test "each end of the range has to be within the tolerance, which is rounded dow
   expect with_tolerance(2.0949, dry) == :weight_in_doubt(Target { payable: 20_000, tolerance: 418 })
 
   // This reads damp, for 19,600 kg, and has the same range.
-  damp = Load { ..dry, moisture: dried("999 g", "899 g", step: "1 g") }
+  damp = Load { ..dry, moisture: moisture_assay("999 g", "899 g", step: "1 g") }
   expect with_tolerance(2.1, damp) is :settled(_)
   expect with_tolerance(2.0999, damp)
     == :weight_in_doubt(Target { payable: 19_600, tolerance: 419 })

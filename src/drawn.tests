@@ -143,7 +143,7 @@ pub fn sliding_case(seed: Int) -> Case {
 pub fn tolerant_case(seed: Int) -> Case {
   var rng = random.stream(seed, 3)
   drawn = if rng.chance(0.7) { sliding_case(seed) } else { case(seed) }
-  net = max(slow_model.net(drawn.loaded.mg, drawn.empty.mg), 1)
+  net = max(drawn.net_as_read(), 1)
   enough = (drawn.worst_error() * 1_000_000).ceil_div(net)
   share = one_of(edit rng, [enough, enough, enough - 1, enough - 1, enough / 2, 0, 1_000_000])
   Case { ..drawn, tolerance: share.clamp(0, 1_000_000) }
@@ -154,7 +154,7 @@ pub fn case_with_minimum(seed: Int) -> Case {
   var rng = random.stream(seed, 4)
   drawn = if rng.chance(0.5) { tolerant_case(seed) } else { sliding_case(seed) }
   nets = drawn.nets()
-  as_read = slow_model.net(drawn.loaded.mg, drawn.empty.mg)
+  as_read = drawn.net_as_read()
   mark = one_of(edit rng, [nets[0], as_read, nets[3], rng.between(0, 2 * as_read)])
   Case { ..drawn, minimum: max(mark + rng.between(-1, 1), 1) }
 }

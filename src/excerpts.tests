@@ -1,5 +1,7 @@
 // Picks words, figures and paragraphs out of a printed report.
 
+pub fn title(output: Str) -> Text { output.lines()[0] }
+
 // The words after the label, on the last line that begins with it.
 pub fn words_after(output: Str, label: Str) -> List<Text>? {
   lines = output.lines()

@@ -2,7 +2,7 @@
 import tasks
 import ./case_files { load_text, output_for, percent }
 import ./drawn
-import ./excerpts { figure, words_after }
+import ./excerpts { figure, title, words_after }
 import ./file_texts { example_contract, in_doubt_example }
 import ./running { printed }
 import ./slow_model { Band, Case, Measure, Reading, Varied }
@@ -29,10 +29,10 @@ fn check_grade_row(measure: Measure, output: Str) {
 }
 
 fn check_rejection(case: Case, output: Str) {
-  expect figure(output, "Net load") == slow_model.net(case.loaded.mg, case.empty.mg)
+  expect figure(output, "Net load") == case.net_as_read()
   expect figure(output, "Less rejected") == figure(output, "Net load")
   expect figure(output, "Payable") == 0
-  is_light = case.is_under_minimum(slow_model.net(case.loaded.mg, case.empty.mg))
+  is_light = case.is_under_minimum(case.net_as_read())
   expect output.contains("minimum") == is_light
   if case.minimum is some(minimum) and is_light {
     first_reason = "The net load is under the contract's minimum of {kilograms(minimum)}."
@@ -77,10 +77,10 @@ fn lines_after_the_range(output: Str) -> List<Text> {
 
 // For a load that can't fail the contract.
 fn check_tolerance(case: Case, share: Int, output: Str) {
-  tolerance = slow_model.net(case.loaded.mg, case.empty.mg) * share / 1_000_000
+  tolerance = case.net_as_read() * share / 1_000_000
   if case.worst_error() > tolerance { return check_weight_in_doubt(case, tolerance, output) }
 
-  expect output.lines()[0] == "SETTLEMENT TICKET"
+  expect title(output) == "SETTLEMENT TICKET"
   check_ticket(case, output)
   var ending: List<Text> = ["Both are within the tolerance of {kilograms(tolerance)}."]
   for measure in case.measures().filter(measure => measure.is_in_doubt()) {
@@ -92,8 +92,8 @@ fn check_tolerance(case: Case, share: Int, output: Str) {
 }
 
 fn check_weight_in_doubt(case: Case, tolerance: Int, output: Str) {
-  expect (output.lines()[0], figure(output, "Payable")) == ("WEIGHT IN DOUBT: NO TICKET", none)
-  expect figure(output, "Net load") == slow_model.net(case.loaded.mg, case.empty.mg)
+  expect (title(output), figure(output, "Payable")) == ("WEIGHT IN DOUBT: NO TICKET", none)
+  expect figure(output, "Net load") == case.net_as_read()
   alone = [Varied { truck: true }, Varied { contaminants: true }, Varied { moisture: true }]
   (truck, dirt, water) = (case.doubt(alone[0]), case.doubt(alone[1]), case.doubt(alone[2]))
   ending = lines_after_the_range(output)
@@ -140,8 +140,8 @@ fn check_truck_in_doubt(case: Case, paragraph: [Text]) {
 }
 
 fn check_net_load_in_doubt(case: Case, minimum: Int, output: Str) {
-  expect (output.lines()[0], figure(output, "Payable")) == ("NET LOAD IN DOUBT: NO TICKET", none)
-  expect figure(output, "Net load") == slow_model.net(case.loaded.mg, case.empty.mg)
+  expect (title(output), figure(output, "Payable")) == ("NET LOAD IN DOUBT: NO TICKET", none)
+  expect figure(output, "Net load") == case.net_as_read()
   nets = case.nets()
   ending = lines_after_the_range(output)
   expect ending[0]
@@ -150,16 +150,14 @@ fn check_net_load_in_doubt(case: Case, minimum: Int, output: Str) {
   check_truck_in_doubt(case, ending[2..5])
 }
 
-// Returns the verdict's title.
-fn check_against_model(case: Case, output: Str) -> Text {
+fn check_against_model(case: Case, output: Str) {
   for measure in case.measures() { check_grade_row(measure, output) }
 
-  title = output.lines()[0]
   outcomes = case.outcomes()
   if outcomes.all(paid => paid is none) {
-    expect title == "LOAD REJECTED"
+    expect title(output) == "LOAD REJECTED"
     check_rejection(case, output)
-    return title
+    return
   }
 
   payables = outcomes.map(paid => paid?.payable else 0).sorted()
@@ -167,7 +165,7 @@ fn check_against_model(case: Case, output: Str) -> Text {
   expect output.contains("between {least.with_commas()} kg and {most.with_commas()} kg.")
   if case.tolerance is some(share) and outcomes.all(paid => paid is not none) {
     check_tolerance(case, share, output)
-    return title
+    return
   }
 
   expect not output.contains("tolerance")
@@ -178,66 +176,59 @@ fn check_against_model(case: Case, output: Str) -> Text {
   if case.minimum is some(minimum) and case.nets().any(net => case.is_under_minimum(net)) {
     check_net_load_in_doubt(case, minimum, output)
   } else if case.measures().any(measure => measure.is_in_doubt()) {
-    expect (title, figure(output, "Payable")) == ("GRADE IN DOUBT: NO TICKET", none)
-    expect figure(output, "Net load") == slow_model.net(case.loaded.mg, case.empty.mg)
+    expect (title(output), figure(output, "Payable")) == ("GRADE IN DOUBT: NO TICKET", none)
+    expect figure(output, "Net load") == case.net_as_read()
   } else {
-    expect title == "SETTLEMENT TICKET"
+    expect title(output) == "SETTLEMENT TICKET"
     check_ticket(case, output)
   }
-
-  title
 }
 
-fn check_drawn_case(seed: Int) -> Text {
-  case = drawn.case(seed)
-  check_against_model(case, output_for(case))
-}
-
-test "a drawn load matches the model under a drawn contract" (seed: Int) {
-  _ = check_drawn_case(seed)
-}
-
-test "drawn loads that match it get every verdict often" {
-  var titles = Map<Text, Int>()
-  for seed in 0..1000 { titles.increment(check_drawn_case(seed)) }
-  expect titles.size == 3 and titles.all((_, count) => count >= 40)
-}
-
-fn check_sliding_case(seed: Int) -> Text {
-  case = drawn.sliding_case(seed)
-  check_against_model(case, output_for(case))
-}
-
-test "a drawn load matches the model under sliding bands" (seed: Int) {
-  _ = check_sliding_case(seed)
-}
-
-test "sliding bands often change a drawn load's ticket, and it still matches" {
-  changed = List.filled_by(500, seed => {
-    check_sliding_case(seed) == "SETTLEMENT TICKET"
-      and output_for(drawn.sliding_case(seed)) != output_for(drawn.case(seed))
-  })
-
-  expect changed.count(is_changed => is_changed) >= 50
-}
-
-// Returns the output.
-fn check_tolerant_case(seed: Int) -> Text {
-  case = drawn.tolerant_case(seed)
+// Returns the program's output, once that has matched the model. A tolerance or a minimum that
+// doesn't apply to the load mustn't change a word of it.
+fn checked_output(case: Case) -> Text {
   output = output_for(case)
-  if check_against_model(case, output) is "LOAD REJECTED" | "GRADE IN DOUBT: NO TICKET" {
+  check_against_model(case, output)
+  if case.tolerance is not none and title(output) is "LOAD REJECTED" | "GRADE IN DOUBT: NO TICKET" {
     expect output == output_for(Case { ..case, tolerance: none })
+  }
+
+  if case.minimum is not none and not case.nets().any(net => case.is_under_minimum(net)) {
+    expect output == output_for(Case { ..case, minimum: none })
   }
 
   output
 }
 
+test "a drawn load matches the model under a drawn contract" (seed: Int) {
+  _ = checked_output(drawn.case(seed))
+}
+
+test "drawn loads that match it get every verdict often" {
+  var titles = Map<Text, Int>()
+  for seed in 0..1000 { titles.increment(title(checked_output(drawn.case(seed)))) }
+  expect titles.size == 3 and titles.all((_, count) => count >= 40)
+}
+
+test "a drawn load matches the model under sliding bands" (seed: Int) {
+  _ = checked_output(drawn.sliding_case(seed))
+}
+
+test "sliding bands often change a drawn load's ticket, and it still matches" {
+  changed = List.filled_by(500, seed => {
+    output = checked_output(drawn.sliding_case(seed))
+    title(output) == "SETTLEMENT TICKET" and output != output_for(drawn.case(seed))
+  })
+
+  expect changed.count(is_changed => is_changed) >= 50
+}
+
 test "a drawn load matches the model under a tolerance" (seed: Int) {
-  _ = check_tolerant_case(seed)
+  _ = checked_output(drawn.tolerant_case(seed))
 }
 
 test "drawn loads under a tolerance often get each kind of report, and they match" {
-  outputs = List.filled_by(1000, seed => check_tolerant_case(seed))
+  outputs = List.filled_by(1000, seed => checked_output(drawn.tolerant_case(seed)))
   for words in [
     "LOAD REJECTED",
     "GRADE IN DOUBT",
@@ -258,24 +249,12 @@ test "drawn loads under a tolerance often get each kind of report, and they matc
   }
 }
 
-// Returns the output.
-fn check_case_with_minimum(seed: Int) -> Text {
-  case = drawn.case_with_minimum(seed)
-  output = output_for(case)
-  _ = check_against_model(case, output)
-  if not case.nets().any(net => case.is_under_minimum(net)) {
-    expect output == output_for(Case { ..case, minimum: none })
-  }
-
-  output
-}
-
 test "a drawn load matches the model under a minimum" (seed: Int) {
-  _ = check_case_with_minimum(seed)
+  _ = checked_output(drawn.case_with_minimum(seed))
 }
 
 test "drawn loads under a minimum often get each kind of report, and they match" {
-  outputs = List.filled_by(1000, seed => check_case_with_minimum(seed))
+  outputs = List.filled_by(1000, seed => checked_output(drawn.case_with_minimum(seed)))
   for words in [
     "SETTLEMENT TICKET",
     "GRADE IN DOUBT",
@@ -300,7 +279,7 @@ fn check_case_of_any_weight(seed: Int) -> Bool {
   }
 
   expect case.holds_its_samples()
-  _ = check_against_model(case, output)
+  check_against_model(case, output)
   true
 }
 
@@ -355,12 +334,16 @@ fn Delivery.case(self) -> Case {
   }
 }
 
-fn Delivery.check(self) -> Text {
+fn Delivery.checked_output(self) -> Text {
   case = @case()
-  check_against_model(case, printed(example_contract, load_text(case)))
+  output = printed(example_contract, load_text(case))
+  check_against_model(case, output)
+  output
 }
 
-test "the verdict and its figures match the model" (delivery: Delivery) { _ = delivery.check() }
+test "the verdict and its figures match the model" (delivery: Delivery) {
+  _ = delivery.checked_output()
+}
 
 test "they match across every band's limit" {
   var titles = Set<Text>()
@@ -373,7 +356,7 @@ test "they match across every band's limit" {
         coarseness: [9, 4, 0, 0, 1, 0, 1, 0],
       }
 
-      titles.add(delivery.check())
+      titles.add(title(delivery.checked_output()))
     }
   }
 

@@ -126,7 +126,7 @@ pub fn Measure.possible_bands(self) -> List<Band?> {
 pub data Paid { net: Int, contaminants: Int, moisture: Int, payable: Int }
 
 // These take milligrams, and return kilograms.
-pub fn net(loaded: Int, empty: Int) -> Int { (max(loaded - empty, 0) + 500_000) / 1_000_000 }
+fn net(loaded: Int, empty: Int) -> Int { (max(loaded - empty, 0) + 500_000) / 1_000_000 }
 
 pub fn pay(loaded: Int, empty: Int, contaminant_rate: Int, moisture_rate: Int) -> Paid {
   load = net(loaded, empty)
@@ -145,6 +145,8 @@ pub data Case {
 }
 
 pub fn Case.is_under_minimum(self, kilograms: Int) -> Bool { kilograms < (@minimum else 0) }
+
+pub fn Case.net_as_read(self) -> Int { net(@loaded.mg, @empty.mg) }
 
 // The net load at each extreme of the truck's weights, from least to most.
 pub fn Case.nets(self) -> List<Int> {

@@ -34,31 +34,39 @@ fn without_marks(word: Str) -> Text {
   visible
 }
 
-// Leaves out blank lines, and comments, which are lines that begin with #. The file's own name is
-// on the line that begins with `name_keyword`.
+// Leaves out blank lines and comments. The file's own name is on the line that begins with
+// `name_keyword`.
 pub fn split(text: Str, name_keyword: Str) -> List<Line> {
   var lines = List<Line>()
   for index, content in text.lines() {
-    number = index + 1
-    words = content.words().map(word => Text(word))
-    first = content.words().first() else ""
-    is_comment = first.starts_with("#")
-
-    // A mark can reorder the rest of a printed line, and neither of these shares one with a figure.
-    allows_marks = is_comment or first == name_keyword
-
-    // Names are printed on the ticket, where such a character could hide or rewrite a figure. And
-    // after a lone CR, what looks like the next entry would be lost in a name or a comment.
-    unsafe = content.trim().char_list().filter(c => c != '\t' and c.is_unsafe_to_print())
-    if unsafe.any(c => not (allows_marks and is_mark(c))) {
-      fail Mistake { line: number, message: "the line has a control character" }
-    }
-
-    if words.is_empty() or content.is_blank() or is_comment { continue }
-    lines.push(Line { number, words })
+    refuse_control_characters(content, index + 1, name_keyword)
+    if entry(content, index + 1) is some(line) { lines.push(line) }
   }
 
   lines
+}
+
+// Returns none for a blank line or a comment.
+fn entry(content: Str, number: Int) -> Line? {
+  words = content.words().map(word => Text(word))
+  if words.is_empty() or content.is_blank() or is_comment(content) { return none }
+  Line { number, words }
+}
+
+fn first_word(content: Str) -> Str { content.words().first() else "" }
+
+fn is_comment(content: Str) -> Bool { first_word(content).starts_with("#") }
+
+// Names are printed on the ticket, where such a character could hide or rewrite a figure. And after
+// a lone CR, what looks like the next entry would be lost in a name or a comment.
+fn refuse_control_characters(content: Str, number: Int, name_keyword: Str) {
+  // A mark can reorder the rest of a printed line, and neither of these shares one with a figure.
+  allows_marks = is_comment(content) or first_word(content) == name_keyword
+  for c in content.trim().chars {
+    if c != '\t' and c.is_unsafe_to_print() and not (allows_marks and is_mark(c)) {
+      fail Mistake { line: number, message: "the line has a control character" }
+    }
+  }
 }
 
 // Fills a slot that only one line may fill.

@@ -48,8 +48,8 @@ fn Entries.add(edit self, line: Line) {
     ["scale", ..] => @add_scale(line)
     ["loaded", ..] => line.set_once(edit @loaded, @weighing(line))
     ["empty", ..] => line.set_once(edit @empty, @weighing(line))
-    ["wet", ..] => add_sample(edit @wet, line, @weighing(line))
-    ["dry", ..] => add_sample(edit @dry, line, @weighing(line))
+    ["wet", ..] => add_sample(edit @wet, @named_weighing(line))
+    ["dry", ..] => add_sample(edit @dry, @named_weighing(line))
     ["sorted", ..] => @sorted.push(@weighing(line))
     ["contaminant", ..] => @contaminants.push(@weighing(line))
     else => fail line.mistake(
@@ -74,12 +74,12 @@ fn sign_of_weighing(words: [Text]) -> Text? {
   if is_number and units.is_unit(unit) { "{number} {unit} on" } else { none }
 }
 
-// A weighing's name, if it has one, starts at this word.
-const name_start = 5
+// The name is empty if the line gives none.
+type NamedWeighing { name: Text, weighing: Weighing }
 
-fn Entries.weighing(self, line: Line) -> Weighing {
-  claim if succeeds { line.words.size >= name_start }
+fn Entries.weighing(self, line: Line) -> Weighing { @named_weighing(line).weighing }
 
+fn Entries.named_weighing(self, line: Line) -> NamedWeighing {
   [keyword, number, unit, "on", scale_name, ..] =
     line.words else fail line.mistake("expected a weighing, as in '{line.words[0]} 20 kg on SCALE'")
   reading = mass(line, number, unit)
@@ -94,9 +94,9 @@ fn Entries.weighing(self, line: Line) -> Weighing {
     )
   }
 
-  name = line.name(name_start, sign_of_weighing)
+  name = line.name(5, sign_of_weighing)
   label = if name.is_empty() { keyword } else { "{keyword} ({name})" }
-  Weighing { label, line: line.number, reading, scale }
+  NamedWeighing { name, weighing: Weighing { label, line: line.number, reading, scale } }
 }
 
 fn mass(line: Line, number: Str, unit: Str) -> Mass {
@@ -105,15 +105,13 @@ fn mass(line: Line, number: Str, unit: Str) -> Mass {
   )
 }
 
-fn add_sample(edit samples: Map<Text, Weighing>, line: Line, take sample: Weighing) {
-  require line.words.size >= name_start
-
-  name = line.name(name_start, sign_of_weighing)
+fn add_sample(edit samples: Map<Text, Weighing>, take sample: NamedWeighing) {
+  NamedWeighing { name, weighing } = take sample
   if samples.has(name) {
-    fail mistake_in(sample, "comes twice, so give each sample its own name")
+    fail mistake_in(weighing, "comes twice, so give each sample its own name")
   }
 
-  samples[name] = sample
+  samples[name] = weighing
 }
 
 fn mistake_in(weighing: Weighing, message: Str) -> Mistake {

@@ -36,35 +36,38 @@ fn sign_of_term(words: [Text]) -> Text? {
 }
 
 fn add_band(edit bands: Bands, line: Line) {
-  band = match line.words {
-    [_, "up", "to", limit, "deduct", rate, "grade", _, ..] => Band {
-      grade: line.name(7, sign_of_term),
-      up_to: percentage(line, limit),
-      deduct: percentage(line, rate),
-    }
-    [_, "up", "to", limit, "deduct", first, "to", second, "grade", _, ..] => {
-      up_to = percentage(line, limit)
-      (deduct, top) = (percentage(line, first), percentage(line, second))
-      if top <= deduct {
-        fail line.mistake("a band's second rate has to be above its first")
-      }
-
-      if up_to == 0 {
-        fail line.mistake("a sliding band's limit has to be above 0%")
-      }
-
-      Band { grade: line.name(9, sign_of_term), up_to, deduct, slides_to: top }
-    }
-    else => {
-      fail line.mistake("expected a band, as in '{line.words[0]} up to 12% deduct 2% grade B'")
-    }
-  }
-
+  band = flat_band(line)
+    else sliding_band(line)
+    else fail line.mistake("expected a band, as in '{line.words[0]} up to 12% deduct 2% grade B'")
   if band.grade.equals_no_case_ascii(failing_grade) {
     fail line.mistake("a grade can't be named '{band.grade}', as a load in its band is accepted")
   }
 
   bands.add(band) catch out_of_order { fail line.mistake(out_of_order.message) }
+}
+
+// Returns none if the line doesn't have a flat band's form.
+fn flat_band(line: Line) -> Band? {
+  [_, "up", "to", limit, "deduct", rate, "grade", _, ..] = line.words else return none
+  grade = line.name(7, sign_of_term)
+  Band { grade, up_to: percentage(line, limit), deduct: percentage(line, rate) }
+}
+
+// Returns none if the line doesn't have a sliding band's form.
+fn sliding_band(line: Line) -> Band? {
+  [_, "up", "to", limit, "deduct", first, "to", second, "grade", _, ..] =
+    line.words else return none
+  up_to = percentage(line, limit)
+  (deduct, top) = (percentage(line, first), percentage(line, second))
+  if top <= deduct {
+    fail line.mistake("a band's second rate has to be above its first")
+  }
+
+  if up_to == 0 {
+    fail line.mistake("a sliding band's limit has to be above 0%")
+  }
+
+  Band { grade: line.name(9, sign_of_term), up_to, deduct, slides_to: top }
 }
 
 fn percentage(line: Line, word: Str) -> Percentage {
@@ -74,18 +77,22 @@ fn percentage(line: Line, word: Str) -> Percentage {
 
 fn minimum_weight(line: Line) -> Kilograms {
   [_, number, unit] = line.words else fail line.mistake("expected a minimum, as in 'minimum 5 t'")
-  if units.parse_mass(number, unit) is some(mass) and mass > 0 and mass % kilogram == 0 {
-    // Many people write five thousand as 5.000.
-    if unit != "t" and number.has('.') {
-      fail line.mistake(
-        "'{number} {unit}' could be misread, so a minimum may have a point only if it's in t"
-      )
-    }
-
-    return mass / kilogram
-  }
-
-  fail line.mistake(
+  minimum = whole_kilograms(number, unit) else fail line.mistake(
     "'{number} {unit}' isn't a minimum in mg, g, kg or t, from 1 kg to 1000000 t by 1 kg"
   )
+
+  // Many people write five thousand as 5.000.
+  if unit != "t" and number.has('.') {
+    fail line.mistake(
+      "'{number} {unit}' could be misread, so a minimum may have a point only if it's in t"
+    )
+  }
+
+  minimum
+}
+
+// Returns none unless the weight is a whole number of kilograms, above zero.
+fn whole_kilograms(number: Str, unit: Str) -> Kilograms? {
+  mass = try units.parse_mass(number, unit)
+  if mass > 0 and mass % kilogram == 0 { mass / kilogram } else { none }
 }

@@ -1,31 +1,31 @@
 // Splits the doubt in a payable weight among the truck and the two measures.
 import ./contract { Contract }
-import ./load { Load }
+import ./load { SampledLoad }
 import ./settlement { PayableRange, Target, a_worse_load_never_pays_more, payable }
 import ./units { Kilograms }
 
 pub type Source = truck | contaminants | moisture
 
 // What's payable at each end of this one's range, with the other two as read.
-pub fn Source.range(self, contract: Contract, load: Load) -> PayableRange {
-  (net, dirt, water) = (load.truck.net(), load.contaminants.as_read(), load.moisture.as_read())
+pub fn Source.range(self, contract: Contract, load: SampledLoad) -> PayableRange {
+  (net, dirt, water) = (load.truck.net(), load.contaminants().as_read(), load.moisture().as_read())
   match self {
     :truck => PayableRange {
       least: payable(contract, load.truck.least_net(), dirt, water),
       most: payable(contract, load.truck.most_net(), dirt, water),
     }
     :contaminants => PayableRange {
-      least: payable(contract, net, load.contaminants.highest(), water),
-      most: payable(contract, net, load.contaminants.lowest(), water),
+      least: payable(contract, net, load.contaminants().highest(), water),
+      most: payable(contract, net, load.contaminants().lowest(), water),
     }
     :moisture => PayableRange {
-      least: payable(contract, net, dirt, load.moisture.highest()),
-      most: payable(contract, net, dirt, load.moisture.lowest()),
+      least: payable(contract, net, dirt, load.moisture().highest()),
+      most: payable(contract, net, dirt, load.moisture().lowest()),
     }
   }
 }
 
-fn Source.doubt(self, contract: Contract, load: Load) -> Kilograms {
+fn Source.doubt(self, contract: Contract, load: SampledLoad) -> Kilograms {
   proof better_ends_pay_more(contract, load, self)
   range = @range(contract, load)
   range.most - range.least
@@ -35,7 +35,7 @@ fn Source.doubt(self, contract: Contract, load: Load) -> Kilograms {
 // payable range's width.
 pub data Doubts { truck: Kilograms, contaminants: Kilograms, moisture: Kilograms }
 
-pub fn Doubts.new(contract: Contract, load: Load) -> Doubts {
+pub fn Doubts.new(contract: Contract, load: SampledLoad) -> Doubts {
   Doubts {
     truck: Source.truck.doubt(contract, load),
     contaminants: Source.contaminants.doubt(contract, load),
@@ -43,11 +43,11 @@ pub fn Doubts.new(contract: Contract, load: Load) -> Doubts {
   }
 }
 
-proof fn better_ends_pay_more(contract: Contract, load: Load, source: Source) {
+proof fn better_ends_pay_more(contract: Contract, load: SampledLoad, source: Source) {
   spec (truck, net) = (load.truck, load.truck.net())
-  spec (dirt, water) = (load.contaminants.as_read(), load.moisture.as_read())
-  spec (cleanest, dirtiest) = (load.contaminants.lowest(), load.contaminants.highest())
-  spec (driest, wettest) = (load.moisture.lowest(), load.moisture.highest())
+  spec (dirt, water) = (load.contaminants().as_read(), load.moisture().as_read())
+  spec (cleanest, dirtiest) = (load.contaminants().lowest(), load.contaminants().highest())
+  spec (driest, wettest) = (load.moisture().lowest(), load.moisture().highest())
   spec range = source.range(contract, load)
   claim range.least <= payable(contract, net, dirt, water) <= range.most
 
@@ -68,14 +68,14 @@ proof fn better_ends_pay_more(contract: Contract, load: Load, source: Source) {
 }
 
 // So a measure that makes some doubt has a weighing to blame.
-pub proof fn a_doubt_has_some_width(contract: Contract, load: Load) {
+pub proof fn a_doubt_has_some_width(contract: Contract, load: SampledLoad) {
   spec made = Doubts(contract, load)
-  spec (cleanest, dirtiest) = (load.contaminants.lowest(), load.contaminants.highest())
-  spec (driest, wettest) = (load.moisture.lowest(), load.moisture.highest())
+  spec (cleanest, dirtiest) = (load.contaminants().lowest(), load.contaminants().highest())
+  spec (driest, wettest) = (load.moisture().lowest(), load.moisture().highest())
   claim if dirtiest.is_at_most(cleanest) { made.contaminants == 0 }
   claim if wettest.is_at_most(driest) { made.moisture == 0 }
 
-  (net, dirt, water) = (load.truck.net(), load.contaminants.as_read(), load.moisture.as_read())
+  (net, dirt, water) = (load.truck.net(), load.contaminants().as_read(), load.moisture().as_read())
   if dirtiest.is_at_most(cleanest) {
     a_worse_load_never_pays_more(contract, net, net, cleanest, dirtiest, water, water)
   }
@@ -100,7 +100,7 @@ pub fn Doubts.largest(self) -> Source {
 
 // The doubts that the buyer is told of: each that would withhold the ticket by itself, or else the
 // largest. That needn't be one of them, as it may be split between the two sides of the target.
-pub fn to_blame(contract: Contract, load: Load, target: Target) -> List<Source> {
+pub fn to_blame(contract: Contract, load: SampledLoad, target: Target) -> List<Source> {
   proved require settlement.settle(contract, load) == :weight_in_doubt(target)
 
   claim result.size > 0

@@ -12,9 +12,9 @@ spec fn most_part(assay: Assay) -> (Mass, Mass) {
 }
 
 // The heaviest, cleanest and driest that the load could be.
-spec fn best_case(load: Load) -> Truth {
-  (contaminants, sorted) = least_part(load.contaminants)
-  (dry, wet) = most_part(load.moisture)
+spec fn best_case(load: SampledLoad) -> Truth {
+  (contaminants, sorted) = least_part(load.contaminants())
+  (dry, wet) = most_part(load.moisture())
   Truth {
     loaded: load.truck.loaded.high(),
     empty: load.truck.empty.low(),
@@ -26,14 +26,14 @@ spec fn best_case(load: Load) -> Truth {
 }
 
 // The lightest, dirtiest and wettest.
-spec fn worst_case(load: Load) -> Truth {
-  (contaminants, sorted) = most_part(load.contaminants)
-  (dry, wet) = least_part(load.moisture)
+spec fn worst_case(load: SampledLoad) -> Truth {
+  (contaminants, sorted) = most_part(load.contaminants())
+  (dry, wet) = least_part(load.moisture())
   loaded = max(load.truck.loaded.low(), load.truck.empty.low())
   Truth { loaded, empty: min(load.truck.empty.high(), loaded), wet, dry, sorted, contaminants }
 }
 
-pub proof fn both_cases_could_be_true(load: Load) {
+pub proof fn both_cases_could_be_true(load: SampledLoad) {
   claim best_case(load).could_read_as(load), worst_case(load).could_read_as(load)
 }
 
@@ -47,7 +47,7 @@ proof fn the_ends_have_the_best_and_worst_ranks(bands: Bands, assay: Assay) {
 }
 
 // So a load that fails whatever it truly weighs is rejected.
-pub proof fn a_load_that_is_not_rejected_could_pass(contract: Contract, load: Load) {
+pub proof fn a_load_that_is_not_rejected_could_pass(contract: Contract, load: SampledLoad) {
   claim (settle(contract, load) is :rejected) == best_case(load).fails_contract(contract)
 }
 
@@ -55,7 +55,7 @@ pub proof fn a_load_that_is_not_rejected_could_pass(contract: Contract, load: Lo
 // whatever it truly weighs.
 pub proof fn a_load_in_doubt_could_have_other_grades(
   contract: Contract,
-  load: Load,
+  load: SampledLoad,
   contaminants: Band,
   moisture: Band,
 ) {
@@ -65,14 +65,19 @@ pub proof fn a_load_in_doubt_could_have_other_grades(
     == (worst_case(load).has_bands(contract, contaminants, moisture)
       and not worst_case(load).is_under_minimum(contract))
 
-  the_ends_have_the_best_and_worst_ranks(contract.contaminants, load.contaminants)
-  the_ends_have_the_best_and_worst_ranks(contract.moisture, load.moisture)
+  the_ends_have_the_best_and_worst_ranks(contract.contaminants, load.contaminants())
+  the_ends_have_the_best_and_worst_ranks(contract.moisture, load.moisture())
 }
 
-pub proof fn both_ends_of_the_payable_range_could_be_paid(contract: Contract, load: Load) {
+pub proof fn both_ends_of_the_payable_range_could_be_paid(contract: Contract, load: SampledLoad) {
   claim worst_case(load).pays(contract, payable_range(contract, load).least)
   claim best_case(load).pays(contract, payable_range(contract, load).most)
 
-  payable_is_paid(contract, worst_case(load), load.contaminants.highest(), load.moisture.highest())
-  payable_is_paid(contract, best_case(load), load.contaminants.lowest(), load.moisture.lowest())
+  payable_is_paid(
+    contract,
+    worst_case(load),
+    load.contaminants().highest(),
+    load.moisture().highest(),
+  )
+  payable_is_paid(contract, best_case(load), load.contaminants().lowest(), load.moisture().lowest())
 }

@@ -3,18 +3,18 @@ part of true_weights
 
 // Whether the readings are this load's, but for any measure that they leave out. So the load can
 // have any samples at all for that measure.
-spec fn are_from(readings: Readings, load: Load) -> Bool {
+spec fn are_from(readings: Load, load: SampledLoad) -> Bool {
   readings.name == load.name
     and readings.truck == load.truck
-    and (readings.contaminants is none or readings.contaminants == load.contaminants)
-    and (readings.moisture is none or readings.moisture == load.moisture)
+    and (readings.sorted is none or readings.sorted == load.contaminants())
+    and (readings.dried is none or readings.dried == load.moisture())
 }
 
-spec fn leave_out_a_measure(readings: Readings) -> Bool {
-  readings.contaminants is none or readings.moisture is none
+spec fn leave_out_a_measure(readings: Load) -> Bool {
+  readings.sorted is none or readings.dried is none
 }
 
-pub proof fn leaving_out_a_measure_gets_no_ticket(contract: Contract, readings: Readings) {
+pub proof fn leaving_out_a_measure_gets_no_ticket(contract: Contract, readings: Load) {
   require leave_out_a_measure(readings)
 
   claim decide(contract, readings) is none | some(:rejected)
@@ -22,8 +22,8 @@ pub proof fn leaving_out_a_measure_gets_no_ticket(contract: Contract, readings: 
 
 pub proof fn no_sample_would_have_changed_a_verdict(
   contract: Contract,
-  readings: Readings,
-  load: Load,
+  readings: Load,
+  load: SampledLoad,
 ) {
   require are_from(readings, load)
 
@@ -32,13 +32,17 @@ pub proof fn no_sample_would_have_changed_a_verdict(
 
 // Those would hold if every load were refused. Samples are asked for just when some are missing,
 // and what was weighed could truly meet the contract.
-pub proof fn no_sample_is_needlessly_asked_for(contract: Contract, readings: Readings, load: Load) {
+pub proof fn no_sample_is_needlessly_asked_for(
+  contract: Contract,
+  readings: Load,
+  load: SampledLoad,
+) {
   require are_from(readings, load)
 
   spec best = best_case(load)
-  spec is_too_dirty = readings.contaminants is not none
+  spec is_too_dirty = readings.sorted is not none
     and fails_every_band(contract.contaminants, best.contaminants, best.sorted)
-  spec is_too_wet = readings.moisture is not none
+  spec is_too_wet = readings.dried is not none
     and fails_every_band(contract.moisture, best.wet - best.dry, best.wet)
   claim (decide(contract, readings) is none)
     == (leave_out_a_measure(readings)

@@ -6,23 +6,17 @@ import ./weighing { Weighing }
 pub data Truck { loaded: Weighing, empty: Weighing }
   where empty.reading < loaded.reading, loaded.high() <= max_mass
 
-pub data Load { name: Text, truck: Truck, contaminants: Assay, moisture: Assay }
-  where contaminants.measure == :contaminants,
-    moisture.measure == :moisture,
-    truck.could_hold(contaminants),
-    truck.could_hold(moisture)
+// A load's file may leave out the samples of either measure.
+pub data Load { name: Text, truck: Truck, sorted: Assay?, dried: Assay? }
+  where if sorted is some(assay) { assay.measure == :contaminants and truck.could_hold(assay) },
+    if dried is some(assay) { assay.measure == :moisture and truck.could_hold(assay) }
 
-// What a load's file holds, which may leave out either measure.
-pub data Readings { name: Text, truck: Truck, contaminants: Assay?, moisture: Assay? }
-  where if contaminants is some(found) { found.measure == :contaminants },
-    if moisture is some(dried) { dried.measure == :moisture },
-    if contaminants is some(found) { truck.could_hold(found) },
-    if moisture is some(dried) { truck.could_hold(dried) }
+// A load that has both. No other can have a payable weight.
+pub type SampledLoad = Load where it.sorted is not none and it.dried is not none
 
-// Returns none if a measure was left out.
-pub fn Readings.whole_load(self) -> Load? {
-  Load { name: @name, truck: @truck, contaminants: try @contaminants, moisture: try @moisture }
-}
+pub fn SampledLoad.contaminants(self) -> read Assay { @sorted else never }
+
+pub fn SampledLoad.moisture(self) -> read Assay { @dried else never }
 
 // The two measures are tested apart, since the same paper may be sorted and then dried.
 pub fn Truck.could_hold(self, samples: Assay) -> Bool {

@@ -2,7 +2,7 @@
 import ./assay { Assay }
 import ./drying { Drying }
 import ./lines { Line, Mistake, missing }
-import ./load { Readings, Truck }
+import ./load { Load, Truck }
 import ./units { Mass, mass_text, max_mass }
 import ./weighing { Scale, Step, Total, Weighing }
 
@@ -18,7 +18,7 @@ type Entries {
   contaminants: List<Weighing> = [],
 }
 
-pub fn parse(text: Str) -> Readings {
+pub fn parse(text: Str) -> Load {
   var entries = Entries {}
   for line in lines.split(text, name_keyword: "load") { entries.add(line) }
   name = entries.name else fail missing("load")
@@ -30,12 +30,12 @@ pub fn parse(text: Str) -> Readings {
   }
 
   if moisture is some(dried) and not truck.could_hold(dried) { fail heavier_than_the_load("wet") }
-  Readings { name, truck, contaminants, moisture }
+  Load { name, truck, sorted: contaminants, dried: moisture }
 }
 
 // The mistake in a file that leaves out a measure, if the load can't be decided without it.
-pub fn missing_samples(readings: Readings) -> Mistake {
-  missing(if readings.contaminants is none { "sorted" } else { "wet" })
+pub fn missing_samples(load: Load) -> Mistake {
+  missing(if load.sorted is none { "sorted" } else { "wet" })
 }
 
 fn heavier_than_the_load(keyword: Str) -> Mistake {

@@ -1,5 +1,6 @@
 import ./file_texts { settled_example }
 import ./fixtures
+import ./load { SampledLoad }
 
 // The mistake in the example after one change to its text.
 fn mistake_after(before: Str, after: Str) -> Text {
@@ -11,22 +12,21 @@ fn mistake_after(before: Str, after: Str) -> Text {
 }
 
 test "the example's samples are pooled" {
-  load = parse(settled_example).whole_load() else panic("the example has both measures")
+  load = SampledLoad.of(parse(settled_example)) else panic("the example has both measures")
   expect (load.name, load.truck.net()) == ("WP-1042, Northside Recycling", 18_160)
-  expect load.contaminants.whole.reading == fixtures.mass("50 kg")
-  expect load.contaminants.part.reading == fixtures.mass("930 g")
-  expect load.moisture.whole.reading == fixtures.mass("550 g")
-  expect load.moisture.part.reading == fixtures.mass("489 g")
+  expect load.contaminants().whole.reading == fixtures.mass("50 kg")
+  expect load.contaminants().part.reading == fixtures.mass("930 g")
+  expect load.moisture().whole.reading == fixtures.mass("550 g")
+  expect load.moisture().part.reading == fixtures.mass("489 g")
 
-  rear = load.moisture.part.weighings[1]
+  rear = load.moisture().part.weighings[1]
   expect (rear.label, rear.line, rear.scale.name) == ("dry (rear bale)", 17, "bench")
 }
 
 test "no kind of entry can be left out, but with the rest of its measure" {
   keyword = each("load", "loaded", "empty", "sorted", "contaminant")
   expect mistake_after("{keyword} ", "# ") == "0: there's no '{keyword}' line"
-  expect parse(settled_example.cut_text("wet").0)
-    == Readings { ..parse(settled_example), moisture: none }
+  expect parse(settled_example.cut_text("wet").0) == Load { ..parse(settled_example), dried: none }
 }
 
 test "what can be given only once is refused the second time" {

@@ -47,10 +47,10 @@ fn read_file<T: Owned>(file: cli.File, parse: fn(Str) -> T fails Mistake) -> T {
 
 fn run(options: Options) -> Verdict {
   contract = read_file(options.contract, contract_file.parse)
-  readings = read_file(options.load, load_file.parse)
-  verdict = settlement.decide(contract, readings)
-    else fail bad_file(options.load, load_file.missing_samples(readings))
-  io.with_stdout(print => print(report.text(contract, readings, verdict))) catch e {
+  load = read_file(options.load, load_file.parse)
+  verdict = settlement.decide(contract, load)
+    else fail bad_file(options.load, load_file.missing_samples(load))
+  io.with_stdout(print => print(report.text(contract, load, verdict))) catch e {
     fail Stop { code: lost_output, message: "the output is incomplete: {e}" }
   }
 

@@ -4,29 +4,28 @@ import ./assay { Assay, Measure }
 import ./coarseness
 import ./contract { Bands, Contract, Grade, failing_grade }
 import ./doubts { Doubts }
-import ./load { Load, Readings, Truck }
+import ./load { Load, SampledLoad, Truck }
 import ./resample { Advice }
 import ./settlement { Grading, Target, Ticket, Verdict }
 import ./units { Kilograms, Mass, mass_text, percent_text }
 import ./weighing { Weighing }
 
-pub fn text(contract: Contract, readings: Readings, verdict: Verdict) -> Text {
+pub fn text(contract: Contract, load: Load, verdict: Verdict) -> Text {
   // So the claims on `decide` and `settle` hold of every verdict that's printed.
-  proved require settlement.decide(contract, readings) == verdict
+  proved require settlement.decide(contract, load) == verdict
 
-  (title, conclusion) = match (verdict, readings.whole_load()) {
-    (:rejected, _) => ("LOAD REJECTED", rejection(contract, readings))
-    (:settled(ticket), some(load)) => ("SETTLEMENT TICKET", settled(contract, load, ticket))
-    (:grade_in_doubt, some(load)) => ("GRADE IN DOUBT: NO TICKET", grade_in_doubt(contract, load))
-    (:weight_in_doubt(target), some(load)) =>
+  (title, conclusion) = match verdict {
+    :rejected => ("LOAD REJECTED", rejection(contract, load))
+    :settled(ticket) => ("SETTLEMENT TICKET", settled(contract, load, ticket))
+    :grade_in_doubt => ("GRADE IN DOUBT: NO TICKET", grade_in_doubt(contract, load))
+    :weight_in_doubt(target) =>
       ("WEIGHT IN DOUBT: NO TICKET", weight_in_doubt(contract, load, target))
-    (:net_load_in_doubt(minimum), some(load)) =>
+    :net_load_in_doubt(minimum) =>
       ("NET LOAD IN DOUBT: NO TICKET", net_load_in_doubt(contract, load, minimum))
-    (_, none) => never
   }
 
-  heading = "{title}\nLoad      {readings.name}\nContract  {contract.name}\n"
-  parts = [heading, weighings(readings), grades(contract, readings), conclusion]
+  heading = "{title}\nLoad      {load.name}\nContract  {contract.name}\n"
+  parts = [heading, weighings(load), grades(contract, load), conclusion]
   parts.filter(part => not part.is_empty()).join("\n")
 }
 
@@ -41,9 +40,9 @@ fn cell(name: Str) -> Text {
   if name.size <= max_cell_bytes { name } else { "{name.first_bytes(max_cell_bytes)}..." }
 }
 
-fn weighings(readings: Readings) -> Text {
-  var all = copy [readings.truck.loaded, readings.truck.empty][..]
-  for measure in [readings.contaminants, readings.moisture] {
+fn weighings(load: Load) -> Text {
+  var all = copy [load.truck.loaded, load.truck.empty][..]
+  for measure in [load.sorted, load.dried] {
     samples = measure else continue
     all.extend(samples.whole.weighings)
     all.extend(samples.part.weighings)
@@ -60,10 +59,10 @@ fn weighings(readings: Readings) -> Text {
 }
 
 // Returns nothing if both measures were left out.
-fn grades(contract: Contract, readings: Readings) -> Text {
+fn grades(contract: Contract, load: Load) -> Text {
   var rows = List<List<Text>>()
-  if readings.contaminants is some(found) { rows.push(grade_row(contract.contaminants, found)) }
-  if readings.moisture is some(dried) { rows.push(grade_row(contract.moisture, dried)) }
+  if load.sorted is some(found) { rows.push(grade_row(contract.contaminants, found)) }
+  if load.dried is some(dried) { rows.push(grade_row(contract.moisture, dried)) }
   if rows.is_empty() { return "" }
   rows.insert(0, ["Measure", "As read", "Lowest", "Highest", "Grade"])
   format_table(rows, [:left, :right, :right, :right])
@@ -98,13 +97,13 @@ fn possible_grades(bands: Bands, grading: Grading) -> Text {
   possible.join(" or ")
 }
 
-fn settled(contract: Contract, load: Load, ticket: Ticket) -> Text {
+fn settled(contract: Contract, load: SampledLoad, ticket: Ticket) -> Text {
   figures = deductions(ticket) + "\n" + bounds(contract, load)
   tolerance = settlement.tolerance(contract, load) else return figures
   figures
     + "Both are within the tolerance of {kilograms(tolerance)}.\n"
-    + grade_taken(contract.contaminants, load.contaminants, ticket.contaminants)
-    + grade_taken(contract.moisture, load.moisture, ticket.moisture)
+    + grade_taken(contract.contaminants, load.contaminants(), ticket.contaminants)
+    + grade_taken(contract.moisture, load.moisture(), ticket.moisture)
 }
 
 // Returns nothing if this measure's grade is sure.
@@ -126,20 +125,20 @@ fn deductions(ticket: Ticket) -> Text {
   format_table(rows, [:left, :right])
 }
 
-fn bounds(contract: Contract, load: Load) -> Text {
+fn bounds(contract: Contract, load: SampledLoad) -> Text {
   range = settlement.payable_range(contract, load)
   "The scales' steps put the payable weight between {kilograms(range.least)} "
     + "and {kilograms(range.most)}.\n"
 }
 
-fn rejection(contract: Contract, readings: Readings) -> Text {
-  net = kilograms(readings.truck.net())
+fn rejection(contract: Contract, load: Load) -> Text {
+  net = kilograms(load.truck.net())
   rows: List<List<Text>> = [["Net load", net], ["Less rejected", net], ["Payable", kilograms(0)]]
   format_table(rows, [:left, :right])
     + "\n"
-    + shortfall(contract, readings.truck.net())
-    + failure(contract.contaminants, readings.contaminants)
-    + failure(contract.moisture, readings.moisture)
+    + shortfall(contract, load.truck.net())
+    + failure(contract.contaminants, load.sorted)
+    + failure(contract.moisture, load.dried)
 }
 
 // Returns nothing unless the net load is under the minimum.
@@ -158,11 +157,11 @@ fn failure(bands: Bands, measure: Assay?) -> Text {
     + "{percent_text(worst.up_to)}.\n"
 }
 
-fn net_and_bounds(contract: Contract, load: Load) -> Text {
+fn net_and_bounds(contract: Contract, load: SampledLoad) -> Text {
   "Net load  {kilograms(load.truck.net())}\n\n" + bounds(contract, load)
 }
 
-fn weight_in_doubt(contract: Contract, load: Load, target: Target) -> Text {
+fn weight_in_doubt(contract: Contract, load: SampledLoad, target: Target) -> Text {
   proved require settlement.settle(contract, load) == :weight_in_doubt(target)
 
   made = Doubts(contract, load)
@@ -172,8 +171,8 @@ fn weight_in_doubt(contract: Contract, load: Load, target: Target) -> Text {
   for source in doubts.to_blame(contract, load, target) {
     paragraphs.add(match source {
       :truck => truck_in_doubt(load.truck)
-      :contaminants => rate_in_doubt(contract.contaminants, load.contaminants, net)
-      :moisture => rate_in_doubt(contract.moisture, load.moisture, net)
+      :contaminants => rate_in_doubt(contract.contaminants, load.contaminants(), net)
+      :moisture => rate_in_doubt(contract.moisture, load.moisture(), net)
     })
   }
 
@@ -185,7 +184,7 @@ fn weight_in_doubt(contract: Contract, load: Load, target: Target) -> Text {
     + paragraphs
 }
 
-fn net_load_in_doubt(contract: Contract, load: Load, minimum: Kilograms) -> Text {
+fn net_load_in_doubt(contract: Contract, load: SampledLoad, minimum: Kilograms) -> Text {
   truck = load.truck
   net_and_bounds(contract, load)
     + "They put the net load between {kilograms(truck.least_net())} "
@@ -208,13 +207,13 @@ fn rate_in_doubt(bands: Bands, samples: Assay, net: Mass) -> Text {
   "\nThe rate for {samples.measure.name} is in doubt.\n" + blame(samples) + halving(samples, net)
 }
 
-fn grade_in_doubt(contract: Contract, load: Load) -> Text {
+fn grade_in_doubt(contract: Contract, load: SampledLoad) -> Text {
   net_and_bounds(contract, load) + measures_in_doubt(contract, load)
 }
 
-fn measures_in_doubt(contract: Contract, load: Load) -> Text {
-  measure_in_doubt(contract.contaminants, load.contaminants, load.truck.net_reading())
-    + measure_in_doubt(contract.moisture, load.moisture, load.truck.net_reading())
+fn measures_in_doubt(contract: Contract, load: SampledLoad) -> Text {
+  measure_in_doubt(contract.contaminants, load.contaminants(), load.truck.net_reading())
+    + measure_in_doubt(contract.moisture, load.moisture(), load.truck.net_reading())
 }
 
 // Returns nothing if this measure's grade is sure.

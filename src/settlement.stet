@@ -1,7 +1,7 @@
 // Decides a load: a ticket, a rejection, or a grade, a weight or a net load that's still in doubt.
 import ./assay { Assay, Share }
 import ./contract { Bands, Contract, Grade }
-import ./load { Load, Readings }
+import ./load { Load, SampledLoad }
 import ./payout { Payout }
 import ./units { Kilograms, million }
 
@@ -42,9 +42,9 @@ pub type Verdict =
   | net_load_in_doubt(minimum: Kilograms)
 
 // One measure that surely fails rejects the load, since no new sample of the other could save it.
-pub fn settle(contract: Contract, load: Load) -> Verdict {
-  contaminants = Grading(contract.contaminants, load.contaminants)
-  moisture = Grading(contract.moisture, load.moisture)
+pub fn settle(contract: Contract, load: SampledLoad) -> Verdict {
+  contaminants = Grading(contract.contaminants, load.contaminants())
+  moisture = Grading(contract.moisture, load.moisture())
   if contaminants.surely_fails(contract.contaminants) or moisture.surely_fails(contract.moisture) {
     return :rejected
   }
@@ -62,10 +62,10 @@ pub fn settle(contract: Contract, load: Load) -> Verdict {
   // Neither share reads above its range, so both meet the contract.
   proof {
     contract.contaminants.more_never_ranks_better(
-      load.contaminants.as_read(),
-      load.contaminants.highest(),
+      load.contaminants().as_read(),
+      load.contaminants().highest(),
     )
-    contract.moisture.more_never_ranks_better(load.moisture.as_read(), load.moisture.highest())
+    contract.moisture.more_never_ranks_better(load.moisture().as_read(), load.moisture().highest())
   }
 
   ticket = ticket_as_read(contract, load) else never
@@ -80,11 +80,11 @@ pub fn settle(contract: Contract, load: Load) -> Verdict {
 }
 
 // Returns none if a measure was left out, and the rest doesn't reject the load.
-pub fn decide(contract: Contract, readings: Readings) -> Verdict? {
-  if readings.whole_load() is some(load) { return settle(contract, load) }
-  is_rejected = contract.is_too_light(readings.truck.most_net())
-    or rejects(contract.contaminants, readings.contaminants)
-    or rejects(contract.moisture, readings.moisture)
+pub fn decide(contract: Contract, load: Load) -> Verdict? {
+  if load.sorted is not none and load.dried is not none { return settle(contract, load) }
+  is_rejected = contract.is_too_light(load.truck.most_net())
+    or rejects(contract.contaminants, load.sorted)
+    or rejects(contract.moisture, load.dried)
   if is_rejected { :rejected } else { none }
 }
 
@@ -94,7 +94,7 @@ fn rejects(bands: Bands, samples: Assay?) -> Bool {
 }
 
 // The contract's share of the net load, rounded down, or none if it has no tolerance.
-pub fn tolerance(contract: Contract, load: Load) -> Kilograms? {
+pub fn tolerance(contract: Contract, load: SampledLoad) -> Kilograms? {
   load.truck.net() * (try contract.tolerance).units / million
 }
 
@@ -106,8 +106,8 @@ fn ticket_for(contract: Contract, net: Kilograms, dirt: Share, water: Share) -> 
   Ticket { contaminants, moisture, payout: Payout(net, contaminants.rate, moisture.rate) }
 }
 
-fn ticket_as_read(contract: Contract, load: Load) -> Ticket? {
-  ticket_for(contract, load.truck.net(), load.contaminants.as_read(), load.moisture.as_read())
+fn ticket_as_read(contract: Contract, load: SampledLoad) -> Ticket? {
+  ticket_for(contract, load.truck.net(), load.contaminants().as_read(), load.moisture().as_read())
 }
 
 // Nothing is paid for a load that fails the contract.
@@ -147,10 +147,10 @@ pub fn PayableRange.is_within(self, target: Target) -> Bool {
 }
 
 // The least and the most that perfect scales could have made payable.
-pub fn payable_range(contract: Contract, load: Load) -> PayableRange {
+pub fn payable_range(contract: Contract, load: SampledLoad) -> PayableRange {
   truck = load.truck
-  dirt = load.contaminants
-  water = load.moisture
+  dirt = load.contaminants()
+  water = load.moisture()
   PayableRange {
     least: payable(contract, truck.least_net(), dirt.highest(), water.highest()),
     most: payable(contract, truck.most_net(), dirt.lowest(), water.lowest()),

@@ -1,16 +1,16 @@
 import ./fixtures { contaminant_assay, mixed_paper, moisture_assay, truck }
 
 // 20 tonnes, with 1 kg samples on a scale that reads to the gram.
-fn sampled(contaminants: Str, dry: Str) -> Load {
+fn sampled(contaminants: Str, dry: Str) -> SampledLoad {
   Load {
     name: "WP-1",
     truck: truck("33000 kg", "13000 kg", step: "20 kg"),
-    contaminants: contaminant_assay("1 kg", contaminants, step: "1 g"),
-    moisture: moisture_assay("1 kg", dry, step: "1 g"),
+    sorted: contaminant_assay("1 kg", contaminants, step: "1 g"),
+    dried: moisture_assay("1 kg", dry, step: "1 g"),
   }
 }
 
-fn outcome(load: Load) -> (Verdict, Int, Int) {
+fn outcome(load: SampledLoad) -> (Verdict, Int, Int) {
   range = payable_range(mixed_paper(), load)
   (settle(mixed_paper(), load), range.least, range.most)
 }
@@ -30,7 +30,7 @@ test "a reading that fails the contract doesn't reject a load that may still mee
   // This reads 18.02%, but could be 17.93%.
   load = Load {
     ..sampled("5 g", dry: "900 g"),
-    moisture: moisture_assay("999 g", "819 g", step: "1 g"),
+    dried: moisture_assay("999 g", "819 g", step: "1 g"),
   }
 
   expect outcome(load) == (:grade_in_doubt, 0, 18_419)
@@ -46,11 +46,11 @@ test "a range that only touches the last limit isn't rejected" {
   whole = fixtures.total([fixtures.weighed("1080 g", step: "20 g")])
   part = fixtures.total([fixtures.weighed("55 g", step: "1 g")])
   contaminants = Assay.of_contaminants(part, whole) else panic("the part fits")
-  expect settle(mixed_paper(), Load { ..sampled("5 g", dry: "950 g"), contaminants })
+  expect settle(mixed_paper(), Load { ..sampled("5 g", dry: "950 g"), sorted: contaminants })
     == :grade_in_doubt
 }
 
-fn with_tolerance(share: units.Percentage, load: Load) -> Verdict {
+fn with_tolerance(share: units.Percentage, load: SampledLoad) -> Verdict {
   settle(Contract { ..mixed_paper(), tolerance: share }, load)
 }
 
@@ -61,7 +61,7 @@ test "each end of the range has to be within the tolerance, which is rounded dow
   expect with_tolerance(2.0949, dry) == :weight_in_doubt(Target { payable: 20_000, tolerance: 418 })
 
   // This reads damp, for 19,600 kg, and has the same range.
-  damp = Load { ..dry, moisture: moisture_assay("999 g", "899 g", step: "1 g") }
+  damp = Load { ..dry, dried: moisture_assay("999 g", "899 g", step: "1 g") }
   expect with_tolerance(2.1, damp) is :settled(_)
   expect with_tolerance(2.0999, damp)
     == :weight_in_doubt(Target { payable: 19_600, tolerance: 419 })
@@ -81,7 +81,7 @@ test "no tolerance saves a load that fails the contract, or settles one that mig
   expect with_tolerance(share, sampled("50 g", dry: "950 g")) == :grade_in_doubt
 }
 
-fn with_minimum(minimum: Kilograms, tolerance: units.Percentage?, load: Load) -> Verdict {
+fn with_minimum(minimum: Kilograms, tolerance: units.Percentage?, load: SampledLoad) -> Verdict {
   settle(Contract { ..mixed_paper(), minimum, tolerance }, load)
 }
 

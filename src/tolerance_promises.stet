@@ -2,13 +2,13 @@
 part of true_weights
 
 // Whether two weights differ by more than this share of the net load.
-spec fn is_further(first: Int, second: Int, tolerance: Percentage, load: Load) -> Bool {
+spec fn is_further(first: Int, second: Int, tolerance: Percentage, load: SampledLoad) -> Bool {
   (first - second).abs() * million > tolerance.units * load.truck.net()
 }
 
 pub proof fn a_ticket_is_within_the_tolerance_of_the_truth(
   contract: Contract,
-  load: Load,
+  load: SampledLoad,
   truth: Truth,
   paid: Int,
 ) {
@@ -24,7 +24,7 @@ pub proof fn a_ticket_is_within_the_tolerance_of_the_truth(
 // That holds even of a tolerance of 100%, which a payout of nothing would be within.
 pub proof fn a_load_that_might_fail_is_judged_as_without_a_tolerance(
   contract: Contract,
-  load: Load,
+  load: SampledLoad,
   truth: Truth,
 ) {
   require truth.could_read_as(load), truth.fails_contract(contract)
@@ -33,15 +33,20 @@ pub proof fn a_load_that_might_fail_is_judged_as_without_a_tolerance(
   claim settle(contract, load) == settle(Contract { ..contract, tolerance: none }, load)
 
   // Each measure's true grade lies between its best and its worst.
-  true_rank_is_in_range(contract.contaminants, load.contaminants, truth.contaminants, truth.sorted)
-  true_rank_is_in_range(contract.moisture, load.moisture, truth.dry, truth.wet)
+  true_rank_is_in_range(
+    contract.contaminants,
+    load.contaminants(),
+    truth.contaminants,
+    truth.sorted,
+  )
+  true_rank_is_in_range(contract.moisture, load.moisture(), truth.dry, truth.wet)
 }
 
 // A ticket is refused only if true weights could fail the contract, or be paid too far from it.
-pub proof fn no_ticket_is_needlessly_refused(contract: Contract, load: Load) {
+pub proof fn no_ticket_is_needlessly_refused(contract: Contract, load: SampledLoad) {
   spec range = payable_range(contract, load)
   spec as_read =
-    payable(contract, load.truck.net(), load.contaminants.as_read(), load.moisture.as_read())
+    payable(contract, load.truck.net(), load.contaminants().as_read(), load.moisture().as_read())
   claim if contract.tolerance is some(tolerance) {
     match settle(contract, load) {
       :settled(ticket) => ticket.payout.payable == as_read
@@ -58,41 +63,42 @@ pub proof fn no_ticket_is_needlessly_refused(contract: Contract, load: Load) {
 
   both_ends_of_the_payable_range_could_be_paid(contract, load)
   contract.contaminants.more_never_ranks_better(
-    load.contaminants.lowest(),
-    load.contaminants.highest(),
+    load.contaminants().lowest(),
+    load.contaminants().highest(),
   )
-  contract.moisture.more_never_ranks_better(load.moisture.lowest(), load.moisture.highest())
+  contract.moisture.more_never_ranks_better(load.moisture().lowest(), load.moisture().highest())
 }
 
-pub proof fn only_a_tolerance_leaves_a_weight_in_doubt(contract: Contract, load: Load) {
+pub proof fn only_a_tolerance_leaves_a_weight_in_doubt(contract: Contract, load: SampledLoad) {
   claim if settle(contract, load) is :weight_in_doubt(_) { contract.tolerance is not none }
 }
 
 // Whether the other two of the truck, the contaminants and the moisture are just as they read.
 spec fn differs_only_in(
   source: Source,
-  load: Load,
+  load: SampledLoad,
   net: Kilograms,
   dirt: Share,
   water: Share,
 ) -> Bool {
   (source == :truck or net == load.truck.net())
-    and (source == :contaminants or dirt == load.contaminants.as_read())
-    and (source == :moisture or water == load.moisture.as_read())
+    and (source == :contaminants or dirt == load.contaminants().as_read())
+    and (source == :moisture or water == load.moisture().as_read())
 }
 
 // That holds wherever in its range the one doubt takes the load, and not only at the ends.
 pub proof fn a_doubt_that_alone_withholds_the_ticket_is_blamed(
   contract: Contract,
-  load: Load,
+  load: SampledLoad,
   source: Source,
   net: Kilograms,
   dirt: Share,
   water: Share,
 ) {
   require load.truck.least_net() <= net <= load.truck.most_net()
-  require load.contaminants.lowest().is_at_most(dirt), dirt.is_at_most(load.contaminants.highest())
-  require load.moisture.lowest().is_at_most(water), water.is_at_most(load.moisture.highest())
+  require load.contaminants().lowest().is_at_most(dirt),
+    dirt.is_at_most(load.contaminants().highest())
+  require load.moisture().lowest().is_at_most(water), water.is_at_most(load.moisture().highest())
   require differs_only_in(source, load, net, dirt, water)
 
   claim if contract.tolerance is some(tolerance)
@@ -101,7 +107,7 @@ pub proof fn a_doubt_that_alone_withholds_the_ticket_is_blamed(
     doubts.to_blame(contract, load, target).has(source)
   }
 
-  (truck, found, dried) = (load.truck, load.contaminants, load.moisture)
+  (truck, found, dried) = (load.truck, load.contaminants(), load.moisture())
   match source {
     :truck => {
       a_worse_load_never_pays_more(contract, truck.least_net(), net, dirt, dirt, water, water)

@@ -5,7 +5,7 @@ part extremes, left_out_promises, minimum_promises, tolerance_promises, true_rat
 import ./assay { Assay, Share }
 import ./contract { Band, Bands, Contract, Grade }
 import ./doubts { Source }
-import ./load { Load, Readings, nearest_kilogram }
+import ./load { Load, SampledLoad, nearest_kilogram }
 import ./payout { Payout }
 import ./settlement {
   Grading, a_worse_load_never_pays_more, decide, payable, payable_range, settle,
@@ -15,12 +15,12 @@ import ./units { Kilograms, Mass, Percentage, million }
 // The samples' weights are totals. `Assay.allows_the_true_weights` ties them to single weighings.
 pub data Truth { loaded: Mass, empty: Mass, wet: Mass, dry: Mass, sorted: Mass, contaminants: Mass }
 
-spec fn Truth.could_read_as(self, load: Load) -> Bool {
+spec fn Truth.could_read_as(self, load: SampledLoad) -> Bool {
   load.truck.loaded.could_weigh(@loaded)
     and load.truck.empty.could_weigh(@empty)
     and @empty <= @loaded
-    and load.moisture.allows(@dry, @wet)
-    and load.contaminants.allows(@contaminants, @sorted)
+    and load.moisture().allows(@dry, @wet)
+    and load.contaminants().allows(@contaminants, @sorted)
 }
 
 spec fn is_within(band: Band, unwanted: Int, whole: Int) -> Bool {
@@ -75,18 +75,25 @@ proof fn read_rank_is_in_range(bands: Bands, assay: Assay) {
   bands.more_never_ranks_better(assay.as_read(), assay.highest())  // And the other end.
 }
 
-pub proof fn a_rejected_load_truly_fails(contract: Contract, load: Load, truth: Truth) {
+pub proof fn a_rejected_load_truly_fails(contract: Contract, load: SampledLoad, truth: Truth) {
   require truth.could_read_as(load)
 
   claim if settle(contract, load) is :rejected { truth.fails_contract(contract) }
 
   // Each measure's true grade lies between its best and its worst.
-  true_rank_is_in_range(contract.contaminants, load.contaminants, truth.contaminants, truth.sorted)
-  true_rank_is_in_range(contract.moisture, load.moisture, truth.dry, truth.wet)  // And moisture's.
+  true_rank_is_in_range(
+    contract.contaminants,
+    load.contaminants(),
+    truth.contaminants,
+    truth.sorted,
+  )
+
+  // And moisture's.
+  true_rank_is_in_range(contract.moisture, load.moisture(), truth.dry, truth.wet)
 }
 
-pub proof fn a_ticket_is_graded_and_paid_as_read(contract: Contract, load: Load) {
-  spec (dirt, water) = (load.contaminants.as_read(), load.moisture.as_read())
+pub proof fn a_ticket_is_graded_and_paid_as_read(contract: Contract, load: SampledLoad) {
+  spec (dirt, water) = (load.contaminants().as_read(), load.moisture().as_read())
   claim if settle(contract, load) is :settled(ticket) {
     is_grade_of(ticket.contaminants, contract.contaminants, dirt.part, dirt.whole)
       and is_grade_of(ticket.moisture, contract.moisture, water.part, water.whole)
@@ -97,7 +104,7 @@ pub proof fn a_ticket_is_graded_and_paid_as_read(contract: Contract, load: Load)
   the_grade_is_right(contract.moisture, water)  // And moisture's.
 }
 
-pub proof fn a_ticket_has_the_true_grades(contract: Contract, load: Load, truth: Truth) {
+pub proof fn a_ticket_has_the_true_grades(contract: Contract, load: SampledLoad, truth: Truth) {
   require truth.could_read_as(load), contract.tolerance is none
 
   claim if settle(contract, load) is :settled(ticket) {
@@ -105,29 +112,43 @@ pub proof fn a_ticket_has_the_true_grades(contract: Contract, load: Load, truth:
   }
 
   // Each measure's true grade lies between its best and its worst.
-  true_rank_is_in_range(contract.contaminants, load.contaminants, truth.contaminants, truth.sorted)
-  true_rank_is_in_range(contract.moisture, load.moisture, truth.dry, truth.wet)
+  true_rank_is_in_range(
+    contract.contaminants,
+    load.contaminants(),
+    truth.contaminants,
+    truth.sorted,
+  )
+  true_rank_is_in_range(contract.moisture, load.moisture(), truth.dry, truth.wet)
 
   // So does its grade as read.
-  read_rank_is_in_range(contract.contaminants, load.contaminants)
-  read_rank_is_in_range(contract.moisture, load.moisture)
+  read_rank_is_in_range(contract.contaminants, load.contaminants())
+  read_rank_is_in_range(contract.moisture, load.moisture())
 }
 
-pub proof fn the_true_payout_is_in_range(contract: Contract, load: Load, truth: Truth, paid: Int) {
+pub proof fn the_true_payout_is_in_range(
+  contract: Contract,
+  load: SampledLoad,
+  truth: Truth,
+  paid: Int,
+) {
   require truth.could_read_as(load), truth.pays(contract, paid)
 
   spec range = payable_range(contract, load)
   claim range.least <= paid <= range.most
 
-  load.contaminants.bounds_the_true_share(truth.contaminants, truth.sorted)
-  load.moisture.bounds_the_true_share(truth.dry, truth.wet)
-  dirt = load.contaminants.measure.unwanted(truth.contaminants, truth.sorted)
-  water = load.moisture.measure.unwanted(truth.dry, truth.wet)
+  load.contaminants().bounds_the_true_share(truth.contaminants, truth.sorted)
+  load.moisture().bounds_the_true_share(truth.dry, truth.wet)
+  dirt = load.contaminants().measure.unwanted(truth.contaminants, truth.sorted)
+  water = load.moisture().measure.unwanted(truth.dry, truth.wet)
   only_payable_is_paid(contract, truth, dirt, water, paid)
   whatever_is_between_the_ends_pays_in_range(contract, load, truth.net(), dirt, water)
 }
 
-pub proof fn a_load_that_may_fail_may_pay_nothing(contract: Contract, load: Load, truth: Truth) {
+pub proof fn a_load_that_may_fail_may_pay_nothing(
+  contract: Contract,
+  load: SampledLoad,
+  truth: Truth,
+) {
   require truth.could_read_as(load), truth.fails_contract(contract)
 
   claim payable_range(contract, load).least == 0
@@ -135,31 +156,32 @@ pub proof fn a_load_that_may_fail_may_pay_nothing(contract: Contract, load: Load
   the_true_payout_is_in_range(contract, load, truth, 0)
 }
 
-pub proof fn a_ticket_pays_within_its_range(contract: Contract, load: Load) {
+pub proof fn a_ticket_pays_within_its_range(contract: Contract, load: SampledLoad) {
   spec range = payable_range(contract, load)
   claim if settle(contract, load) is :settled(ticket) {
     range.least <= ticket.payout.payable <= range.most
   }
 
-  (dirt, water) = (load.contaminants.as_read(), load.moisture.as_read())
+  (dirt, water) = (load.contaminants().as_read(), load.moisture().as_read())
   whatever_is_between_the_ends_pays_in_range(contract, load, load.truck.net(), dirt, water)
 }
 
 proof fn whatever_is_between_the_ends_pays_in_range(
   contract: Contract,
-  load: Load,
+  load: SampledLoad,
   net: Kilograms,
   dirt: Share,
   water: Share,
 ) {
   require load.truck.least_net() <= net <= load.truck.most_net()
-  require load.contaminants.lowest().is_at_most(dirt), dirt.is_at_most(load.contaminants.highest())
-  require load.moisture.lowest().is_at_most(water), water.is_at_most(load.moisture.highest())
+  require load.contaminants().lowest().is_at_most(dirt),
+    dirt.is_at_most(load.contaminants().highest())
+  require load.moisture().lowest().is_at_most(water), water.is_at_most(load.moisture().highest())
 
   spec range = payable_range(contract, load)
   claim range.least <= payable(contract, net, dirt, water) <= range.most
 
-  (truck, found, dried) = (load.truck, load.contaminants, load.moisture)
+  (truck, found, dried) = (load.truck, load.contaminants(), load.moisture())
   settlement.a_worse_load_never_pays_more(
     contract,
     truck.least_net(),

@@ -1,5 +1,5 @@
 // A contract's deduction bands, which of them a share falls in, and at what rate.
-import ./assay { Share }
+import ./assay { Measure, Share }
 import ./fraction_lemmas
 import ./units { Kilograms, Percent, Percentage, million }
 
@@ -152,6 +152,13 @@ pub data Contract {
   tolerance: Percentage? = none,  // a share of the net load
   minimum: Kilograms? = none,     // the least net load
 } where contaminants.list.size > 0, moisture.list.size > 0
+
+pub fn Contract.bands(self, measure: Measure) -> read Bands {
+  match measure {
+    :contaminants => @contaminants
+    :moisture => @moisture
+  }
+}
 
 // Exactly the minimum is enough.
 pub fn Contract.is_too_light(self, net: Kilograms) -> Bool {

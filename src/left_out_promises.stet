@@ -17,7 +17,7 @@ spec fn leave_out_a_measure(readings: Load) -> Bool {
 pub proof fn leaving_out_a_measure_gets_no_ticket(contract: Contract, readings: Load) {
   require leave_out_a_measure(readings)
 
-  claim decide(contract, readings) is none | some(:rejected)
+  claim settle(contract, readings) is :needs_samples(_) | :rejected
 }
 
 pub proof fn no_sample_would_have_changed_a_verdict(
@@ -27,7 +27,8 @@ pub proof fn no_sample_would_have_changed_a_verdict(
 ) {
   require are_from(readings, load)
 
-  claim if decide(contract, readings) is some(verdict) { verdict == settle(contract, load) }
+  spec verdict = settle(contract, readings)
+  claim if verdict is not :needs_samples(_) { verdict == settle(contract, load) }
 }
 
 // Those would hold if every load were refused. Samples are asked for just when some are missing,
@@ -44,7 +45,7 @@ pub proof fn no_sample_is_needlessly_asked_for(
     and fails_every_band(contract.contaminants, best.contaminants, best.sorted)
   spec is_too_wet = readings.dried is not none
     and fails_every_band(contract.moisture, best.wet - best.dry, best.wet)
-  claim (decide(contract, readings) is none)
+  claim (settle(contract, readings) is :needs_samples(_))
     == (leave_out_a_measure(readings)
       and not (best.is_under_minimum(contract) or is_too_dirty or is_too_wet))
 }

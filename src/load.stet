@@ -1,5 +1,5 @@
 // Everything that was weighed for one load.
-import ./assay { Assay }
+import ./assay { Assay, Measure }
 import ./units { Kilograms, Mass, kilogram, max_mass }
 import ./weighing { Weighing }
 
@@ -11,8 +11,20 @@ pub data Load { name: Text, truck: Truck, sorted: Assay?, dried: Assay? }
   where if sorted is some(assay) { assay.measure == :contaminants and truck.could_hold(assay) },
     if dried is some(assay) { assay.measure == :moisture and truck.could_hold(assay) }
 
-// A load that has both. No other can have a payable weight.
-pub type SampledLoad = Load where it.sorted is not none and it.dried is not none
+pub fn Load.samples(self, measure: Measure) -> read Assay? {
+  match measure {
+    :contaminants => @sorted
+    :moisture => @dried
+  }
+}
+
+// The first measure that has no samples.
+pub fn Load.left_out(self) -> Measure? {
+  if @sorted is none { :contaminants } else if @dried is none { :moisture } else { none }
+}
+
+// Only such a load can be graded and paid.
+pub type SampledLoad = Load where it.left_out() is none
 
 pub fn SampledLoad.contaminants(self) -> read Assay { @sorted else never }
 

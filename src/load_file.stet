@@ -1,5 +1,5 @@
 // Reads a load's file, which README.md describes, and refuses readings that can't be true.
-import ./assay { Assay }
+import ./assay { Assay, Measure }
 import ./drying { Drying }
 import ./lines { Line, Mistake, missing }
 import ./load { Load, Truck }
@@ -23,19 +23,19 @@ pub fn parse(text: Str) -> Load {
   for line in lines.split(text, name_keyword: "load") { entries.add(line) }
   name = entries.name else fail missing("load")
   truck = entries.truck()
-  contaminants = entries.contaminant_assay()
-  moisture = entries.moisture_assay()
-  if contaminants is some(found) and not truck.could_hold(found) {
-    fail heavier_than_the_load("sorted")
-  }
-
-  if moisture is some(dried) and not truck.could_hold(dried) { fail heavier_than_the_load("wet") }
-  Load { name, truck, sorted: contaminants, dried: moisture }
+  sorted = entries.contaminant_assay()
+  dried = entries.moisture_assay()
+  if sorted is some(assay) and not truck.could_hold(assay) { fail heavier_than_the_load("sorted") }
+  if dried is some(assay) and not truck.could_hold(assay) { fail heavier_than_the_load("wet") }
+  Load { name, truck, sorted, dried }
 }
 
-// The mistake in a file that leaves out a measure, if the load can't be decided without it.
-pub fn missing_samples(load: Load) -> Mistake {
-  missing(if load.sorted is none { "sorted" } else { "wet" })
+// Asks for the first kind of line that the measure's samples need.
+pub fn ask_for_samples(measure: Measure) -> Mistake {
+  missing(match measure {
+    :contaminants => "sorted"
+    :moisture => "wet"
+  })
 }
 
 fn heavier_than_the_load(keyword: Str) -> Mistake {

@@ -31,6 +31,7 @@ table exit_code(verdict: Verdict) -> u8 {
   :grade_in_doubt       => 3
   :weight_in_doubt(_)   => 3
   :net_load_in_doubt(_) => 3
+  :needs_samples(_)     => bad_input
 }
 
 type Stop { code: u8, message: Text }
@@ -48,8 +49,11 @@ fn read_file<T: Owned>(file: cli.File, parse: fn(Str) -> T fails Mistake) -> T {
 fn run(options: Options) -> Verdict {
   contract = read_file(options.contract, contract_file.parse)
   load = read_file(options.load, load_file.parse)
-  verdict = settlement.decide(contract, load)
-    else fail bad_file(options.load, load_file.missing_samples(load))
+  verdict = settlement.settle(contract, load)
+  if verdict is :needs_samples(measure) {
+    fail bad_file(options.load, load_file.ask_for_samples(measure))
+  }
+
   io.with_stdout(print => print(report.text(contract, load, verdict))) catch e {
     fail Stop { code: lost_output, message: "the output is incomplete: {e}" }
   }

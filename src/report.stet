@@ -11,8 +11,8 @@ import ./units { Kilograms, Mass, mass_text, percent_text }
 import ./weighing { Weighing }
 
 pub fn text(contract: Contract, load: Load, verdict: Verdict) -> Text {
-  // So the claims on `decide` and `settle` hold of every verdict that's printed.
-  proved require settlement.decide(contract, load) == verdict
+  // So the claims on `settle` hold of every verdict that's printed.
+  proved require settlement.settle(contract, load) == verdict, verdict is not :needs_samples(_)
 
   (title, conclusion) = match verdict {
     :rejected => ("LOAD REJECTED", rejection(contract, load))
@@ -22,6 +22,7 @@ pub fn text(contract: Contract, load: Load, verdict: Verdict) -> Text {
       ("WEIGHT IN DOUBT: NO TICKET", weight_in_doubt(contract, load, target))
     :net_load_in_doubt(minimum) =>
       ("NET LOAD IN DOUBT: NO TICKET", net_load_in_doubt(contract, load, minimum))
+    :needs_samples(_) => never
   }
 
   heading = "{title}\nLoad      {load.name}\nContract  {contract.name}\n"
@@ -137,8 +138,8 @@ fn rejection(contract: Contract, load: Load) -> Text {
   format_table(rows, [:left, :right])
     + "\n"
     + shortfall(contract, load.truck.net())
-    + failure(contract.contaminants, load.sorted)
-    + failure(contract.moisture, load.dried)
+    + failure(contract, load, :contaminants)
+    + failure(contract, load, :moisture)
 }
 
 // Returns nothing unless the net load is under the minimum.
@@ -149,11 +150,10 @@ fn shortfall(contract: Contract, net: Kilograms) -> Text {
 }
 
 // Returns nothing unless this measure is a reason for the rejection.
-fn failure(bands: Bands, measure: Assay?) -> Text {
-  samples = measure else return ""
-  if not Grading(bands, samples).surely_fails(bands) { return "" }
-  worst = bands.list.last() else panic("a contract has bands for each measure")
-  "The whole range of {samples.measure.name} is above the contract's limit of "
+fn failure(contract: Contract, load: Load, measure: Measure) -> Text {
+  if not settlement.surely_fails(contract, load, measure) { return "" }
+  worst = contract.bands(measure).list.last() else panic("a contract has bands for each measure")
+  "The whole range of {measure.name} is above the contract's limit of "
     + "{percent_text(worst.up_to)}.\n"
 }
 

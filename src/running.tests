@@ -28,12 +28,13 @@ pub fn expect_refusal(contract: Str, load: Str, message: Str, args: Str = "contr
 // Takes main's steps with no simulated machine, which is much quicker.
 pub fn printed(contract: Str, load: Str) -> Text {
   terms = contract_file.parse(contract)
-  readings = load_file.parse(load)
-  verdict = settlement.decide(terms, readings) else fail load_file.missing_samples(readings)
-  report.text(terms, readings, verdict)
+  weighed = load_file.parse(load)
+  verdict = settlement.settle(terms, weighed)
+  if verdict is :needs_samples(measure) { fail load_file.ask_for_samples(measure) }
+  report.text(terms, weighed, verdict)
 }
 
-// Returns none if the files get a verdict.
+// Returns none if the files get a report.
 pub fn mistake_in(contract: Str, load: Str) -> Mistake? {
   _ = printed(contract, load) catch mistake { return mistake }
   none

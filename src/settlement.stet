@@ -1,5 +1,5 @@
 // Decides a load: a ticket, a rejection, or a grade, a weight or a net load that's still in doubt.
-import ./assay { Assay, Share }
+import ./assay { Assay, Measure, Share }
 import ./contract { Bands, Contract, Grade }
 import ./load { Load, SampledLoad }
 import ./payout { Payout }
@@ -25,8 +25,6 @@ pub proof fn a_doubt_has_some_width(bands: Bands, assay: Assay) {
   }
 }
 
-pub fn Grading.surely_fails(self, bands: Bands) -> Bool { @best == bands.list.size }
-
 pub fn Grading.might_fail(self, bands: Bands) -> Bool { @worst == bands.list.size }
 
 pub data Ticket { contaminants: Grade, moisture: Grade, payout: Payout }
@@ -40,21 +38,36 @@ pub type Verdict =
   | grade_in_doubt
   | weight_in_doubt(Target)
   | net_load_in_doubt(minimum: Kilograms)
+  | needs_samples(Measure)  // That measure was left out, and the rest doesn't reject the load.
 
-// One measure that surely fails rejects the load, since no new sample of the other could save it.
-pub fn settle(contract: Contract, load: SampledLoad) -> Verdict {
-  contaminants = Grading(contract.contaminants, load.contaminants())
-  moisture = Grading(contract.moisture, load.moisture())
-  if contaminants.surely_fails(contract.contaminants) or moisture.surely_fails(contract.moisture) {
-    return :rejected
-  }
+// Whether the measure's whole range is above its last band. One that was left out fails nothing.
+pub fn surely_fails(contract: Contract, load: Load, measure: Measure) -> Bool {
+  samples = load.samples(measure) else return false
+  bands = contract.bands(measure)
+  Grading(bands, samples).best == bands.list.size
+}
 
-  // Like a band's limit, the minimum decides a load only if its whole range is on one side.
+// One sure failure rejects the load, since no sample of anything else could save it.
+fn is_rejected(contract: Contract, load: Load) -> Bool {
+  contract.is_too_light(load.truck.most_net())
+    or surely_fails(contract, load, :contaminants)
+    or surely_fails(contract, load, :moisture)
+}
+
+pub fn settle(contract: Contract, load: Load) -> Verdict {
+  if is_rejected(contract, load) { return :rejected }
+  if load.left_out() is some(measure) { return :needs_samples(measure) }
+  ticket_or_doubt(contract, load)
+}
+
+// For a load that isn't rejected.
+fn ticket_or_doubt(contract: Contract, load: SampledLoad) -> Verdict {
   if contract.minimum is some(minimum) and contract.is_too_light(load.truck.least_net()) {
-    if contract.is_too_light(load.truck.most_net()) { return :rejected }
     return :net_load_in_doubt(minimum)
   }
 
+  contaminants = Grading(contract.contaminants, load.contaminants())
+  moisture = Grading(contract.moisture, load.moisture())
   if contaminants.might_fail(contract.contaminants) or moisture.might_fail(contract.moisture) {
     return :grade_in_doubt
   }
@@ -77,20 +90,6 @@ pub fn settle(contract: Contract, load: SampledLoad) -> Verdict {
   }
 
   :settled(ticket)
-}
-
-// Returns none if a measure was left out, and the rest doesn't reject the load.
-pub fn decide(contract: Contract, load: Load) -> Verdict? {
-  if load.sorted is not none and load.dried is not none { return settle(contract, load) }
-  is_rejected = contract.is_too_light(load.truck.most_net())
-    or rejects(contract.contaminants, load.sorted)
-    or rejects(contract.moisture, load.dried)
-  if is_rejected { :rejected } else { none }
-}
-
-// A measure that was left out rejects nothing.
-fn rejects(bands: Bands, samples: Assay?) -> Bool {
-  samples is some(assay) and Grading(bands, assay).surely_fails(bands)
 }
 
 // The contract's share of the net load, rounded down, or none if it has no tolerance.

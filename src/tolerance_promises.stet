@@ -50,6 +50,7 @@ pub proof fn no_ticket_is_needlessly_refused(contract: Contract, load: SampledLo
   claim if contract.tolerance is some(tolerance) {
     match settle(contract, load) {
       :settled(ticket) => ticket.payout.payable == as_read
+      :needs_samples(_) => false
       :rejected | :grade_in_doubt | :net_load_in_doubt(_) =>
         worst_case(load).fails_contract(contract)
       :weight_in_doubt(target) => target.payable == as_read

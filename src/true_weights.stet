@@ -7,9 +7,7 @@ import ./contract { Band, Bands, Contract, Grade }
 import ./doubts { Source }
 import ./load { Load, SampledLoad, nearest_kilogram }
 import ./payout { Payout }
-import ./settlement {
-  Grading, a_worse_load_never_pays_more, decide, payable, payable_range, settle,
-}
+import ./settlement { Grading, a_worse_load_never_pays_more, payable, payable_range, settle }
 import ./units { Kilograms, Mass, Percentage, million }
 
 // The samples' weights are totals. `Assay.allows_the_true_weights` ties them to single weighings.

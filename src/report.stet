@@ -1,13 +1,13 @@
 // The text that the command prints for a verdict.
-import unicode { format_table }
 import ./assay { Assay, Measure }
 import ./coarseness
-import ./contract { Bands, Contract, Grade, failing_grade }
+import ./contract { Bands, Contract, Grade }
 import ./doubts { Doubts }
 import ./load { Load, SampledLoad, Truck }
 import ./resample { Advice }
 import ./settlement { Grading, Target, Ticket, Verdict }
-import ./units { Kilograms, Mass, mass_text, percent_text }
+import ./tables
+import ./units { Kilograms, Mass, kg_text, mass_text, percent_text }
 import ./weighing { Weighing }
 
 pub fn text(contract: Contract, load: Load, verdict: Verdict) -> Text {
@@ -26,83 +26,17 @@ pub fn text(contract: Contract, load: Load, verdict: Verdict) -> Text {
   }
 
   heading = "{title}\nLoad      {load.name}\nContract  {contract.name}\n"
-  parts = [heading, weighings(load), grades(contract, load), conclusion]
-  parts.filter(part => not part.is_empty()).join("\n")
-}
-
-fn kilograms(weight: Kilograms) -> Text { "{weight.with_commas()} kg" }
-
-type Tonnes = Decimal(3)
-
-const max_cell_bytes = 200
-
-// Every row is padded to a column's widest cell, so one long name would be paid for on each.
-fn cell(name: Str) -> Text {
-  if name.size <= max_cell_bytes { name } else { "{name.first_bytes(max_cell_bytes)}..." }
-}
-
-fn weighings(load: Load) -> Text {
-  var all = copy [load.truck.loaded, load.truck.empty][..]
-  for measure in [load.sorted, load.dried] {
-    samples = measure else continue
-    all.extend(samples.whole.weighings)
-    all.extend(samples.part.weighings)
-  }
-
-  var rows: List<List<Text>> = [["Weighing", "Reading", "Scale", "Step"]]
-  for weighing in all.sorted_by(weighing => weighing.line) {
-    scale = weighing.scale
-    (label, scale_name) = (cell(weighing.label), cell(scale.name))
-    rows.push([label, mass_text(weighing.reading), scale_name, mass_text(scale.step)])
-  }
-
-  format_table(rows, [:left, :right, :left, :right])
-}
-
-// Returns nothing if both measures were left out.
-fn grades(contract: Contract, load: Load) -> Text {
-  var rows = List<List<Text>>()
-  if load.sorted is some(found) { rows.push(grade_row(contract.contaminants, found)) }
-  if load.dried is some(dried) { rows.push(grade_row(contract.moisture, dried)) }
-  if rows.is_empty() { return "" }
-  rows.insert(0, ["Measure", "As read", "Lowest", "Highest", "Grade"])
-  format_table(rows, [:left, :right, :right, :right])
-}
-
-// The range is rounded outward, so that it still holds the true share.
-fn grade_row(bands: Bands, samples: Assay) -> List<Text> {
-  [
-    samples.measure.name,
-    "{samples.as_read().percent(:half_up)}%",
-    "{samples.lowest().percent(:floor)}%",
-    "{samples.highest().percent(:ceiling)}%",
-    possible_grades(bands, Grading(bands, samples)),
-  ]
-}
-
-// Bands that share a name are told apart by their limits.
-fn possible_grades(bands: Bands, grading: Grading) -> Text {
-  var uses = Map<Text, Int>(), possible = List<Text>()
-  for rank in grading.best..=grading.worst {
-    if bands.list.get(rank) is some(band) { uses.increment(band.grade) }
-  }
-
-  for rank in grading.best..=grading.worst {
-    possible.push(match bands.list.get(rank) {
-      some(band) if uses.get(band.grade) == 1 => band.grade
-      some(band) => "{band.grade} (up to {percent_text(band.up_to)})"
-      none => failing_grade
-    })
-  }
-
-  possible.join(" or ")
+  var paragraphs: List<Text> = [heading, tables.weighings(load)]
+  if tables.grades(contract, load) is some(grades) { paragraphs.push(grades) }
+  paragraphs.push(conclusion)
+  paragraphs.join("\n")
 }
 
 fn settled(contract: Contract, load: SampledLoad, ticket: Ticket) -> Text {
-  figures = deductions(ticket) + "\n" + bounds(contract, load)
+  figures = tables.deductions(ticket) + "\n" + bounds(contract, load)
   tolerance = settlement.tolerance(contract, load) else return figures
   figures
-    + "Both are within the tolerance of {kilograms(tolerance)}.\n"
+    + "Both are within the tolerance of {kg_text(tolerance)}.\n"
     + grade_taken(contract.contaminants, load.contaminants(), ticket.contaminants)
     + grade_taken(contract.moisture, load.moisture(), ticket.moisture)
 }
@@ -113,29 +47,14 @@ fn grade_taken(bands: Bands, samples: Assay, taken: Grade) -> Text {
   "The grade for {samples.measure.name} is taken as read: {taken.band.grade}.\n"
 }
 
-fn deductions(ticket: Ticket) -> Text {
-  split = ticket.payout
-  contaminants = "{percent_text(ticket.contaminants.rate)} of {kilograms(split.net)}"
-  moisture = "{percent_text(ticket.moisture.rate)} of {kilograms(split.net - split.contaminants)}"
-  rows: List<List<Text>> = [
-    ["Net load", kilograms(split.net)],
-    ["Less contaminants", kilograms(split.contaminants), contaminants],
-    ["Less moisture", kilograms(split.moisture), moisture],
-    ["Payable", kilograms(split.payable), "{Tonnes.units(split.payable)} t"],
-  ]
-  format_table(rows, [:left, :right])
-}
-
 fn bounds(contract: Contract, load: SampledLoad) -> Text {
   range = settlement.payable_range(contract, load)
-  "The scales' steps put the payable weight between {kilograms(range.least)} "
-    + "and {kilograms(range.most)}.\n"
+  "The scales' steps put the payable weight between {kg_text(range.least)} "
+    + "and {kg_text(range.most)}.\n"
 }
 
 fn rejection(contract: Contract, load: Load) -> Text {
-  net = kilograms(load.truck.net())
-  rows: List<List<Text>> = [["Net load", net], ["Less rejected", net], ["Payable", kilograms(0)]]
-  format_table(rows, [:left, :right])
+  tables.rejected_load(load.truck.net())
     + "\n"
     + shortfall(contract, load.truck.net())
     + failure(contract, load, :contaminants)
@@ -146,7 +65,7 @@ fn rejection(contract: Contract, load: Load) -> Text {
 fn shortfall(contract: Contract, net: Kilograms) -> Text {
   minimum = contract.minimum else return ""
   if not contract.is_too_light(net) { return "" }
-  "The net load is under the contract's minimum of {kilograms(minimum)}.\n"
+  "The net load is under the contract's minimum of {kg_text(minimum)}.\n"
 }
 
 // Returns nothing unless this measure is a reason for the rejection.
@@ -158,7 +77,7 @@ fn failure(contract: Contract, load: Load, measure: Measure) -> Text {
 }
 
 fn net_and_bounds(contract: Contract, load: SampledLoad) -> Text {
-  "Net load  {kilograms(load.truck.net())}\n\n" + bounds(contract, load)
+  "Net load  {kg_text(load.truck.net())}\n\n" + bounds(contract, load)
 }
 
 fn weight_in_doubt(contract: Contract, load: SampledLoad, target: Target) -> Text {
@@ -177,18 +96,18 @@ fn weight_in_doubt(contract: Contract, load: SampledLoad, target: Target) -> Tex
   }
 
   net_and_bounds(contract, load)
-    + "As read it is {kilograms(target.payable)}, "
-    + "and the tolerance is {kilograms(target.tolerance)}.\n"
-    + "The truck makes {kilograms(made.truck)} of doubt, "
-    + "contaminants {kilograms(made.contaminants)} and moisture {kilograms(made.moisture)}.\n"
+    + "As read it is {kg_text(target.payable)}, "
+    + "and the tolerance is {kg_text(target.tolerance)}.\n"
+    + "The truck makes {kg_text(made.truck)} of doubt, "
+    + "contaminants {kg_text(made.contaminants)} and moisture {kg_text(made.moisture)}.\n"
     + paragraphs
 }
 
 fn net_load_in_doubt(contract: Contract, load: SampledLoad, minimum: Kilograms) -> Text {
   truck = load.truck
   net_and_bounds(contract, load)
-    + "They put the net load between {kilograms(truck.least_net())} "
-    + "and {kilograms(truck.most_net())}, and the contract's minimum is {kilograms(minimum)}.\n"
+    + "They put the net load between {kg_text(truck.least_net())} "
+    + "and {kg_text(truck.most_net())}, and the contract's minimum is {kg_text(minimum)}.\n"
     + truck_in_doubt(truck)
     + measures_in_doubt(contract, load)
 }

@@ -33,8 +33,3 @@ test "the output stays in proportion to the files, whichever name is long" (size
   (contract, load) = files_with(long_name, Int(size) + 1, rows)
   expect printed(contract, load).size <= 15 * (contract.size + load.size)
 }
-
-test "only a name that's too long for the table is shortened, and between letters" {
-  expect cell("x".repeat(200)) == "x".repeat(200)
-  expect cell("x" + "é".repeat(100)) == "x" + "é".repeat(99) + "..."
-}

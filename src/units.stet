@@ -57,4 +57,6 @@ pub fn mass_text(mass: Mass) -> Text {
   text.without_trailing_zeros()
 }
 
+pub fn kg_text(weight: Kilograms) -> Text { "{weight.with_commas()} kg" }
+
 pub fn percent_text(percent: Percent) -> Text { "{percent}%".without_trailing_zeros() }

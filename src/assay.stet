@@ -165,6 +165,8 @@ pub fn Assay.highest(self) -> Share {
   }
 }
 
+pub spec fn Assay.has_some_width(self) -> Bool { not @highest().is_at_most(@lowest()) }
+
 // The share if every reading were exact. If a part reads more than its whole, that may be outside
 // the range, and this is then the nearest end.
 pub fn Assay.as_read(self) -> Share {

@@ -89,7 +89,7 @@ spec fn Coarsest.is_right(self, part: Leeways, whole: Leeways, most: Int) -> Boo
 
 // Of weighings that add equally, this returns the one that comes first in the load's file.
 pub fn coarsest(samples: Assay) -> Coarsest {
-  proved require not samples.highest().is_at_most(samples.lowest())  // The range has some width.
+  proved require samples.has_some_width()
 
   claim any most: i128 {
     result.is_right(leeway.of_parts(samples), leeway.of_wholes(samples), most)

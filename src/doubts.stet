@@ -1,10 +1,15 @@
 // Splits the doubt in a payable weight among the truck and the two measures.
+import ./assay { Measure }
 import ./contract { Contract }
 import ./load { SampledLoad }
 import ./settlement { PayableRange, Target, a_worse_load_never_pays_more, payable }
 import ./units { Kilograms }
 
-pub type Source = truck | contaminants | moisture
+pub table Source | measure: Measure? {
+  truck          | none
+  contaminants   | :contaminants
+  moisture       | :moisture
+}
 
 // What's payable at each end of this one's range, with the other two as read.
 pub fn Source.range(self, contract: Contract, load: SampledLoad) -> PayableRange {

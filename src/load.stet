@@ -26,9 +26,11 @@ pub fn Load.left_out(self) -> Measure? {
 // Only such a load can be graded and paid.
 pub type SampledLoad = Load where it.left_out() is none
 
-pub fn SampledLoad.contaminants(self) -> read Assay { @sorted else never }
+pub fn SampledLoad.assay(self, measure: Measure) -> read Assay { @samples(measure) else never }
 
-pub fn SampledLoad.moisture(self) -> read Assay { @dried else never }
+pub fn SampledLoad.contaminants(self) -> read Assay { @assay(:contaminants) }
+
+pub fn SampledLoad.moisture(self) -> read Assay { @assay(:moisture) }
 
 // The two measures are tested apart, since the same paper may be sorted and then dried.
 pub fn Truck.could_hold(self, samples: Assay) -> Bool {

@@ -17,7 +17,7 @@ pub fn Grading.is_in_doubt(self) -> Bool { @best != @worst }
 pub proof fn a_doubt_has_some_width(bands: Bands, assay: Assay) {
   require Grading(bands, assay).is_in_doubt()
 
-  claim not assay.highest().is_at_most(assay.lowest())
+  claim assay.has_some_width()
 
   bands.more_never_ranks_better(assay.lowest(), assay.highest())
   if assay.highest().is_at_most(assay.lowest()) {
@@ -27,7 +27,18 @@ pub proof fn a_doubt_has_some_width(bands: Bands, assay: Assay) {
 
 pub fn Grading.might_fail(self, bands: Bands) -> Bool { @worst == bands.list.size }
 
+pub fn is_grade_in_doubt(contract: Contract, load: SampledLoad, measure: Measure) -> Bool {
+  Grading(contract.bands(measure), load.assay(measure)).is_in_doubt()
+}
+
 pub data Ticket { contaminants: Grade, moisture: Grade, payout: Payout }
+
+pub fn Ticket.grade(self, measure: Measure) -> read Grade {
+  match measure {
+    :contaminants => @contaminants
+    :moisture => @moisture
+  }
+}
 
 // The payable weight as read, and how far from it an end of the payable range may be.
 pub data Target { payable: Kilograms, tolerance: Kilograms }

@@ -20,7 +20,7 @@ pub fn on_grade(contract: Contract, load: SampledLoad, measure: Measure) -> Text
   bands = contract.bands(measure)
   samples = load.assay(measure)
   net = load.truck.net_reading()
-  proof settlement.a_doubt_has_some_width(bands, samples)
+  proof settlement.a_range_across_grades_has_some_width(bands, samples)
   "The grade for {measure.name} is in doubt.\n"
     + blame(samples)
     + halving(samples, net)

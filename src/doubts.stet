@@ -73,7 +73,7 @@ proof fn better_ends_pay_more(contract: Contract, load: SampledLoad, source: Sou
 }
 
 // So a measure that makes some doubt has a weighing to blame.
-pub proof fn a_doubt_has_some_width(contract: Contract, load: SampledLoad) {
+pub proof fn a_range_of_no_width_makes_no_doubt(contract: Contract, load: SampledLoad) {
   spec made = Doubts(contract, load)
   spec (cleanest, dirtiest) = (load.contaminants().lowest(), load.contaminants().highest())
   spec (driest, wettest) = (load.moisture().lowest(), load.moisture().highest())
@@ -116,6 +116,7 @@ pub fn to_blame(contract: Contract, load: SampledLoad, target: Target) -> List<S
     better_ends_pay_more(contract, load, :moisture)
   }
 
-  decisive = Source.all.filter(source => not source.range(contract, load).is_within(target))
+  decisive =
+    Source.all.filter(source => not source.range(contract, load).is_within_tolerance(target))
   if decisive.is_empty() { [Doubts(contract, load).largest()] } else { decisive }
 }

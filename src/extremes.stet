@@ -46,14 +46,17 @@ proof fn the_ends_have_the_best_and_worst_ranks(bands: Bands, assay: Assay) {
   }
 }
 
-// So a load that fails whatever it truly weighs is rejected.
-pub proof fn a_load_that_is_not_rejected_could_pass(contract: Contract, load: SampledLoad) {
+// This claims both directions: a load is rejected if even its best case fails, and only then.
+pub proof fn a_load_is_rejected_just_when_its_best_case_fails(
+  contract: Contract,
+  load: SampledLoad,
+) {
   claim (settle(contract, load) is :rejected) == best_case(load).fails_contract(contract)
 }
 
-// So without a tolerance, a load gets its ticket if it has the same grades, and meets any minimum,
-// whatever it truly weighs.
-pub proof fn a_load_in_doubt_could_have_other_grades(
+// This claims both directions: without a tolerance, a load gets its ticket if it has the same
+// grades and meets any minimum whatever it truly weighs, and only then.
+pub proof fn a_ticket_is_issued_just_when_the_grades_are_sure(
   contract: Contract,
   load: SampledLoad,
   contaminants: Band,

@@ -76,7 +76,7 @@ fn weight_in_doubt(contract: Contract, load: SampledLoad, target: Target) -> Lis
     + "The truck makes {kg_text(made.truck)} of doubt, "
     + "contaminants {kg_text(made.contaminants)} and moisture {kg_text(made.moisture)}.\n"
 
-  proof doubts.a_doubt_has_some_width(contract, load)
+  proof doubts.a_range_of_no_width_makes_no_doubt(contract, load)
   var paragraphs: List<Text> = [net_load_line(load), figures]
   for source in doubts.to_blame(contract, load, target) {
     paragraphs.push(match source.measure {

@@ -14,7 +14,7 @@ pub fn Grading.new(bands: Bands, assay: Assay) -> Grading {
 
 pub fn Grading.is_in_doubt(self) -> Bool { @best != @worst }
 
-pub proof fn a_doubt_has_some_width(bands: Bands, assay: Assay) {
+pub proof fn a_range_across_grades_has_some_width(bands: Bands, assay: Assay) {
   require Grading(bands, assay).is_in_doubt()
 
   claim assay.has_some_width()
@@ -95,7 +95,9 @@ fn ticket_or_doubt(contract: Contract, load: SampledLoad) -> Verdict {
   ticket = ticket_as_read(contract, load) else never
   if tolerance(contract, load) is some(allowed) {
     target = Target { payable: ticket.payout.payable, tolerance: allowed }
-    if not payable_range(contract, load).is_within(target) { return :weight_in_doubt(target) }
+    if not payable_range(contract, load).is_within_tolerance(target) {
+      return :weight_in_doubt(target)
+    }
   } else if contaminants.is_in_doubt() or moisture.is_in_doubt() {
     return :grade_in_doubt
   }
@@ -152,7 +154,7 @@ pub proof fn a_worse_load_never_pays_more(
 
 pub data PayableRange { least: Kilograms, most: Kilograms }
 
-pub fn PayableRange.is_within(self, target: Target) -> Bool {
+pub fn PayableRange.is_within_tolerance(self, target: Target) -> Bool {
   target.payable - @least <= target.tolerance and @most - target.payable <= target.tolerance
 }
 

@@ -21,8 +21,8 @@ spec fn start_of(bands: Bands, position: Int) -> Int {
 spec fn is_grade_of(grade: Grade, bands: Bands, unwanted: Int, whole: Int) -> Bool {
   any i in 0..bands.list.size {
     bands.list[i] == grade.band
-      and is_within(grade.band, unwanted, whole)
-      and (every j in 0..i { not is_within(bands.list[j], unwanted, whole) })
+      and meets_limit(grade.band, unwanted, whole)
+      and (every j in 0..i { not meets_limit(bands.list[j], unwanted, whole) })
       and is_rate_of(grade.rate.units, grade.band, start_of(bands, i), unwanted, whole)
   }
 }

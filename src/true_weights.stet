@@ -21,7 +21,7 @@ spec fn Truth.could_read_as(self, load: SampledLoad) -> Bool {
     and load.contaminants().allows(@contaminants, @sorted)
 }
 
-spec fn is_within(band: Band, unwanted: Int, whole: Int) -> Bool {
+spec fn meets_limit(band: Band, unwanted: Int, whole: Int) -> Bool {
   unwanted * million <= band.up_to.units * whole
 }
 
@@ -29,13 +29,13 @@ spec fn is_within(band: Band, unwanted: Int, whole: Int) -> Bool {
 spec fn is_band_of(band: Band, bands: Bands, unwanted: Int, whole: Int) -> Bool {
   any i in 0..bands.list.size {
     bands.list[i] == band
-      and is_within(band, unwanted, whole)
-      and every j in 0..i { not is_within(bands.list[j], unwanted, whole) }
+      and meets_limit(band, unwanted, whole)
+      and every j in 0..i { not meets_limit(bands.list[j], unwanted, whole) }
   }
 }
 
 spec fn fails_every_band(bands: Bands, unwanted: Int, whole: Int) -> Bool {
-  every band in bands.list { not is_within(band, unwanted, whole) }
+  every band in bands.list { not meets_limit(band, unwanted, whole) }
 }
 
 spec fn Truth.is_under_minimum(self, contract: Contract) -> Bool {

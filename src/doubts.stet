@@ -1,5 +1,5 @@
 // Splits the doubt in a payable weight among the truck and the two measures.
-import ./assay { Measure }
+import ./assay { Measure, Share }
 import ./contract { Contract }
 import ./load { SampledLoad }
 import ./settlement { PayableRange, Target, a_worse_load_never_pays_more, payable }
@@ -48,28 +48,55 @@ pub fn Doubts.new(contract: Contract, load: SampledLoad) -> Doubts {
   }
 }
 
-proof fn better_ends_pay_more(contract: Contract, load: SampledLoad, source: Source) {
-  spec (truck, net) = (load.truck, load.truck.net())
-  spec (dirt, water) = (load.contaminants().as_read(), load.moisture().as_read())
-  spec (cleanest, dirtiest) = (load.contaminants().lowest(), load.contaminants().highest())
-  spec (driest, wettest) = (load.moisture().lowest(), load.moisture().highest())
+// Whether the other two of the truck, the contaminants and the moisture are just as they read.
+pub spec fn differs_only_in(
+  source: Source,
+  load: SampledLoad,
+  net: Kilograms,
+  dirt: Share,
+  water: Share,
+) -> Bool {
+  (source == :truck or net == load.truck.net())
+    and (source == :contaminants or dirt == load.contaminants().as_read())
+    and (source == :moisture or water == load.moisture().as_read())
+}
+
+pub proof fn one_doubt_pays_within_its_range(
+  contract: Contract,
+  load: SampledLoad,
+  source: Source,
+  net: Kilograms,
+  dirt: Share,
+  water: Share,
+) {
+  require load.allows(net, dirt, water), differs_only_in(source, load, net, dirt, water)
+
   spec range = source.range(contract, load)
   claim range.least <= payable(contract, net, dirt, water) <= range.most
 
+  (truck, found, dried) = (load.truck, load.contaminants(), load.moisture())
   match source {
     :truck => {
       a_worse_load_never_pays_more(contract, truck.least_net(), net, dirt, dirt, water, water)
       a_worse_load_never_pays_more(contract, net, truck.most_net(), dirt, dirt, water, water)
     }
     :contaminants => {
-      a_worse_load_never_pays_more(contract, net, net, dirtiest, dirt, water, water)
-      a_worse_load_never_pays_more(contract, net, net, dirt, cleanest, water, water)
+      a_worse_load_never_pays_more(contract, net, net, found.highest(), dirt, water, water)
+      a_worse_load_never_pays_more(contract, net, net, dirt, found.lowest(), water, water)
     }
     :moisture => {
-      a_worse_load_never_pays_more(contract, net, net, dirt, dirt, wettest, water)
-      a_worse_load_never_pays_more(contract, net, net, dirt, dirt, water, driest)
+      a_worse_load_never_pays_more(contract, net, net, dirt, dirt, dried.highest(), water)
+      a_worse_load_never_pays_more(contract, net, net, dirt, dirt, water, dried.lowest())
     }
   }
+}
+
+proof fn better_ends_pay_more(contract: Contract, load: SampledLoad, source: Source) {
+  spec (dirt, water) = (load.contaminants().as_read(), load.moisture().as_read())
+  spec (net, range) = (load.truck.net(), source.range(contract, load))
+  claim range.least <= payable(contract, net, dirt, water) <= range.most
+
+  one_doubt_pays_within_its_range(contract, load, source, net, dirt, water)
 }
 
 // So a measure that makes some doubt has a weighing to blame.

@@ -76,11 +76,7 @@ pub proof fn both_ends_of_the_payable_range_could_be_paid(contract: Contract, lo
   claim worst_case(load).pays(contract, payable_range(contract, load).least)
   claim best_case(load).pays(contract, payable_range(contract, load).most)
 
-  payable_is_paid(
-    contract,
-    worst_case(load),
-    load.contaminants().highest(),
-    load.moisture().highest(),
-  )
-  payable_is_paid(contract, best_case(load), load.contaminants().lowest(), load.moisture().lowest())
+  (found, dried) = (load.contaminants(), load.moisture())
+  payable_is_paid(contract, worst_case(load), found.highest(), dried.highest())
+  payable_is_paid(contract, best_case(load), found.lowest(), dried.lowest())
 }

@@ -1,5 +1,5 @@
 // Everything that was weighed for one load.
-import ./assay { Assay, Measure }
+import ./assay { Assay, Measure, Share }
 import ./units { Kilograms, Mass, kilogram, max_mass }
 import ./weighing { Weighing }
 
@@ -24,13 +24,22 @@ pub fn Load.left_out(self) -> Measure? {
 }
 
 // Only such a load can be graded and paid.
-pub type SampledLoad = Load where it.left_out() is none
+pub type SampledLoad = Load where it.sorted is not none and it.dried is not none
 
 pub fn SampledLoad.assay(self, measure: Measure) -> read Assay { @samples(measure) else never }
 
 pub fn SampledLoad.contaminants(self) -> read Assay { @assay(:contaminants) }
 
 pub fn SampledLoad.moisture(self) -> read Assay { @assay(:moisture) }
+
+// Whether a net load and two shares each lie within the load's own range.
+pub spec fn SampledLoad.allows(self, net: Kilograms, dirt: Share, water: Share) -> Bool {
+  @truck.least_net() <= net <= @truck.most_net()
+    and @contaminants().lowest().is_at_most(dirt)
+    and dirt.is_at_most(@contaminants().highest())
+    and @moisture().lowest().is_at_most(water)
+    and water.is_at_most(@moisture().highest())
+}
 
 // The two measures are tested apart, since the same paper may be sorted and then dried.
 pub fn Truck.could_hold(self, samples: Assay) -> Bool {

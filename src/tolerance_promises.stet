@@ -32,14 +32,7 @@ pub proof fn a_load_that_might_fail_is_judged_as_without_a_tolerance(
   claim settle(contract, load) is :rejected | :grade_in_doubt | :net_load_in_doubt(_)
   claim settle(contract, load) == settle(Contract { ..contract, tolerance: none }, load)
 
-  // Each measure's true grade lies between its best and its worst.
-  true_rank_is_in_range(
-    contract.contaminants,
-    load.contaminants(),
-    truth.contaminants,
-    truth.sorted,
-  )
-  true_rank_is_in_range(contract.moisture, load.moisture(), truth.dry, truth.wet)
+  true_ranks_are_in_range(contract, load, truth)
 }
 
 // A ticket is refused only if true weights could fail the contract, or be paid too far from it.
@@ -74,19 +67,6 @@ pub proof fn only_a_tolerance_leaves_a_weight_in_doubt(contract: Contract, load:
   claim if settle(contract, load) is :weight_in_doubt(_) { contract.tolerance is not none }
 }
 
-// Whether the other two of the truck, the contaminants and the moisture are just as they read.
-spec fn differs_only_in(
-  source: Source,
-  load: SampledLoad,
-  net: Kilograms,
-  dirt: Share,
-  water: Share,
-) -> Bool {
-  (source == :truck or net == load.truck.net())
-    and (source == :contaminants or dirt == load.contaminants().as_read())
-    and (source == :moisture or water == load.moisture().as_read())
-}
-
 // That holds wherever in its range the one doubt takes the load, and not only at the ends.
 pub proof fn a_doubt_that_alone_withholds_the_ticket_is_blamed(
   contract: Contract,
@@ -96,11 +76,7 @@ pub proof fn a_doubt_that_alone_withholds_the_ticket_is_blamed(
   dirt: Share,
   water: Share,
 ) {
-  require load.truck.least_net() <= net <= load.truck.most_net()
-  require load.contaminants().lowest().is_at_most(dirt),
-    dirt.is_at_most(load.contaminants().highest())
-  require load.moisture().lowest().is_at_most(water), water.is_at_most(load.moisture().highest())
-  require differs_only_in(source, load, net, dirt, water)
+  require load.allows(net, dirt, water), doubts.differs_only_in(source, load, net, dirt, water)
 
   claim if contract.tolerance is some(tolerance)
       and settle(contract, load) is :weight_in_doubt(target)
@@ -108,19 +84,5 @@ pub proof fn a_doubt_that_alone_withholds_the_ticket_is_blamed(
     doubts.to_blame(contract, load, target).has(source)
   }
 
-  (truck, found, dried) = (load.truck, load.contaminants(), load.moisture())
-  match source {
-    :truck => {
-      a_worse_load_never_pays_more(contract, truck.least_net(), net, dirt, dirt, water, water)
-      a_worse_load_never_pays_more(contract, net, truck.most_net(), dirt, dirt, water, water)
-    }
-    :contaminants => {
-      a_worse_load_never_pays_more(contract, net, net, found.highest(), dirt, water, water)
-      a_worse_load_never_pays_more(contract, net, net, dirt, found.lowest(), water, water)
-    }
-    :moisture => {
-      a_worse_load_never_pays_more(contract, net, net, dirt, dirt, dried.highest(), water)
-      a_worse_load_never_pays_more(contract, net, net, dirt, dirt, water, dried.lowest())
-    }
-  }
+  doubts.one_doubt_pays_within_its_range(contract, load, source, net, dirt, water)
 }

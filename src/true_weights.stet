@@ -53,24 +53,34 @@ spec fn Truth.has_bands(self, contract: Contract, contaminants: Band, moisture: 
     and is_band_of(moisture, contract.moisture, @wet - @dry, @wet)
 }
 
-proof fn true_rank_is_in_range(bands: Bands, assay: Assay, part: Mass, whole: Mass) {
-  require assay.allows(part, whole)
-
-  spec grading = Grading(bands, assay)
-  spec share = assay.measure.unwanted(part, whole)
-  claim grading.best <= bands.rank(share) <= grading.worst
-
-  assay.bounds_the_true_share(part, whole)               // The true share is within the range,
-  bands.more_never_ranks_better(assay.lowest(), share)   // so it ranks no better than the low end.
-  bands.more_never_ranks_better(share, assay.highest())  // The same goes for the other end.
+spec fn ranks_in_range(bands: Bands, assay: Assay, share: Share) -> Bool {
+  grading = Grading(bands, assay)
+  grading.best <= bands.rank(share) <= grading.worst
 }
 
-proof fn read_rank_is_in_range(bands: Bands, assay: Assay) {
-  spec grading = Grading(bands, assay)
-  claim grading.best <= bands.rank(assay.as_read()) <= grading.worst
+proof fn a_share_in_range_ranks_in_range(bands: Bands, assay: Assay, share: Share) {
+  require assay.lowest().is_at_most(share), share.is_at_most(assay.highest())
 
-  bands.more_never_ranks_better(assay.lowest(), assay.as_read())
-  bands.more_never_ranks_better(assay.as_read(), assay.highest())  // And the other end.
+  claim ranks_in_range(bands, assay, share)
+
+  bands.more_never_ranks_better(assay.lowest(), share)   // It ranks no better than the low end,
+  bands.more_never_ranks_better(share, assay.highest())  // and no worse than the high one.
+}
+
+// Each measure's true grade lies between its best and its worst.
+proof fn true_ranks_are_in_range(contract: Contract, load: SampledLoad, truth: Truth) {
+  require truth.could_read_as(load)
+
+  spec (found, dried) = (load.contaminants(), load.moisture())
+  spec dirt = found.measure.unwanted(truth.contaminants, truth.sorted)
+  spec water = dried.measure.unwanted(truth.dry, truth.wet)
+  claim ranks_in_range(contract.contaminants, found, dirt)
+  claim ranks_in_range(contract.moisture, dried, water)
+
+  found.bounds_the_true_share(truth.contaminants, truth.sorted)
+  dried.bounds_the_true_share(truth.dry, truth.wet)
+  a_share_in_range_ranks_in_range(contract.contaminants, found, dirt)
+  a_share_in_range_ranks_in_range(contract.moisture, dried, water)
 }
 
 pub proof fn a_rejected_load_truly_fails(contract: Contract, load: SampledLoad, truth: Truth) {
@@ -78,16 +88,7 @@ pub proof fn a_rejected_load_truly_fails(contract: Contract, load: SampledLoad, 
 
   claim if settle(contract, load) is :rejected { truth.fails_contract(contract) }
 
-  // Each measure's true grade lies between its best and its worst.
-  true_rank_is_in_range(
-    contract.contaminants,
-    load.contaminants(),
-    truth.contaminants,
-    truth.sorted,
-  )
-
-  // And moisture's.
-  true_rank_is_in_range(contract.moisture, load.moisture(), truth.dry, truth.wet)
+  true_ranks_are_in_range(contract, load, truth)
 }
 
 pub proof fn a_ticket_is_graded_and_paid_as_read(contract: Contract, load: SampledLoad) {
@@ -109,18 +110,12 @@ pub proof fn a_ticket_has_the_true_grades(contract: Contract, load: SampledLoad,
     truth.has_bands(contract, ticket.contaminants.band, ticket.moisture.band)
   }
 
-  // Each measure's true grade lies between its best and its worst.
-  true_rank_is_in_range(
-    contract.contaminants,
-    load.contaminants(),
-    truth.contaminants,
-    truth.sorted,
-  )
-  true_rank_is_in_range(contract.moisture, load.moisture(), truth.dry, truth.wet)
+  true_ranks_are_in_range(contract, load, truth)
 
-  // So does its grade as read.
-  read_rank_is_in_range(contract.contaminants, load.contaminants())
-  read_rank_is_in_range(contract.moisture, load.moisture())
+  // So are the ranks as read.
+  (found, dried) = (load.contaminants(), load.moisture())
+  a_share_in_range_ranks_in_range(contract.contaminants, found, found.as_read())
+  a_share_in_range_ranks_in_range(contract.moisture, dried, dried.as_read())
 }
 
 pub proof fn the_true_payout_is_in_range(
@@ -171,10 +166,7 @@ proof fn whatever_is_between_the_ends_pays_in_range(
   dirt: Share,
   water: Share,
 ) {
-  require load.truck.least_net() <= net <= load.truck.most_net()
-  require load.contaminants().lowest().is_at_most(dirt),
-    dirt.is_at_most(load.contaminants().highest())
-  require load.moisture().lowest().is_at_most(water), water.is_at_most(load.moisture().highest())
+  require load.allows(net, dirt, water)
 
   spec range = payable_range(contract, load)
   claim range.least <= payable(contract, net, dirt, water) <= range.most

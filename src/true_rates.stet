@@ -1,6 +1,23 @@
-// What a contract pays for true weights, in the contract's own terms, and that the code agrees.
-// Nothing here runs.
+// A share's band and rate in the contract's own terms, and the lemmas that tie the code's ranks,
+// grades and payable weights to those. Nothing here runs.
 part of true_weights
+
+spec fn meets_limit(band: Band, unwanted: Int, whole: Int) -> Bool {
+  unwanted * million <= band.up_to.units * whole
+}
+
+// The first band whose limit the share meets.
+spec fn is_band_of(band: Band, bands: Bands, unwanted: Int, whole: Int) -> Bool {
+  any i in 0..bands.list.size {
+    bands.list[i] == band
+      and meets_limit(band, unwanted, whole)
+      and every j in 0..i { not meets_limit(bands.list[j], unwanted, whole) }
+  }
+}
+
+spec fn fails_every_band(bands: Bands, unwanted: Int, whole: Int) -> Bool {
+  every band in bands.list { not meets_limit(band, unwanted, whole) }
+}
 
 // A sliding rate is on the straight line from the band's first rate at `start` to its second at its
 // limit, rounded down.
@@ -27,27 +44,43 @@ spec fn is_grade_of(grade: Grade, bands: Bands, unwanted: Int, whole: Int) -> Bo
   }
 }
 
-spec fn Truth.net(self) -> Kilograms { nearest_kilogram(max(@loaded - @empty, 0)) }
-
-spec fn Truth.pays_at(self, contract: Contract, dirt: Grade, water: Grade, paid: Int) -> Bool {
-  is_grade_of(dirt, contract.contaminants, @contaminants, @sorted)
-    and is_grade_of(water, contract.moisture, @wet - @dry, @wet)
-    and paid == Payout(@net(), dirt.rate, water.rate).payable
+spec fn ranks_in_range(bands: Bands, assay: Assay, share: Share) -> Bool {
+  grading = Grading(bands, assay)
+  grading.best <= bands.rank(share) <= grading.worst
 }
 
-// Whether perfect scales would have made this much payable.
-spec fn Truth.pays(self, contract: Contract, paid: Int) -> Bool {
-  if @fails_contract(contract) { return paid == 0 }
-  any dirt: Grade {
-    any water: Grade { @pays_at(contract, dirt, water, paid) }
+proof fn a_share_in_range_ranks_in_range(bands: Bands, assay: Assay, share: Share) {
+  require assay.lowest().is_at_most(share), share.is_at_most(assay.highest())
+
+  claim ranks_in_range(bands, assay, share)
+
+  bands.more_never_ranks_better(assay.lowest(), share)   // It ranks no better than the low end,
+  bands.more_never_ranks_better(share, assay.highest())  // and no worse than the high one.
+}
+
+// Each measure's true grade lies between its best and its worst.
+proof fn true_ranks_are_in_range(contract: Contract, load: SampledLoad, truth: Truth) {
+  require truth.could_read_as(load)
+
+  spec (found, dried) = (load.contaminants(), load.moisture())
+  spec dirt = found.measure.unwanted(truth.contaminants, truth.sorted)
+  spec water = dried.measure.unwanted(truth.dry, truth.wet)
+  claim ranks_in_range(contract.contaminants, found, dirt)
+  claim ranks_in_range(contract.moisture, dried, water)
+
+  found.bounds_the_true_share(truth.contaminants, truth.sorted)
+  dried.bounds_the_true_share(truth.dry, truth.wet)
+  a_share_in_range_ranks_in_range(contract.contaminants, found, dirt)
+  a_share_in_range_ranks_in_range(contract.moisture, dried, water)
+}
+
+proof fn the_ends_have_the_best_and_worst_ranks(bands: Bands, assay: Assay) {
+  spec least = bands.rank(assay.measure.unwanted(least_part(assay).0, least_part(assay).1))
+  spec most = bands.rank(assay.measure.unwanted(most_part(assay).0, most_part(assay).1))
+  claim Grading(bands, assay) == match assay.measure {
+    :contaminants => Grading { best: least, worst: most }
+    :moisture => Grading { best: most, worst: least }
   }
-}
-
-spec fn Truth.has_shares(self, dirt: Share, water: Share) -> Bool {
-  dirt.part == @contaminants
-    and dirt.whole == @sorted
-    and water.part == @wet - @dry
-    and water.whole == @wet
 }
 
 proof fn the_grade_is_right(bands: Bands, share: Share) {

@@ -1,6 +1,7 @@
-// What a settlement promises about the load's true weights, which nobody knows. Each promise holds
-// for all the weights that could have given the readings. Nothing here runs.
-part extremes, left_out_promises, minimum_promises, tolerance_promises, true_rates
+// A load's true weights, which nobody knows, and what the contract makes of them. The parts state
+// what a settlement promises for all the weights that could have given the readings. Nothing here
+// runs.
+part true_rates, rejection_promises, ticket_promises, doubt_promises, range_promises
 
 import ./assay { Assay, Share }
 import ./contract { Band, Bands, Contract, Grade }
@@ -21,21 +22,13 @@ spec fn Truth.could_read_as(self, load: SampledLoad) -> Bool {
     and load.contaminants().allows(@contaminants, @sorted)
 }
 
-spec fn meets_limit(band: Band, unwanted: Int, whole: Int) -> Bool {
-  unwanted * million <= band.up_to.units * whole
-}
+spec fn Truth.net(self) -> Kilograms { nearest_kilogram(max(@loaded - @empty, 0)) }
 
-// The first band whose limit the share meets.
-spec fn is_band_of(band: Band, bands: Bands, unwanted: Int, whole: Int) -> Bool {
-  any i in 0..bands.list.size {
-    bands.list[i] == band
-      and meets_limit(band, unwanted, whole)
-      and every j in 0..i { not meets_limit(bands.list[j], unwanted, whole) }
-  }
-}
-
-spec fn fails_every_band(bands: Bands, unwanted: Int, whole: Int) -> Bool {
-  every band in bands.list { not meets_limit(band, unwanted, whole) }
+spec fn Truth.has_shares(self, dirt: Share, water: Share) -> Bool {
+  dirt.part == @contaminants
+    and dirt.whole == @sorted
+    and water.part == @wet - @dry
+    and water.whole == @wet
 }
 
 spec fn Truth.is_under_minimum(self, contract: Contract) -> Bool {
@@ -53,141 +46,50 @@ spec fn Truth.has_bands(self, contract: Contract, contaminants: Band, moisture: 
     and is_band_of(moisture, contract.moisture, @wet - @dry, @wet)
 }
 
-spec fn ranks_in_range(bands: Bands, assay: Assay, share: Share) -> Bool {
-  grading = Grading(bands, assay)
-  grading.best <= bands.rank(share) <= grading.worst
+spec fn Truth.pays_at(self, contract: Contract, dirt: Grade, water: Grade, paid: Int) -> Bool {
+  is_grade_of(dirt, contract.contaminants, @contaminants, @sorted)
+    and is_grade_of(water, contract.moisture, @wet - @dry, @wet)
+    and paid == Payout(@net(), dirt.rate, water.rate).payable
 }
 
-proof fn a_share_in_range_ranks_in_range(bands: Bands, assay: Assay, share: Share) {
-  require assay.lowest().is_at_most(share), share.is_at_most(assay.highest())
-
-  claim ranks_in_range(bands, assay, share)
-
-  bands.more_never_ranks_better(assay.lowest(), share)   // It ranks no better than the low end,
-  bands.more_never_ranks_better(share, assay.highest())  // and no worse than the high one.
-}
-
-// Each measure's true grade lies between its best and its worst.
-proof fn true_ranks_are_in_range(contract: Contract, load: SampledLoad, truth: Truth) {
-  require truth.could_read_as(load)
-
-  spec (found, dried) = (load.contaminants(), load.moisture())
-  spec dirt = found.measure.unwanted(truth.contaminants, truth.sorted)
-  spec water = dried.measure.unwanted(truth.dry, truth.wet)
-  claim ranks_in_range(contract.contaminants, found, dirt)
-  claim ranks_in_range(contract.moisture, dried, water)
-
-  found.bounds_the_true_share(truth.contaminants, truth.sorted)
-  dried.bounds_the_true_share(truth.dry, truth.wet)
-  a_share_in_range_ranks_in_range(contract.contaminants, found, dirt)
-  a_share_in_range_ranks_in_range(contract.moisture, dried, water)
-}
-
-pub proof fn a_rejected_load_truly_fails(contract: Contract, load: SampledLoad, truth: Truth) {
-  require truth.could_read_as(load)
-
-  claim if settle(contract, load) is :rejected { truth.fails_contract(contract) }
-
-  true_ranks_are_in_range(contract, load, truth)
-}
-
-pub proof fn a_ticket_is_graded_and_paid_as_read(contract: Contract, load: SampledLoad) {
-  spec (dirt, water) = (load.contaminants().as_read(), load.moisture().as_read())
-  claim if settle(contract, load) is :settled(ticket) {
-    is_grade_of(ticket.contaminants, contract.contaminants, dirt.part, dirt.whole)
-      and is_grade_of(ticket.moisture, contract.moisture, water.part, water.whole)
-      and ticket.payout == Payout(load.truck.net(), ticket.contaminants.rate, ticket.moisture.rate)
+// Whether perfect scales would have made this much payable.
+spec fn Truth.pays(self, contract: Contract, paid: Int) -> Bool {
+  if @fails_contract(contract) { return paid == 0 }
+  any dirt: Grade {
+    any water: Grade { @pays_at(contract, dirt, water, paid) }
   }
-
-  the_grade_is_right(contract.contaminants, dirt)
-  the_grade_is_right(contract.moisture, water)  // And moisture's.
 }
 
-pub proof fn a_ticket_has_the_true_grades(contract: Contract, load: SampledLoad, truth: Truth) {
-  require truth.could_read_as(load), contract.tolerance is none
+// The true part and whole that make the part's share least, and those that make it most.
+// `Assay.single_samples_could_reach_both_ends` ties them to single moisture samples.
+spec fn least_part(assay: Assay) -> (Mass, Mass) { (assay.part.low, assay.whole.high) }
 
-  claim if settle(contract, load) is :settled(ticket) {
-    truth.has_bands(contract, ticket.contaminants.band, ticket.moisture.band)
+spec fn most_part(assay: Assay) -> (Mass, Mass) {
+  (assay.largest_part.part, assay.largest_part.whole)
+}
+
+// The heaviest, cleanest and driest that the load could be.
+spec fn best_case(load: SampledLoad) -> Truth {
+  (contaminants, sorted) = least_part(load.contaminants())
+  (dry, wet) = most_part(load.moisture())
+  Truth {
+    loaded: load.truck.loaded.high(),
+    empty: load.truck.empty.low(),
+    wet,
+    dry,
+    sorted,
+    contaminants,
   }
-
-  true_ranks_are_in_range(contract, load, truth)
-
-  // So are the ranks as read.
-  (found, dried) = (load.contaminants(), load.moisture())
-  a_share_in_range_ranks_in_range(contract.contaminants, found, found.as_read())
-  a_share_in_range_ranks_in_range(contract.moisture, dried, dried.as_read())
 }
 
-pub proof fn the_true_payout_is_in_range(
-  contract: Contract,
-  load: SampledLoad,
-  truth: Truth,
-  paid: Int,
-) {
-  require truth.could_read_as(load), truth.pays(contract, paid)
-
-  spec range = payable_range(contract, load)
-  claim range.least <= paid <= range.most
-
-  load.contaminants().bounds_the_true_share(truth.contaminants, truth.sorted)
-  load.moisture().bounds_the_true_share(truth.dry, truth.wet)
-  dirt = load.contaminants().measure.unwanted(truth.contaminants, truth.sorted)
-  water = load.moisture().measure.unwanted(truth.dry, truth.wet)
-  only_payable_is_paid(contract, truth, dirt, water, paid)
-  whatever_is_between_the_ends_pays_in_range(contract, load, truth.net(), dirt, water)
+// The lightest, dirtiest and wettest.
+spec fn worst_case(load: SampledLoad) -> Truth {
+  (contaminants, sorted) = most_part(load.contaminants())
+  (dry, wet) = least_part(load.moisture())
+  loaded = max(load.truck.loaded.low(), load.truck.empty.low())
+  Truth { loaded, empty: min(load.truck.empty.high(), loaded), wet, dry, sorted, contaminants }
 }
 
-pub proof fn a_load_that_may_fail_may_pay_nothing(
-  contract: Contract,
-  load: SampledLoad,
-  truth: Truth,
-) {
-  require truth.could_read_as(load), truth.fails_contract(contract)
-
-  claim payable_range(contract, load).least == 0
-
-  the_true_payout_is_in_range(contract, load, truth, 0)
-}
-
-pub proof fn a_ticket_pays_within_its_range(contract: Contract, load: SampledLoad) {
-  spec range = payable_range(contract, load)
-  claim if settle(contract, load) is :settled(ticket) {
-    range.least <= ticket.payout.payable <= range.most
-  }
-
-  (dirt, water) = (load.contaminants().as_read(), load.moisture().as_read())
-  whatever_is_between_the_ends_pays_in_range(contract, load, load.truck.net(), dirt, water)
-}
-
-proof fn whatever_is_between_the_ends_pays_in_range(
-  contract: Contract,
-  load: SampledLoad,
-  net: Kilograms,
-  dirt: Share,
-  water: Share,
-) {
-  require load.allows(net, dirt, water)
-
-  spec range = payable_range(contract, load)
-  claim range.least <= payable(contract, net, dirt, water) <= range.most
-
-  (truck, found, dried) = (load.truck, load.contaminants(), load.moisture())
-  settlement.a_worse_load_never_pays_more(
-    contract,
-    truck.least_net(),
-    net,
-    found.highest(),
-    dirt,
-    dried.highest(),
-    water,
-  )
-  settlement.a_worse_load_never_pays_more(
-    contract,
-    net,
-    truck.most_net(),
-    dirt,
-    found.lowest(),
-    water,
-    dried.lowest(),
-  )
+pub proof fn both_cases_could_be_true(load: SampledLoad) {
+  claim best_case(load).could_read_as(load), worst_case(load).could_read_as(load)
 }

@@ -1,38 +1,23 @@
-// What a tolerance promises about the load's true weights. Nothing here runs.
+// The promises on tickets would all hold if every load were left in doubt. These show that no doubt
+// is needless, and that the right one is blamed. Nothing here runs.
 part of true_weights
 
-// Whether two weights differ by more than this share of the net load.
-spec fn is_further(first: Int, second: Int, tolerance: Percentage, load: SampledLoad) -> Bool {
-  (first - second).abs() * million > tolerance.units * load.truck.net()
-}
-
-pub proof fn a_ticket_is_within_the_tolerance_of_the_truth(
+// This claims both directions: without a tolerance, a load gets its ticket if it has the same
+// grades and meets any minimum whatever it truly weighs, and only then.
+pub proof fn a_ticket_is_issued_just_when_the_grades_are_sure(
   contract: Contract,
   load: SampledLoad,
-  truth: Truth,
-  paid: Int,
+  contaminants: Band,
+  moisture: Band,
 ) {
-  require truth.could_read_as(load), truth.pays(contract, paid)
+  require best_case(load).has_bands(contract, contaminants, moisture), contract.tolerance is none
 
-  claim if contract.tolerance is some(tolerance) and settle(contract, load) is :settled(ticket) {
-    not is_further(ticket.payout.payable, paid, tolerance, load)
-  }
+  claim (settle(contract, load) is :settled(_))
+    == (worst_case(load).has_bands(contract, contaminants, moisture)
+      and not worst_case(load).is_under_minimum(contract))
 
-  the_true_payout_is_in_range(contract, load, truth, paid)
-}
-
-// That holds even of a tolerance of 100%, which a payout of nothing would be within.
-pub proof fn a_load_that_might_fail_is_judged_as_without_a_tolerance(
-  contract: Contract,
-  load: SampledLoad,
-  truth: Truth,
-) {
-  require truth.could_read_as(load), truth.fails_contract(contract)
-
-  claim settle(contract, load) is :rejected | :grade_in_doubt | :net_load_in_doubt(_)
-  claim settle(contract, load) == settle(Contract { ..contract, tolerance: none }, load)
-
-  true_ranks_are_in_range(contract, load, truth)
+  the_ends_have_the_best_and_worst_ranks(contract.contaminants, load.contaminants())
+  the_ends_have_the_best_and_worst_ranks(contract.moisture, load.moisture())
 }
 
 // A ticket is refused only if true weights could fail the contract, or be paid too far from it.
@@ -65,6 +50,12 @@ pub proof fn no_ticket_is_needlessly_refused(contract: Contract, load: SampledLo
 
 pub proof fn only_a_tolerance_leaves_a_weight_in_doubt(contract: Contract, load: SampledLoad) {
   claim if settle(contract, load) is :weight_in_doubt(_) { contract.tolerance is not none }
+}
+
+pub proof fn a_net_load_in_doubt_could_be_on_either_side(contract: Contract, load: SampledLoad) {
+  claim if settle(contract, load) is :net_load_in_doubt(minimum) {
+    contract.minimum == minimum and worst_case(load).net() < minimum <= best_case(load).net()
+  }
 }
 
 // That holds wherever in its range the one doubt takes the load, and not only at the ends.

@@ -6,6 +6,7 @@ pub proof fn a_rejected_load_truly_fails(contract: Contract, load: SampledLoad, 
 
   claim if settle(contract, load) is :rejected { truth.fails_contract(contract) }
 
+  // If a measure's best rank fails, so does its true one.
   true_ranks_are_in_range(contract, load, truth)
 }
 

@@ -20,6 +20,8 @@ pub proof fn a_range_across_grades_has_some_width(bands: Bands, assay: Assay) {
   claim assay.has_some_width()
 
   bands.more_never_ranks_better(assay.lowest(), assay.highest())
+
+  // Ends that were equal would have the same rank.
   if assay.highest().is_at_most(assay.lowest()) {
     bands.more_never_ranks_better(assay.highest(), assay.lowest())
   }

@@ -71,7 +71,7 @@ proof fn true_ranks_are_in_range(contract: Contract, load: SampledLoad, truth: T
   found.bounds_the_true_share(truth.contaminants, truth.sorted)
   dried.bounds_the_true_share(truth.dry, truth.wet)
   a_share_in_range_ranks_in_range(contract.contaminants, found, dirt)
-  a_share_in_range_ranks_in_range(contract.moisture, dried, water)
+  a_share_in_range_ranks_in_range(contract.moisture, dried, water)  // And moisture's.
 }
 
 proof fn the_ends_have_the_best_and_worst_ranks(bands: Bands, assay: Assay) {

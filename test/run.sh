@@ -17,7 +17,7 @@ expect_exit() {
 expect_exit 0 "$examples/settled.txt" > out
 diff "$examples/settled.out" out
 
-# README.md quotes this ticket.
+# The same load gets a ticket under sliding bands and a tolerance.
 "$PROGRAM" "$examples/sliding-contract.txt" "$examples/settled.txt" > out
 grep -q '^Less moisture  *196 kg  1.0909% of 18,004 kg$' out
 grep -q '^Both are within the tolerance of 181 kg.$' out

@@ -54,7 +54,7 @@ fn rejected(contract: Contract, load: Load) -> List<Text> {
 
   for measure in Measure.all {
     if not settlement.surely_fails(contract, load, measure) { continue }
-    worst = contract.bands(measure).list.last() else panic("a contract has bands for each measure")
+    worst = contract.bands(measure).list.last() else never
     limit = percent_text(worst.up_to)
     reasons.add("The whole range of {measure.name} is above the contract's limit of {limit}.\n")
   }
